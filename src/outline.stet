@@ -1,16 +1,20 @@
 // A document's outline: its levels, its parts, and which parts are inside which.
 
+import unicode
+
 // How the parts of one level are cited.
-pub type Numbering
+pub type Numbering =
   // "section 5". The label is unique in the whole document, so its container is never named.
-  =
-    | continuous
-    // "section 5 of article II". The labels start again in each container.
-    | restarting
-    // "section 5.1". The label follows its parent's, and is never printed without it.
-    | dotted
-    // "section 5(a)". The label follows its parent's, which is dropped where it's understood.
-    | parenthesized
+  | continuous
+  // "section 5 of article II". The labels start again in each container.
+  | restarting
+  // "section 5.1". The label follows its parent's, and is never printed without it.
+  | dotted
+  // "section 5(a)". The label follows its parent's, which is dropped where it's understood.
+  | parenthesized
+
+// Whether a label is written straight after its parent's.
+internal fn Numbering.is_attached(self) -> Bool { self is :dotted | :parenthesized }
 
 pub data Level { name: Text, plural: Text, numbering: Numbering }
 
@@ -26,13 +30,27 @@ pub data Part {
   has_own_text: Bool = true,
 }
 
-pub type OutlineError = unknown_level(Text) | repeated_id(Text)
+// A case about a level holds its index, and one about a part holds its id.
+pub type OutlineError =
+  | blank_name(Int)
+  | repeated_name(Int)
+  | unknown_level(Text)
+  | repeated_id(Text)
+  | bad_label(Text)
+  | needs_parent(Text)
+  | cited_alike(Text, Text)
 
 pub OutlineError is Shown {
   fn text(self) -> Text {
     match self {
+      :blank_name(level) => "level {level} needs a name and a plural"
+      :repeated_name(level) =>
+        "level {level} shares a name with an earlier one, so it has to be dotted or parenthesized"
       :unknown_level(id) => "the level of part \"{id}\" isn't one of the outline's levels"
       :repeated_id(id) => "two parts have the id \"{id}\""
+      :bad_label(id) => "the label of part \"{id}\" is blank, or wouldn't read as one label"
+      :needs_parent(id) => "part \"{id}\" is cited through its parent, and has none"
+      :cited_alike(first, second) => "parts \"{first}\" and \"{second}\" would be cited alike"
     }
   }
 }
@@ -48,16 +66,79 @@ pub type Outline {
 
 // Checks and indexes an outline, whose parts are in the order of the document.
 pub fn Outline.new(take levels: List<Level>, take parts: List<Part>) -> Outline fails OutlineError {
+  check_levels(levels)
+
   var positions = Map<Text, Size>()
   for at, part in parts {
     if not 0 <= part.level < levels.size { fail :unknown_level(part.id) }
     if positions.has(part.id) { fail :repeated_id(part.id) }
+    if not is_label(part.label) { fail :bad_label(part.id) }
     positions[part.id] = at
   }
 
   parents = find_parents(parts)
   ends = find_ends(parts)
-  Outline { levels, parts, parents, ends, positions }
+  outline = Outline { levels, parts, parents, ends, positions }
+  outline.check_citations()
+  outline
+}
+
+fn check_levels(levels: [Level]) fails OutlineError {
+  for at, level in levels {
+    if [level.name, level.plural].any(name => unicode.trim(name).is_empty()) {
+      fail :blank_name(at)
+    }
+
+    // "Clause 3" may hold "clause 3.1", but if both were bare numbers, "clause 1" could be either.
+    if not level.numbering.is_attached() and levels[..at].any(other => share_a_name(level, other)) {
+      fail :repeated_name(at)
+    }
+  }
+}
+
+fn share_a_name(a: Level, b: Level) -> Bool {
+  [a.name, a.plural].any(
+    name => [b.name, b.plural].any(other => unicode.equals_no_case(name, other))
+  )
+}
+
+const phrase_marks = ascii_set("(),;")
+const phrase_words: List<Text> = ["and", "of", "this", "through", "to"]
+
+// A label may have several words, as "6 bis" does. But one such as "3 and 4" or "3(a)" would be
+// read as a reference to other parts.
+fn is_label(label: Str) -> Bool {
+  words = unicode.words(label)
+  if words.is_empty() or unicode.trim(label) != label { return false }
+  if label.has_controls() or label.find_in(phrase_marks) is not none { return false }
+  words.size == 1 or not words.any(word => phrase_words.has(word.lower_ascii()))
+}
+
+// All that a reader is told of a part that's cited in full. For "section 3(a) of article II",
+// that's the position of the article, the level of sections, and "3(a)".
+type Citation { container: Size?, level: Int, labels: Text }
+
+// Comparing siblings' labels wouldn't be enough, since a label "3.1" is cited like a dotted "1" in
+// "3".
+fn Outline.check_citations(self) fails OutlineError {
+  var citations = List<Citation>(), cited = Map<Citation, Size>()
+  for at, part in @parts {
+    label = @printed_label(at)
+    citation = if part.level == 0 or @numbering(at) == :continuous {
+      Citation { container: none, level: part.level, labels: label }
+    } else {
+      parent = @parent(at) else fail :needs_parent(part.id)
+      if @numbering(at).is_attached() {
+        Citation { ..citations[parent], labels: citations[parent].labels + label }
+      } else {
+        Citation { container: parent, level: part.level, labels: label }
+      }
+    }
+
+    if cited.get(citation) is some(earlier) { fail :cited_alike(@parts[earlier].id, part.id) }
+    cited[citation] = at
+    citations.push(citation)
+  }
 }
 
 fn find_parents(parts: [Part]) -> List<Size?> {
@@ -97,4 +178,18 @@ internal fn Outline.end(self, part: Size) -> Size { @ends[part] }
 // it's only marked "Reserved", so that no range or parent can take it in unasked.
 internal fn Outline.is_content(self, part: Size) -> Bool {
   @parts[part].has_own_text or @end(part) == part + 1
+}
+
+internal fn Outline.level(self, part: Size) -> read Level { @levels[@parts[part].level] }
+
+internal fn Outline.numbering(self, part: Size) -> Numbering { @level(part).numbering }
+
+// A part's own label, with the punctuation that its level adds.
+internal fn Outline.printed_label(self, part: Size) -> Text {
+  label = @parts[part].label
+  match @numbering(part) {
+    :continuous | :restarting => label
+    :dotted => if @parent(part) is none { label } else { ".{label}" }
+    :parenthesized => "({label})"
+  }
 }

@@ -35,3 +35,63 @@ test "a repeated id is refused" {
   parts = [heading(0, "1"), Part { id: "1", level: 0, label: "2" }]
   expect Outline.new(levels, parts) fails :repeated_id("1")
 }
+
+fn level_named(name: Str, numbering: Numbering) -> Level {
+  Level { name, plural: "{name}s", numbering }
+}
+
+fn row(id: Str, level: Int, label: Str) -> Part { Part { id, level, label } }
+
+test "a label that wouldn't read as one label is refused" {
+  label = each("", " ", " 3", "3\u{a0}", "(a)", "3(a", "3, 4", "3;4", "3\n4", "3 and 4", "3 To 5")
+  expect Outline.new(levels, [row("x", 0, label)]) fails :bad_label("x")
+}
+
+test "the labels of real documents are accepted" {
+  label = each("3A", "6 bis", "1.02", "77z-1", "XIV", "to", "α")
+  expect Outline.new(levels, [row("x", 0, label)]).printed_label(0) == label
+}
+
+test "a level needs both of its names" {
+  (name, plural) = each(("", "rules"), ("rule", " "))
+  expect Outline.new([Level { name, plural, numbering: :continuous }], []) fails :blank_name(0)
+}
+
+test "only a level that's attached to its parent may repeat a name" {
+  numbering = each(Numbering.all)
+  same = [level_named("clause", :continuous), level_named("Clause", numbering)]
+  if numbering is :dotted | :parenthesized {
+    expect Outline.new(same, []).levels.size == 2
+  } else {
+    expect Outline.new(same, []) fails :repeated_name(1)
+  }
+}
+
+test "a part that's cited through its parent has to have one" {
+  expect Outline.new(levels, [row("x", 1, "a")]) fails :needs_parent("x")
+
+  // A contract's clauses come before its schedules, and are in none of them.
+  contract = [level_named("schedule", :continuous), level_named("clause", :continuous)]
+  expect Outline.new(contract, [row("x", 1, "1"), row("y", 0, "1")]).parents == [none, none]
+}
+
+test "siblings can't share a label, even at different levels" {
+  parts = [row("top", 0, "1"), row("x", each(1, 2), "a"), row("y", 1, "a")]
+  expect Outline.new(levels, parts) fails :cited_alike("x", "y")
+}
+
+test "a label may come back in another container only if the numbering restarts" {
+  parts = [row("I", 0, "I"), row("x", 1, "1"), row("II", 0, "II"), row("y", 1, "1")]
+  article = level_named("article", :continuous)
+  expect Outline.new([article, level_named("section", :restarting)], parts).parts.size == 4
+  expect Outline.new([article, level_named("section", :continuous)], parts) fails :cited_alike(
+    "x",
+    "y",
+  )
+}
+
+test "a label with a dot can't pass for a dotted part" {
+  dotted = [level_named("clause", :continuous), level_named("clause", :dotted)]
+  parts = [row("top", 0, "3"), row("x", 1, "1"), row("y", 0, "3.1")]
+  expect Outline.new(dotted, parts) fails :cited_alike("x", "y")
+}
