@@ -1,0 +1,45 @@
+import ./outline { Level, Part }
+
+// Each word is a part, which has a dash for each level below the top. One that ends in a colon is
+// only a heading.
+fn sketch(words: Str) -> Outline {
+  levels = ["section", "subsection", "paragraph"].map(name => {
+    Level { name, plural: "{name}s", numbering: :continuous }
+  })
+
+  Outline.new(levels, words.words().map(word => {
+    label = word.trim_start_chars("-").trim_suffix(":")
+    Part { id: label, level: word.count("-"), label, has_own_text: not word.ends_with(":") }
+  }))
+}
+
+fn positions(outline: Outline, ids: Str) -> List<Size> {
+  ids.words().map(id => outline.find(id) else panic("the sketch has no {id}"))
+}
+
+fn collapsed(words: Str, targets: Str) -> Text {
+  outline = sketch(words)
+  collapse(outline, positions(outline, targets)).map(part => outline.parts[part].id).join(" ")
+}
+
+test "targets are put in order, and none is named twice" {
+  expect collapsed("1 -a -b 2 3", "3 b 1 3 a") == "1 3"
+  expect collapsed("1", "") == ""
+}
+
+test "a complete group collapses into its heading, through any number of levels" {
+  expect collapsed("1: -a -b 2", "a b") == "1"
+  expect collapsed("1: -a: --x --y -b: --z 2", "x y z") == "1"
+  expect collapsed("1: -a: --x --y -b: --z 2", "x y") == "a"
+}
+
+test "a parent with text of its own doesn't stand for its children" {
+  expect collapsed("1 -a -b 2", "a b") == "a b"
+  expect collapsed("1: -a --x --y -b", "x y b") == "x y b"
+}
+
+test "a group with a part missing doesn't collapse, even if that part is empty" {
+  expect collapsed("1: -a -b -c", "a c") == "a c"
+  expect collapsed("1: -a: -b -c", "b c") == "b c"
+  expect collapsed("1: -a -b 2: -c -d", "b c") == "b c"
+}
