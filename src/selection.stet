@@ -3,8 +3,40 @@
 
 import ./outline { Outline }
 
+// The siblings from `first` through `last`, with all that's inside them. One part is a span too.
+internal data Span { first: Size, last: Size }
+
+// Returns what a phrase has to name to cover the targets, in the order of the document. A run of at
+// least `shortest_range` siblings is one span.
+internal fn select(outline: Outline, targets: [Size], shortest_range: Int) -> List<Span> {
+  find_ranges(outline, collapse(outline, targets), shortest_range)
+}
+
+fn find_ranges(outline: Outline, parts: [Size], shortest_range: Int) -> List<Span> {
+  var spans = List<Span>(), start = 0
+  while start < parts.size {
+    var end = start + 1
+    while end < parts.size and is_next_sibling(outline, parts[end - 1], parts[end]) { end += 1 }
+
+    if end - start >= shortest_range {
+      spans.push(Span { first: parts[start], last: parts[end - 1] })
+    } else {
+      for at in start..end { spans.push(Span { first: parts[at], last: parts[at] }) }
+    }
+
+    start = end
+  }
+
+  spans
+}
+
+// A range keeps to one level, since it has only one noun.
+fn is_next_sibling(outline: Outline, part: Size, next: Size) -> Bool {
+  outline.end(part) == next and outline.parts[part].level == outline.parts[next].level
+}
+
 // Returns the fewest parts that hold exactly the targets' content, in the order of the document.
-internal fn collapse(outline: Outline, targets: [Size]) -> List<Size> {
+fn collapse(outline: Outline, targets: [Size]) -> List<Size> {
   var parts = List<Size>()
   for stretch in find_stretches(outline, targets) {
     var at = stretch.start

@@ -43,3 +43,35 @@ test "a group with a part missing doesn't collapse, even if that part is empty" 
   expect collapsed("1: -a: -b -c", "b c") == "b c"
   expect collapsed("1: -a -b 2: -c -d", "b c") == "b c"
 }
+
+fn selected(words: Str, targets: Str, shortest_range: Int = 3) -> Text {
+  outline = sketch(words)
+  select(outline, positions(outline, targets), shortest_range)
+    .map(span => {
+      (first, last) = (outline.parts[span.first].id, outline.parts[span.last].id)
+      if first == last { first } else { "{first}..{last}" }
+    })
+    .join(" ")
+}
+
+test "a run is a range once it's long enough" {
+  expect selected("1 2 3 4 5 6", "1 2 4 5 6") == "1 2 4..6"
+  expect selected("1 2 3 4 5 6", "1 2 4 5 6", shortest_range: 2) == "1..2 4..6"
+  expect selected("1 2 3 4 5 6", "1 2 4 5 6", shortest_range: 4) == "1 2 4 5 6"
+}
+
+test "an inserted section is in a range only if it was asked for" {
+  expect selected("2 3 3A 4 5", "2 3 4 5") == "2 3 4 5"
+  expect selected("2 3 3A 4 5", "2 3 3A 4 5") == "2..5"
+}
+
+test "a collapsed group can be in a range, and an incomplete one breaks it" {
+  expect selected("1 2: -a -b 3", "1 a b 3") == "1..3"
+  expect selected("1 2: -a -b 3", "1 a 3") == "1 a 3"
+  expect selected("1 2 -a -b 3", "1 a b 3") == "1 a b 3"
+}
+
+test "a range keeps to one parent and one level" {
+  expect selected("1: -a -b -c 2: -d -e -f", "b c d e") == "b c d e"
+  expect selected("1 --x --y -a -b", "x y a b") == "x y a b"
+}
