@@ -3,13 +3,21 @@
 
 pub module
 
-import ./src/outline
+import ./src/outline as outlines
+import ./src/phrase as phrases
+import ./src/selection
+import ./src/wording
 
-pub type Level = outline.Level
-pub type Numbering = outline.Numbering
-pub type Outline = outline.Outline
-pub type OutlineError = outline.OutlineError
-pub type Part = outline.Part
+pub type Level = outlines.Level
+pub type Numbering = outlines.Numbering
+pub type Outline = outlines.Outline
+pub type OutlineError = outlines.OutlineError
+pub type Part = outlines.Part
+
+pub type Link = phrases.Link
+pub type Phrase = phrases.Phrase
+pub type Piece = phrases.Piece
+pub type Role = phrases.Role
 
 // The levels of a United States statute, as in "section 3(a)(1)(A)(i)(I)".
 pub const statute_levels: List<Level> = [
@@ -20,3 +28,26 @@ pub const statute_levels: List<Level> = [
   Level { name: "clause", plural: "clauses", numbering: :parenthesized },
   Level { name: "subclause", plural: "subclauses", numbering: :parenthesized },
 ]
+
+pub type PhraseError = no_targets | unknown_part(Text)
+
+pub PhraseError is Shown {
+  fn text(self) -> Text {
+    match self {
+      :no_targets => "a phrase needs at least one target"
+      :unknown_part(id) => "no part has the id \"{id}\""
+    }
+  }
+}
+
+// Writes a reference to the parts whose ids are `targets`, each with all that's inside it. They may
+// be in any order, and may overlap.
+pub fn phrase(outline: Outline, targets: [Text]) -> Phrase fails PhraseError {
+  if targets.is_empty() { fail :no_targets }
+  parts = targets.map(id => find(outline, id))
+  wording.write(outline, selection.select(outline, parts, 3))
+}
+
+fn find(outline: Outline, id: Str) -> Size fails PhraseError {
+  outline.find(id) else fail :unknown_part(id)
+}

@@ -167,7 +167,8 @@ fn find_ends(parts: [Part]) -> List<Size> {
   ends
 }
 
-internal fn Outline.find(self, id: Str) -> Size? { @positions.get(id) }
+// Returns the position in `parts` of the part that has this id.
+pub fn Outline.find(self, id: Str) -> Size? { @positions.get(id) }
 
 internal fn Outline.parent(self, part: Size) -> Size? { @parents[part] }
 

@@ -4,11 +4,11 @@
 import ./outline { Outline }
 
 // The siblings from `first` through `last`, with all that's inside them. One part is a span too.
-internal data Span { first: Size, last: Size }
+pub data Span { first: Size, last: Size }
 
 // Returns what a phrase has to name to cover the targets, in the order of the document. A run of at
 // least `shortest_range` siblings is one span.
-internal fn select(outline: Outline, targets: [Size], shortest_range: Int) -> List<Span> {
+pub fn select(outline: Outline, targets: [Size], shortest_range: Int) -> List<Span> {
   find_ranges(outline, collapse(outline, targets), shortest_range)
 }
 

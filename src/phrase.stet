@@ -1,0 +1,34 @@
+// A finished phrase, in pieces that a caller can turn into links.
+
+// Why a label is in the phrase.
+pub type Role =
+  // It names one of the parts that are meant.
+  | single
+  | range_start
+  | range_end
+  // It only says where other parts are, as "II" does in "section 3 of article II".
+  | container
+
+// `id` is the caller's id for the part.
+pub data Link { id: Text, role: Role }
+
+// A printed label with its link, or else all the words between two labels.
+pub data Piece { text: Text, link: Link? = none }
+
+pub data Phrase { pieces: List<Piece> = [] }
+
+pub Phrase is Shown {
+  fn text(self) -> Text { @pieces.map(piece => piece.text).join("") }
+}
+
+internal fn Phrase.add_words(edit self, words: Str) {
+  if edit @pieces.last() is some(last) and last.link is none {
+    last.text.add(words)
+  } else {
+    @pieces.push(Piece { text: words })
+  }
+}
+
+internal fn Phrase.add_label(edit self, text: Str, take link: Link) {
+  @pieces.push(Piece { text, link })
+}

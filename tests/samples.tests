@@ -1,0 +1,58 @@
+// Outlines for the tests of wording.
+
+import secref { Level, Numbering, Outline, Part }
+
+pub fn level(name: Str, numbering: Numbering) -> Level {
+  Level { name, plural: "{name}s", numbering }
+}
+
+// Each word is a part's id, which is its path, as in "3/a/1". An empty step skips a level. A word
+// that ends in a colon is only a heading.
+pub fn sketch(levels: [Level], words: Str) -> Outline {
+  Outline.new(levels, words.words().map(word => {
+    id = word.trim_suffix(":")
+    steps = id.split('/').list()
+    Part { id, level: steps.size - 1, label: steps[steps.size - 1], has_own_text: id == word }
+  }))
+}
+
+pub fn statute() -> Outline {
+  sketch(secref.statute_levels, """
+    1 2 2//1 2//2 2//3
+    3: 3/a 3/a/1 3/a/2 3/a/3 3/a/4 3/b: 3/b/1 3/b/2 3/c 3/d
+    3A 4 4/a 4/b 4/c 5 6 7
+    """)
+}
+
+// Its sections are numbered through the whole document.
+pub fn contract() -> Outline {
+  levels = [
+    level("Article", :continuous),
+    level("Section", :continuous),
+    level("paragraph", :parenthesized),
+  ]
+
+  sketch(levels, "I: I/1.1 I/1.2 II: II/2.1 II/2.1/a II/2.1/b II/2.2 III: III/3.1 III/3.2")
+}
+
+// Its articles start again in each title, and its sections in each article.
+pub fn charter() -> Outline {
+  levels = [
+    level("title", :continuous),
+    level("article", :restarting),
+    level("section", :restarting),
+    level("paragraph", :parenthesized),
+  ]
+
+  sketch(levels, """
+    A A/I A/I/1 A/I/2 A/I/2/a A/I/2/b A/I/3 A/II A/II/1 A/II/2
+    B B/I B/I/1 B/I/2
+    """)
+}
+
+pub fn standard() -> Outline {
+  levels = [level("clause", :continuous), level("clause", :dotted), level("item", :parenthesized)]
+  sketch(levels, "4 4/1 4/1/a 4/1/b 4/2 4/3 4/4 5 5/1")
+}
+
+pub fn ids(words: Str) -> List<Text> { words.words().map(word => word) }
