@@ -1,5 +1,6 @@
 // Decides which labels a reader needs in order to find a part.
 
+import unicode
 import ./outline { Outline }
 
 // The parts whose labels are printed together, outermost first, as in "3(a)(1)".
@@ -19,4 +20,59 @@ pub fn cite(outline: Outline, part: Size) -> Citation {
   labels.reverse()
   container = if outline.numbering(head) == :continuous { none } else { outline.parent(head) }
   Citation { labels, container }
+}
+
+// Drops as many labels as the reader can put back from `previous`, which comes just before in the
+// same list. Returns none if they would be misread there even with none dropped.
+pub fn shorten(outline: Outline, previous: Labels, labels: Labels) -> Labels? {
+  var shared = 0
+  while shared + 1 < min(previous.size, labels.size) and previous[shared] == labels[shared] {
+    shared += 1
+  }
+
+  for dropped in reverse 0..=shared {
+    if reads_in_place(outline, previous, dropped, labels[dropped]) { return copy labels[dropped..] }
+  }
+
+  none
+}
+
+// Whether a reader who meets `part`'s label after `previous` is sure to put it in place of the
+// label at `at`, and of no other.
+fn reads_in_place(outline: Outline, previous: Labels, at: Size, part: Size) -> Bool {
+  // A bare number always starts a citation afresh.
+  if outline.numbering(part) != :parenthesized { return at == 0 }
+  if outline.parts[previous[at]].level != outline.parts[part].level { return false }
+
+  label = outline.printed_label(part)
+  for index, other in previous {
+    if index == at { continue }
+
+    // After "3(u)(1)(A)(iv)", "(v)" is no use if there's both a clause (v) and a subsection (v).
+    if outline.has_sibling_labeled(other, label) { return false }
+
+    // Even if there's no clause (v), it's where the reader would look.
+    if index > at and look_alike(outline, other, part) { return false }
+  }
+
+  true
+}
+
+fn look_alike(outline: Outline, a: Size, b: Size) -> Bool {
+  outline.numbering(a) == outline.numbering(b)
+    and series(outline.parts[a].label) == series(outline.parts[b].label)
+}
+
+// Roman numerals can't be told from letters, so they're in the same series.
+type Series = digits | capitals | other
+
+fn series(label: Str) -> Series {
+  initial = label.first_chars(1).char_list()
+  if initial.any(unicode.is_digit) {
+    :digits
+  } else if initial.any(unicode.is_upper) {
+    :capitals
+  } else {
+    :other
+  }
 }

@@ -62,6 +62,8 @@ pub type Outline {
   parents: List<Size?>,
   ends: List<Size>,
   positions: Map<Text, Size>,
+  // Each part's parent and printed label.
+  labels_in_use: Set<(Size?, Text)> = Set(),
 }
 
 // Checks and indexes an outline, whose parts are in the order of the document.
@@ -78,8 +80,12 @@ pub fn Outline.new(take levels: List<Level>, take parts: List<Part>) -> Outline 
 
   parents = find_parents(parts)
   ends = find_ends(parts)
-  outline = Outline { levels, parts, parents, ends, positions }
+  var outline = Outline { levels, parts, parents, ends, positions }
   outline.check_citations()
+  for at in 0..outline.parts.size {
+    outline.labels_in_use.add((outline.parent(at), outline.printed_label(at)))
+  }
+
   outline
 }
 
@@ -193,4 +199,9 @@ internal fn Outline.printed_label(self, part: Size) -> Text {
     :dotted => if @parent(part) is none { label } else { ".{label}" }
     :parenthesized => "({label})"
   }
+}
+
+// Whether a part or one of its siblings is printed as `label`.
+internal fn Outline.has_sibling_labeled(self, part: Size, label: Str) -> Bool {
+  @labels_in_use.has((@parent(part), label))
 }

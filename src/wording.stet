@@ -1,12 +1,18 @@
 // Puts the chosen parts and ranges into words.
 
-import ./citing { Labels, cite }
+import ./citing { Labels, cite, shorten }
 import ./outline { Outline }
 import ./phrase { Link, Phrase, Role }
 import ./selection { Span }
 
 // The items that share a noun and a container, as in "sections 1 and 3 through 5 of article II".
-type Group { level: Int, container: Size?, items: List<Item> }
+type Group {
+  level: Int,
+  container: Size?,
+  items: List<Item>,
+  // The last part that was named, with none of its labels dropped.
+  latest: Labels,
+}
 
 // The labels that are printed for one part, or for the two ends of a range.
 type Item { first: Labels, last: Labels? }
@@ -32,14 +38,24 @@ fn make_groups(outline: Outline, spans: [Span]) -> List<Group> {
   for span in spans {
     citation = cite(outline, span.first)
     level = outline.parts[citation.labels[0]].level
-    last: Labels? = if span.last == span.first { none } else { cite(outline, span.last).labels }
-    item = Item { first: citation.labels, last }
+    end = cite(outline, span.last).labels
+
+    // The end of a range is known to be a sibling of its start, so in full it can't be misread.
+    last: Labels? = if span.last == span.first {
+      none
+    } else {
+      shorten(outline, citation.labels, end) else end
+    }
+
     if edit groups.last() is some(group)
         and group.level == level
-        and group.container == citation.container {
-      group.items.push(item)
+        and group.container == citation.container
+        and shorten(outline, group.latest, citation.labels) is some(first) {
+      group.items.push(Item { first, last })
+      group.latest = end
     } else {
-      groups.push(Group { level, container: citation.container, items: [item] })
+      items: List<Item> = [Item { first: citation.labels, last }]
+      groups.push(Group { level, container: citation.container, items, latest: end })
     }
   }
 

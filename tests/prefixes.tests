@@ -1,0 +1,46 @@
+import secref { Link, Outline, Piece }
+import ./samples { ids, level, sketch, standard, statute }
+
+fn say(outline: Outline, targets: Str) -> Text { secref.phrase(outline, ids(targets)).text() }
+
+test "the example in the spec" {
+  expect say(statute(), "3/a 3/b 3/c 5") == "sections 3(a) through (c) and 5"
+}
+
+test "a prefix that's shared with the part before is dropped" {
+  expect say(statute(), "3/a/1 3/a/3 3/b/2 3/d 4/a")
+    == "sections 3(a)(1), (3), (b)(2), (d), and 4(a)"
+  expect say(statute(), "3/a/2 3/a/3 3/a/4 3/c") == "sections 3(a)(2) through (4) and (c)"
+  expect say(standard(), "4/1/a 4/1/b 4/2") == "clauses 4.1(a), (b), and 4.2"
+}
+
+test "a shortened label still links to its own part" {
+  expect secref.phrase(statute(), ids("3/a 4/a 4/c")).pieces[5]
+    == Piece { text: "(c)", link: Link { id: "4/c", role: :single } }
+}
+
+fn with_clauses(more: Str) -> Outline {
+  sketch(secref.statute_levels, "3 3/u 3/u/1 3/u/1/A 3/u/1/A/iii 3/u/1/A/iv {more}")
+}
+
+test "clause (v) can't be taken for subsection (v)" {
+  targets = "3/u/1/A/iv 3/u/1/A/v"
+  expect say(with_clauses("3/u/1/A/v"), targets) == "sections 3(u)(1)(A)(iv) and (v)"
+  expect say(with_clauses("3/u/1/A/v 3/v"), targets) == "sections 3(u)(1)(A)(iv) and (A)(v)"
+}
+
+test "subsection (v) can't be taken for clause (v), even if there isn't one" {
+  outline = with_clauses(each("3/u/1/A/v 3/v", "3/v"))
+  expect say(outline, "3/u/1/A/iv 3/v") == "sections 3(u)(1)(A)(iv) and 3(v)"
+}
+
+test "a label can't replace one of another level" {
+  outline = sketch(secref.statute_levels, "3 3//1 3/a")
+  expect say(outline, "3//1 3/a") == "sections 3(1) and 3(a)"
+}
+
+test "the noun is repeated if no prefix would be enough" {
+  levels = [level("rule", :parenthesized), level("subrule", :parenthesized)]
+  outline = sketch(levels, "1 1/1 1/2 1/3 2")
+  expect say(outline, "1/1 2") == "rule (1)(1) and rule (2)"
+}
