@@ -41,11 +41,13 @@ pub PhraseError is Shown {
 }
 
 // Writes a reference to the parts whose ids are `targets`, each with all that's inside it. They may
-// be in any order, and may overlap.
-pub fn phrase(outline: Outline, targets: [Text]) -> Phrase fails PhraseError {
+// be in any order, and may overlap. `place` is the id of the part whose text the phrase will stand
+// in. Without one, the phrase reads the same from anywhere.
+pub fn phrase(outline: Outline, targets: [Text], place: Str? = none) -> Phrase fails PhraseError {
   if targets.is_empty() { fail :no_targets }
   parts = targets.map(id => find(outline, id))
-  wording.write(outline, selection.select(outline, parts, 3))
+  position = place.map(id => find(outline, id))
+  wording.write(outline, position, selection.select(outline, parts, 3))
 }
 
 fn find(outline: Outline, id: Str) -> Size fails PhraseError {

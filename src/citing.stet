@@ -10,9 +10,19 @@ pub type Labels = List<Size> where it.size > 0
 // (a), and the container is the article.
 pub data Citation { labels: Labels, container: Size? }
 
-pub fn cite(outline: Outline, part: Size) -> Citation {
+// Whether "this section", or the like, means `part` to someone who is reading at `place`. It
+// doesn't if two levels are called sections.
+pub fn is_here(outline: Outline, place: Size?, part: Size) -> Bool {
+  place is some(inner)
+    and outline.holds(part, inner)
+    and outline.has_own_name(outline.parts[part].level)
+}
+
+// Leaves out the labels that the reader's place supplies.
+pub fn cite(outline: Outline, place: Size?, part: Size) -> Citation {
   var labels: List<Size> = [part], head = part
   while outline.numbering(head).is_attached() and outline.parent(head) is some(parent) {
+    if outline.numbering(head) == :parenthesized and is_here(outline, place, parent) { break }
     labels.push(parent)
     head = parent
   }

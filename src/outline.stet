@@ -205,3 +205,11 @@ internal fn Outline.printed_label(self, part: Size) -> Text {
 internal fn Outline.has_sibling_labeled(self, part: Size, label: Str) -> Bool {
   @labels_in_use.has((@parent(part), label))
 }
+
+// Whether `inner` is `outer` or is somewhere inside it.
+internal fn Outline.holds(self, outer: Size, inner: Size) -> Bool { outer <= inner < @end(outer) }
+
+// Whether a level's name is enough to tell it from the others.
+internal fn Outline.has_own_name(self, level: Int) -> Bool {
+  @levels.count(other => share_a_name(@levels[level], other)) == 1
+}

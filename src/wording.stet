@@ -1,6 +1,6 @@
 // Puts the chosen parts and ranges into words.
 
-import ./citing { Labels, cite, shorten }
+import ./citing { Labels, cite, is_here, shorten }
 import ./outline { Outline }
 import ./phrase { Link, Phrase, Role }
 import ./selection { Span }
@@ -14,31 +14,48 @@ type Group {
   latest: Labels,
 }
 
+fn Group.is_plural(self) -> Bool { @items.size > 1 or @items.any(item => item.last is not none) }
+
 // The labels that are printed for one part, or for the two ends of a range.
 type Item { first: Labels, last: Labels? }
 
-pub fn write(outline: Outline, spans: [Span]) -> Phrase {
-  groups = make_groups(outline, spans)
+// `place` is the part that the phrase will stand in.
+pub fn write(outline: Outline, place: Size?, spans: [Span]) -> Phrase {
+  groups = make_groups(outline, place, spans)
 
   // Commas between groups would be lost among the commas and the "and" inside one.
   mark = if groups.any(group => group.items.size > 1) { ";" } else { "," }
 
+  // In "section 2 and subsection (b)", the subsection would seem to be section 2's.
+  may_imply = groups.count(group => just_here(outline, place, group) is none) == 1
+
   var phrase = Phrase {}
   for at, group in groups {
     if at > 0 { phrase.add_words(separator(at, groups.size, mark)) }
-    write_items(edit phrase, outline, group)
-    write_containers(edit phrase, outline, group.container)
+    if just_here(outline, place, group) is some(part) {
+      write_this(edit phrase, outline, part, :single)
+    } else {
+      write_items(edit phrase, outline, group)
+      write_containers(edit phrase, outline, place, group, may_imply)
+    }
   }
 
   phrase
 }
 
-fn make_groups(outline: Outline, spans: [Span]) -> List<Group> {
+// Returns the group's part if it has just one, and that can be called "this section" or the like.
+// In a list or a range a part keeps its label, which is shorter than breaking the list around it.
+fn just_here(outline: Outline, place: Size?, group: Group) -> Size? {
+  part = named_part(group.latest)
+  if not group.is_plural() and is_here(outline, place, part) { part } else { none }
+}
+
+fn make_groups(outline: Outline, place: Size?, spans: [Span]) -> List<Group> {
   var groups = List<Group>()
   for span in spans {
-    citation = cite(outline, span.first)
+    citation = cite(outline, place, span.first)
     level = outline.parts[citation.labels[0]].level
-    end = cite(outline, span.last).labels
+    end = cite(outline, place, span.last).labels
 
     // The end of a range is known to be a sibling of its start, so in full it can't be misread.
     last: Labels? = if span.last == span.first {
@@ -69,8 +86,7 @@ fn separator(at: Int, count: Int, mark: Str) -> Text {
 
 fn write_items(edit phrase: Phrase, outline: Outline, group: Group) {
   level = outline.levels[group.level]
-  is_plural = group.items.size > 1 or group.items.any(item => item.last is not none)
-  phrase.add_words("{if is_plural { level.plural } else { level.name }} ")
+  phrase.add_words("{if group.is_plural() { level.plural } else { level.name }} ")
 
   for at, item in group.items {
     if at > 0 { phrase.add_words(separator(at, group.items.size, ",")) }
@@ -85,17 +101,45 @@ fn write_items(edit phrase: Phrase, outline: Outline, group: Group) {
 }
 
 // A container may need one of its own, as in "of article II of part 1".
-fn write_containers(edit phrase: Phrase, outline: Outline, innermost: Size?) {
-  var next = innermost
+fn write_containers(
+  edit phrase: Phrase,
+  outline: Outline,
+  place: Size?,
+  group: Group,
+  may_imply: Bool,
+) {
+  var next = group.container, level = group.level
   while next is some(container) {
-    citation = cite(outline, container)
-    phrase.add_words(" of {outline.level(citation.labels[0]).name} ")
+    if is_here(outline, place, container) {
+      if not (may_imply and implies_container(outline, level, container)) {
+        phrase.add_words(" of ")
+        write_this(edit phrase, outline, container, :container)
+      }
+
+      return
+    }
+
+    citation = cite(outline, place, container)
+    level = outline.parts[citation.labels[0]].level
+    phrase.add_words(" of {outline.levels[level].name} ")
     write_labels(edit phrase, outline, citation.labels, :container)
     next = citation.container
   }
 }
 
+// "Paragraph (2)" by itself is read as "of this subsection", the level just above. So a paragraph
+// that's directly in a section has to say so.
+fn implies_container(outline: Outline, level: Int, container: Size) -> Bool {
+  outline.has_own_name(level) and outline.parts[container].level == level - 1
+}
+
+fn write_this(edit phrase: Phrase, outline: Outline, part: Size, role: Role) {
+  phrase.add_label("this {outline.level(part).name}", Link { id: outline.parts[part].id, role })
+}
+
 fn write_labels(edit phrase: Phrase, outline: Outline, labels: Labels, role: Role) {
   text = labels.map(part => outline.printed_label(part)).join("")
-  phrase.add_label(text, Link { id: outline.parts[labels[labels.size - 1]].id, role })
+  phrase.add_label(text, Link { id: outline.parts[named_part(labels)].id, role })
 }
+
+fn named_part(labels: Labels) -> Size { labels[labels.size - 1] }
