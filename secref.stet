@@ -6,6 +6,7 @@ pub module
 import ./src/outline as outlines
 import ./src/phrase as phrases
 import ./src/selection
+import ./src/style as styles
 import ./src/wording
 
 pub type Level = outlines.Level
@@ -18,6 +19,10 @@ pub type Link = phrases.Link
 pub type Phrase = phrases.Phrase
 pub type Piece = phrases.Piece
 pub type Role = phrases.Role
+
+pub type RangeSize = styles.RangeSize
+pub type RangeWord = styles.RangeWord
+pub type Style = styles.Style
 
 // The levels of a United States statute, as in "section 3(a)(1)(A)(i)(I)".
 pub const statute_levels: List<Level> = [
@@ -43,11 +48,17 @@ pub PhraseError is Shown {
 // Writes a reference to the parts whose ids are `targets`, each with all that's inside it. They may
 // be in any order, and may overlap. `place` is the id of the part whose text the phrase will stand
 // in. Without one, the phrase reads the same from anywhere.
-pub fn phrase(outline: Outline, targets: [Text], place: Str? = none) -> Phrase fails PhraseError {
+pub fn phrase(
+  outline: Outline,
+  targets: [Text],
+  place: Str? = none,
+  style: Style = Style {},
+) -> Phrase fails PhraseError {
   if targets.is_empty() { fail :no_targets }
   parts = targets.map(id => find(outline, id))
   position = place.map(id => find(outline, id))
-  wording.write(outline, position, selection.select(outline, parts, 3))
+  spans = selection.select(outline, parts, style.shortest_range)
+  wording.write(outline, position, spans, style)
 }
 
 fn find(outline: Outline, id: Str) -> Size fails PhraseError {

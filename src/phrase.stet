@@ -1,5 +1,7 @@
 // A finished phrase, in pieces that a caller can turn into links.
 
+import unicode
+
 // Why a label is in the phrase.
 pub type Role =
   // It names one of the parts that are meant.
@@ -31,4 +33,11 @@ internal fn Phrase.add_words(edit self, words: Str) {
 
 internal fn Phrase.add_label(edit self, text: Str, take link: Link) {
   @pieces.push(Piece { text, link })
+}
+
+internal fn Phrase.capitalize(edit self) {
+  edit first = @pieces.first() else return
+  var rest = first.text[..]
+  initial = rest.next_char() else return
+  first.text = "{unicode.title_char(initial)}{rest}"
 }

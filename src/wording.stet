@@ -4,6 +4,7 @@ import ./citing { Labels, cite, is_here, shorten }
 import ./outline { Outline }
 import ./phrase { Link, Phrase, Role }
 import ./selection { Span }
+import ./style { Style }
 
 // The items that share a noun and a container, as in "sections 1 and 3 through 5 of article II".
 type Group {
@@ -20,26 +21,28 @@ fn Group.is_plural(self) -> Bool { @items.size > 1 or @items.any(item => item.la
 type Item { first: Labels, last: Labels? }
 
 // `place` is the part that the phrase will stand in.
-pub fn write(outline: Outline, place: Size?, spans: [Span]) -> Phrase {
+pub fn write(outline: Outline, place: Size?, spans: [Span], style: Style) -> Phrase {
   groups = make_groups(outline, place, spans)
 
   // Commas between groups would be lost among the commas and the "and" inside one.
   mark = if groups.any(group => group.items.size > 1) { ";" } else { "," }
 
   // In "section 2 and subsection (b)", the subsection would seem to be section 2's.
-  may_imply = groups.count(group => just_here(outline, place, group) is none) == 1
+  may_imply = not style.always_says_this
+    and groups.count(group => just_here(outline, place, group) is none) == 1
 
   var phrase = Phrase {}
   for at, group in groups {
-    if at > 0 { phrase.add_words(separator(at, groups.size, mark)) }
+    if at > 0 { phrase.add_words(separator(at, groups.size, mark, style)) }
     if just_here(outline, place, group) is some(part) {
       write_this(edit phrase, outline, part, :single)
     } else {
-      write_items(edit phrase, outline, group)
+      write_items(edit phrase, outline, group, style)
       write_containers(edit phrase, outline, place, group, may_imply)
     }
   }
 
+  if style.starts_sentence { phrase.capitalize() }
   phrase
 }
 
@@ -80,19 +83,23 @@ fn make_groups(outline: Outline, place: Size?, spans: [Span]) -> List<Group> {
 }
 
 // What comes before the entry at `at`, in a list of `count`.
-fn separator(at: Int, count: Int, mark: Str) -> Text {
-  if at < count - 1 { "{mark} " } else if count == 2 { " and " } else { "{mark} and " }
+fn separator(at: Int, count: Int, mark: Str, style: Style) -> Text {
+  if at < count - 1 { return "{mark} " }
+  if count > 2 and (style.has_serial_comma or mark == ";") { "{mark} and " } else { " and " }
 }
 
-fn write_items(edit phrase: Phrase, outline: Outline, group: Group) {
+fn write_items(edit phrase: Phrase, outline: Outline, group: Group, style: Style) {
   level = outline.levels[group.level]
   phrase.add_words("{if group.is_plural() { level.plural } else { level.name }} ")
 
   for at, item in group.items {
-    if at > 0 { phrase.add_words(separator(at, group.items.size, ",")) }
+    if at > 0 {
+      phrase.add_words(separator(at, group.items.size, ",", style))
+    }
+
     if item.last is some(last) {
       write_labels(edit phrase, outline, item.first, :range_start)
-      phrase.add_words(" through ")
+      phrase.add_words(" {style.range_word.name} ")
       write_labels(edit phrase, outline, last, :range_end)
     } else {
       write_labels(edit phrase, outline, item.first, :single)
