@@ -1,0 +1,144 @@
+// Writes phrases for made-up outlines, and checks what the reader makes of them.
+
+import random { Rng }
+import secref { Level, Numbering, Outline, Part, Style }
+import ./reader { Document, read_phrase }
+import ./samples { level }
+
+fn pick<T: Copy>(edit rng: Rng, choices: [T]) -> T { choices[rng.below(choices.size)] }
+
+fn is_accepted(document: Document) -> Bool {
+  _ = Outline.new(document.levels, document.parts) catch _ { return false }
+  true
+}
+
+// The labels are few and in no order, so that they often clash between levels. Whatever the package
+// accepts is kept, since it has to be able to cite all of that.
+fn make_document(edit rng: Rng) -> Document {
+  var document = Document { levels: [], parts: [] }
+  for name in ["part", "rule", "clause", "item", "point"][..2 + rng.below(4)] {
+    numbering = if rng.chance(0.4) {
+      Numbering.parenthesized
+    } else {
+      pick(edit rng, Numbering.all)
+    }
+
+    document.levels.push(level(if rng.chance(0.2) { "rule" } else { name }, numbering))
+    if not is_accepted(document) { _ = document.levels.pop() }
+  }
+
+  var depth = 0
+  for row in 0..rng.below(40) + 1 {
+    label = pick(edit rng, ["1", "2", "3", "3A", "1.1", "a", "b", "i", "v", "A", "B"])
+    document.parts.push(Part { id: "p{row}", level: depth, label, has_own_text: rng.chance(0.5) })
+    if not is_accepted(document) { _ = document.parts.pop() }
+
+    depth += pick(edit rng, [-2, -1, 0, 0, 0, 0, 1, 1, 1, 2])
+    depth = depth.clamp(0, document.levels.size - 1)
+  }
+
+  document
+}
+
+// The parts that are, or are inside, one of `parts`, and that say something themselves.
+fn content(document: Document, parts: [Int]) -> List<Int> {
+  document.all().filter(part => {
+    document.lineage(part).any(outer => parts.has(outer))
+      and (document.parts[part].has_own_text or document.children(part).is_empty())
+  })
+}
+
+// The parts whose content is all wanted, when their parent's isn't.
+fn largest_parts(document: Document, wanted: [Int]) -> List<Int> {
+  whole = document.all().filter(part => content(document, [part]).all(inner => wanted.has(inner)))
+  whole.filter(part => not (document.parent(part) is some(parent) and whole.has(parent)))
+}
+
+// The sizes of the runs of neighbors at one level, among `parts`.
+fn run_sizes(document: Document, parts: [Int]) -> List<Int> {
+  var sizes = List<Int>()
+  for at, part in parts {
+    before = document.children(document.parent(part)).filter(sibling => sibling < part).last()
+    if at > 0
+        and before == parts[at - 1]
+        and document.parts[parts[at - 1]].level == document.parts[part].level {
+      sizes[sizes.size - 1] += 1
+    } else {
+      sizes.push(1)
+    }
+  }
+
+  sizes
+}
+
+// Makes one request of a document, checks the phrase and returns its text.
+fn check_request(edit rng: Rng, document: Document) -> Text {
+  share = pick(edit rng, [0.05, 0.3, 0.7])
+  var targets: List<Int> = [rng.below(document.parts.size)]
+  for part in document.all() {
+    if rng.chance(if document.children(part).is_empty() { share } else { 0.05 }) {
+      targets.push(part)
+    }
+  }
+
+  rng.shuffle(edit targets)
+  place: Int? = if rng.chance(0.2) { none } else { rng.below(document.parts.size) }
+  style = Style {
+    range_word: if rng.chance(0.5) { :through } else { :to },
+    shortest_range: 2 + rng.below(3),
+    has_serial_comma: rng.chance(0.5),
+    always_says_this: rng.chance(0.2),
+  }
+
+  outline = Outline.new(document.levels, document.parts)
+  place_id: Str? = if place is some(part) { document.parts[part].id } else { none }
+  phrase = secref.phrase(outline, targets.map(part => document.parts[part].id), place_id, style)
+  reading = read_phrase(document, place, phrase.text())
+
+  // It covers exactly what was asked for, and each link goes where the reader went.
+  wanted = content(document, targets)
+  expect content(document, reading.parts) == wanted
+  expect phrase.pieces.filter_map(piece => piece.link) == reading.links
+
+  // It's collapsed, in order, and has a range for each long run and for nothing else.
+  expect reading.parts == largest_parts(document, wanted)
+  runs = run_sizes(document, reading.parts)
+  expect reading.links.count(link => link.role == :range_start)
+    == runs.count(size => size >= style.shortest_range)
+  expect reading.links.count(link => link.role == :single)
+    == runs.filter(size => size < style.shortest_range).sum()
+
+  phrase.text()
+}
+
+test "a phrase is read back as exactly what was asked for" (seed: Int) {
+  var rng = random.new(seed)
+  document = make_document(edit rng)
+  for _ in 0..4 { _ = check_request(edit rng, document) }
+}
+
+test "the made-up requests reach every kind of wording" {
+  var rng = random.new(1), phrases = List<Text>()
+  for _ in 0..100 {
+    document = make_document(edit rng)
+    for _ in 0..6 { phrases.push(check_request(edit rng, document)) }
+  }
+
+  for wording in [
+    " through ", ") to (", ") and (", ")(", " of this ", " of part ", " and this ", "; ",
+  ] {
+    expect phrases.count(phrase => phrase.contains(wording)) >= 5
+  }
+}
+
+test "the reader notices a label with two meanings, or none" {
+  rows = [(0, "3"), (1, "h"), (2, "i"), (2, "ii"), (1, "i")]
+  document = Document {
+    levels: secref.statute_levels,
+    parts: rows.map(((depth, label)) => Part { id: "{depth}{label}", level: depth, label }),
+  }
+
+  expect read_phrase(document, none, "sections 3(h)(ii) and 3(i)").parts == [3, 4]
+  expect read_phrase(document, none, "sections 3(h)(ii) and (i)") fails reader.Misread { .. }
+  expect read_phrase(document, none, "subsection (h)") fails reader.Misread { .. }
+}
