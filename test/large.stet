@@ -1,0 +1,49 @@
+// Cites a code of half a million parts, both all at once and a few parts at a time. Work that grew
+// with the square of the outline, or with the outline for each small phrase, would never finish.
+
+import secref { Outline, Part }
+
+const section_count = 20_000
+const letters: List<Text> = ["a", "b", "c", "d"]
+
+fn code() -> Outline {
+  var parts = List<Part>()
+  for section in 1..=section_count {
+    parts.push(Part { id: "{section}", level: 0, label: "{section}", has_own_text: false })
+    for letter in letters {
+      parts.push(Part { id: "{section}{letter}", level: 1, label: letter, has_own_text: false })
+      for number in 1..=5 {
+        parts.push(Part { id: "{section}{letter}{number}", level: 2, label: "{number}" })
+      }
+    }
+  }
+
+  Outline.new(secref.statute_levels, parts)
+}
+
+data WrongPhrase { start: Text }
+
+fn verify(is_right: Bool, text: Str) {
+  if not is_right { fail WrongPhrase { start: text.first_chars(200) } }
+}
+
+fn main() {
+  outline = code()
+  paragraphs = outline.parts.filter(part => part.level == 2).reversed()
+
+  whole = secref.phrase(outline, paragraphs.map(part => part.id)).text()
+  verify(whole == "sections 1 through {section_count}", whole)
+
+  even = paragraphs.filter(part => part.label is "2" | "4").map(part => part.id)
+  scattered = secref.phrase(outline, even)
+  verify(scattered.text().starts_with("sections 1(a)(2), (4), (b)(2), (4), "), scattered.text())
+  verify(scattered.pieces.count(piece => piece.link is not none) == even.size, scattered.text())
+
+  for section in 1..=section_count {
+    for letter in letters {
+      id = "{section}{letter}"
+      near = secref.phrase(outline, ["{id}1", "{id}2", "{id}3"], place: "{id}5").text()
+      verify(near == "paragraphs (1) through (3)", near)
+    }
+  }
+}
