@@ -65,13 +65,35 @@ pub type Outline {
   // Each part's parent and printed label.
   labels_in_use: Set<(Size?, Text)> = Set(),
 }
+  claim @ends.size == @parts.size
+  claim every part, end in @ends { is_end(@parts, part, end) }
+  claim every at, part in @parts { @positions.get(part.id) == at }
+  claim every id, at in @positions { at < @parts.size and @parts[at].id == id }
+
+// Whether the row `inner` is `outer` or is inside it, going by the caller's levels alone.
+pub spec fn is_within(parts: [Part], inner: Int, outer: Int) -> Bool {
+  0 <= outer <= inner < parts.size
+    and every row in outer + 1..=inner { parts[row].level > parts[outer].level }
+}
+
+// Whether `end` is the first row after `part` that isn't inside it.
+spec fn is_end(parts: [Part], part: Int, end: Int) -> Bool {
+  0 <= part < end <= parts.size
+    and (every row in part + 1..end { parts[row].level > parts[part].level })
+    and (end == parts.size or parts[end].level <= parts[part].level)
+}
 
 // Checks and indexes an outline, whose parts are in the order of the document.
 pub fn Outline.new(take levels: List<Level>, take parts: List<Part>) -> Outline fails OutlineError {
+  claim if succeeds { result.levels == old levels and result.parts == old parts }
+
   check_levels(levels)
 
   var positions = Map<Text, Size>()
   for at, part in parts {
+    invariant every row in 0..at { positions.get(parts[row].id) == row }
+    invariant every id, row in positions { row < at and parts[row].id == id }
+
     if not 0 <= part.level < levels.size { fail :unknown_level(part.id) }
     if positions.has(part.id) { fail :repeated_id(part.id) }
     if not is_label(part.label) { fail :bad_label(part.id) }
@@ -163,6 +185,8 @@ fn find_parents(parts: [Part]) -> List<Size?> {
 
 // A part is passed over once for each of its ancestors, so this isn't quadratic in the parts.
 fn find_ends(parts: [Part]) -> List<Size> {
+  claim result.size == parts.size and every part, end in result { is_end(parts, part, end) }
+
   var ends = List<Size>()
   for at, part in parts {
     var end = at + 1
@@ -174,7 +198,19 @@ fn find_ends(parts: [Part]) -> List<Size> {
 }
 
 // Returns the position in `parts` of the part that has this id.
-pub fn Outline.find(self, id: Str) -> Size? { @positions.get(id) }
+pub fn Outline.find(self, id: Str) -> Size? {
+  claim if result is some(at) {
+    at < @parts.size and @parts[at].id == id
+  } else {
+    @parts.all(part => part.id != id)
+  }
+
+  claim every at, part in @parts {
+    if part.id == id { result == at }
+  }
+
+  @positions.get(id)
+}
 
 internal fn Outline.parent(self, part: Size) -> Size? { @parents[part] }
 
@@ -184,6 +220,8 @@ internal fn Outline.end(self, part: Size) -> Size { @ends[part] }
 // Whether a part says anything that its children don't. One with no children always does, even if
 // it's only marked "Reserved", so that no range or parent can take it in unasked.
 internal fn Outline.is_content(self, part: Size) -> Bool {
+  claim result == (@parts[part].has_own_text or not is_within(@parts, part + 1, part))
+
   @parts[part].has_own_text or @end(part) == part + 1
 }
 
@@ -207,7 +245,11 @@ internal fn Outline.has_sibling_labeled(self, part: Size, label: Str) -> Bool {
 }
 
 // Whether `inner` is `outer` or is somewhere inside it.
-internal fn Outline.holds(self, outer: Size, inner: Size) -> Bool { outer <= inner < @end(outer) }
+internal fn Outline.holds(self, outer: Size, inner: Size) -> Bool {
+  claim result == is_within(@parts, inner, outer)
+
+  outer <= inner < @end(outer)
+}
 
 // Whether a level's name is enough to tell it from the others.
 internal fn Outline.has_own_name(self, level: Int) -> Bool {
