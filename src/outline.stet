@@ -76,6 +76,11 @@ pub spec fn is_within(parts: [Part], inner: Int, outer: Int) -> Bool {
     and every row in outer + 1..=inner { parts[row].level > parts[outer].level }
 }
 
+// Whether a row has text of its own or has no children.
+pub spec fn says_something(parts: [Part], row: Int) -> Bool {
+  0 <= row < parts.size and (parts[row].has_own_text or not is_within(parts, row + 1, row))
+}
+
 // Whether `end` is the first row after `part` that isn't inside it.
 spec fn is_end(parts: [Part], part: Int, end: Int) -> Bool {
   0 <= part < end <= parts.size
@@ -215,12 +220,17 @@ pub fn Outline.find(self, id: Str) -> Size? {
 internal fn Outline.parent(self, part: Size) -> Size? { @parents[part] }
 
 // The position just past the last of a part's descendants.
-internal fn Outline.end(self, part: Size) -> Size { @ends[part] }
+internal fn Outline.end(self, part: Size) -> Size {
+  claim part < result <= @parts.size
+  claim every row in 0..@parts.size { is_within(@parts, row, part) == (part <= row < result) }
+
+  @ends[part]
+}
 
 // Whether a part says anything that its children don't. One with no children always does, even if
 // it's only marked "Reserved", so that no range or parent can take it in unasked.
 internal fn Outline.is_content(self, part: Size) -> Bool {
-  claim result == (@parts[part].has_own_text or not is_within(@parts, part + 1, part))
+  claim result == says_something(@parts, part)
 
   @parts[part].has_own_text or @end(part) == part + 1
 }

@@ -1,22 +1,74 @@
 // Decides which parts a phrase names. Nothing here looks at a label, so the answer follows the
 // actual outline, whatever its numbering seems to say.
 
-import ./outline { Outline }
+import ./outline { Outline, Part, is_within, says_something }
 
 // The siblings from `first` through `last`, with all that's inside them. One part is a span too.
 pub data Span { first: Size, last: Size }
 
+// Whether a row is one of `named`, or is inside one.
+pub spec fn is_under(parts: [Part], named: [Size], row: Int) -> Bool {
+  any outer in named { is_within(parts, row, outer) }
+}
+
+// A reader takes a span to run from the start of its first part to the end of its last.
+pub spec fn Span.covers(self, parts: [Part], row: Int) -> Bool {
+  @first <= row <= @last or is_within(parts, row, @last)
+}
+
+pub spec fn is_covered(parts: [Part], spans: [Span], row: Int) -> Bool {
+  any span in spans { span.covers(parts, row) }
+}
+
+// Whether a span's ends are at one level, with no row between them that would start a new parent.
+pub spec fn Span.is_of_siblings(self, parts: [Part]) -> Bool {
+  @first <= @last < parts.size
+    and parts[@last].level == parts[@first].level
+    and every row in @first..=@last { parts[row].level >= parts[@first].level }
+}
+
 // Returns what a phrase has to name to cover the targets, in the order of the document. A run of at
 // least `shortest_range` siblings is one span.
 pub fn select(outline: Outline, targets: [Size], shortest_range: Int) -> List<Span> {
+  spec parts = outline.parts
+
+  // All that was asked for is covered, and nothing else that says anything.
+  claim every row in 0..parts.size {
+    if says_something(parts, row) {
+      is_covered(parts, result, row) == is_under(parts, targets, row)
+    }
+  }
+
+  claim every span in result { span.is_of_siblings(parts) }
+
   find_ranges(outline, collapse(outline, targets), shortest_range)
 }
 
 fn find_ranges(outline: Outline, parts: [Size], shortest_range: Int) -> List<Span> {
+  spec rows = outline.parts
+  proved require every part in parts { part < rows.size }
+  claim every row in 0..rows.size { is_covered(rows, result, row) == is_under(rows, parts, row) }
+  claim every span in result { span.is_of_siblings(rows) }
+
   var spans = List<Span>(), start = 0
   while start < parts.size {
+    invariant every row in 0..rows.size {
+      is_covered(rows, spans, row) == is_under(rows, parts[..start], row)
+    }
+
+    invariant every span in spans { span.is_of_siblings(rows) }
+
     var end = start + 1
-    while end < parts.size and is_next_sibling(outline, parts[end - 1], parts[end]) { end += 1 }
+    while end < parts.size and is_next_sibling(outline, parts[end - 1], parts[end]) {
+      spec run = Span { first: parts[start], last: parts[end - 1] }
+
+      invariant run.is_of_siblings(rows)
+      invariant every row in 0..rows.size {
+        run.covers(rows, row) == is_under(rows, parts[start..end], row)
+      }
+
+      end += 1
+    }
 
     if end - start >= shortest_range {
       spans.push(Span { first: parts[start], last: parts[end - 1] })
@@ -37,10 +89,31 @@ fn is_next_sibling(outline: Outline, part: Size, next: Size) -> Bool {
 
 // Returns the fewest parts that hold exactly the targets' content, in the order of the document.
 fn collapse(outline: Outline, targets: [Size]) -> List<Size> {
+  spec rows = outline.parts
+  claim every part in result { part < rows.size }
+  claim every row in 0..rows.size {
+    if says_something(rows, row) { is_under(rows, result, row) == is_under(rows, targets, row) }
+  }
+
   var parts = List<Size>()
-  for stretch in find_stretches(outline, targets) {
+  stretches = find_stretches(outline, targets)
+  for index, stretch in stretches {
+    invariant every part in parts { part < rows.size }
+    invariant every row in 0..rows.size {
+      if says_something(rows, row) { is_under(rows, parts, row) == is_in(stretches[..index], row) }
+    }
+
     var at = stretch.start
     while at < stretch.end {
+      invariant stretch.start <= at <= stretch.end
+      invariant every part in parts { part < rows.size }
+      invariant every row in 0..rows.size {
+        if says_something(rows, row) {
+          is_under(rows, parts, row)
+            == (is_in(stretches[..index], row) or stretch.start <= row < at)
+        }
+      }
+
       if outline.end(at) <= stretch.end {
         parts.push(at)
         at = outline.end(at)
@@ -57,13 +130,43 @@ fn collapse(outline: Outline, targets: [Size]) -> List<Size> {
 // Consecutive rows of the outline, all of whose content was asked for.
 type Stretch { start: Size, end: Size }
 
+spec fn is_in(stretches: [Stretch], row: Int) -> Bool {
+  any stretch in stretches { stretch.start <= row < stretch.end }
+}
+
+// Whether each part in a stretch that says something ends within it.
+spec fn Stretch.is_closed(self, rows: [Part]) -> Bool {
+  @start < @end <= rows.size and every row in @start..@end {
+    if says_something(rows, row) { not is_within(rows, @end, row) }
+  }
+}
+
 // A stretch takes in the bare headings above a target. They add no content, and so they join up
 // targets that have nothing else between them.
 fn find_stretches(outline: Outline, targets: [Size]) -> List<Stretch> {
+  spec rows = outline.parts
+  claim every stretch in result { stretch.is_closed(rows) }
+  claim every row in 0..rows.size {
+    if says_something(rows, row) { is_in(result, row) == is_under(rows, targets, row) }
+  }
+
   var stretches = List<Stretch>()
-  for target in targets.sorted() {
+  in_order = targets.sorted()
+  for index, target in in_order {
+    invariant every stretch in stretches { stretch.is_closed(rows) }
+    invariant every stretch in stretches { index > 0 and stretch.start <= in_order[index - 1] }
+    invariant every row in 0..rows.size {
+      if says_something(rows, row) {
+        is_in(stretches, row) == is_under(rows, in_order[..index], row)
+      }
+    }
+
     var start = target
-    while start > 0 and not outline.is_content(start - 1) { start -= 1 }
+    while start > 0 and not outline.is_content(start - 1) {
+      invariant start <= target and every row in start..target { not says_something(rows, row) }
+
+      start -= 1
+    }
 
     end = outline.end(target)
     if edit stretches.last() is some(last) and start <= last.end {
