@@ -54,6 +54,10 @@ pub fn phrase(
   place: Str? = none,
   style: Style = Style {},
 ) -> Phrase fails PhraseError {
+  spec are_known =
+    targets.all(id => has_id(outline, id)) and (if place is some(id) { has_id(outline, id) })
+  claim succeeds == (not targets.is_empty() and are_known)
+
   if targets.is_empty() { fail :no_targets }
   parts = targets.map(id => find(outline, id))
   position = place.map(id => find(outline, id))
@@ -63,4 +67,8 @@ pub fn phrase(
 
 fn find(outline: Outline, id: Str) -> Size fails PhraseError {
   outline.find(id) else fail :unknown_part(id)
+}
+
+spec fn has_id(outline: Outline, id: Str) -> Bool {
+  any part in outline.parts { part.id == id }
 }
