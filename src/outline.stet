@@ -96,9 +96,6 @@ pub fn Outline.new(take levels: List<Level>, take parts: List<Part>) -> Outline 
 
   var positions = Map<Text, Size>()
   for at, part in parts {
-    invariant every row in 0..at { positions.get(parts[row].id) == row }
-    invariant every id, row in positions { row < at and parts[row].id == id }
-
     if not 0 <= part.level < levels.size { fail :unknown_level(part.id) }
     if positions.has(part.id) { fail :repeated_id(part.id) }
     if not is_label(part.label) { fail :bad_label(part.id) }

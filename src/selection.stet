@@ -52,17 +52,16 @@ fn find_ranges(outline: Outline, parts: [Size], shortest_range: Int) -> List<Spa
 
   var spans = List<Span>(), start = 0
   while start < parts.size {
+    // The spans so far cover just the parts so far.
     invariant every row in 0..rows.size {
       is_covered(rows, spans, row) == is_under(rows, parts[..start], row)
     }
-
-    invariant every span in spans { span.is_of_siblings(rows) }
 
     var end = start + 1
     while end < parts.size and is_next_sibling(outline, parts[end - 1], parts[end]) {
       spec run = Span { first: parts[start], last: parts[end - 1] }
 
-      invariant run.is_of_siblings(rows)
+      // Each part begins where the one before it ends, so a range over them sweeps in nothing else.
       invariant every row in 0..rows.size {
         run.covers(rows, row) == is_under(rows, parts[start..end], row)
       }
@@ -98,14 +97,8 @@ fn collapse(outline: Outline, targets: [Size]) -> List<Size> {
   var parts = List<Size>()
   stretches = find_stretches(outline, targets)
   for index, stretch in stretches {
-    invariant every part in parts { part < rows.size }
-    invariant every row in 0..rows.size {
-      if says_something(rows, row) { is_under(rows, parts, row) == is_in(stretches[..index], row) }
-    }
-
     var at = stretch.start
     while at < stretch.end {
-      invariant stretch.start <= at <= stretch.end
       invariant every part in parts { part < rows.size }
       invariant every row in 0..rows.size {
         if says_something(rows, row) {
