@@ -16,3 +16,25 @@
 6. The phrase is compact: complete groups are collapsed, runs are ranges, and nothing is named twice.
 7. An outline in which two parts would be cited alike, or a request for a part that isn't there, is
    refused, and never guessed at.
+
+## Other rules that a user would notice
+- Parts are named in the order of the document. Neighbors share a noun, which is plural for two or
+  more parts, as in "sections 3(a) and (c)".
+- Order comes from the rows, and never from the labels. With no sections 3 and 4, the sections 1, 2
+  and 5 are "1 through 5".
+- A range joins siblings of one level, so it stops at the end of an article, even if the sections'
+  numbering goes on.
+- A part with no children is always content, even if it's marked as having no text ("Reserved").
+- A heading with one child is named in place of that child.
+- Only a label in parentheses is printed without its prefix. It keeps more of the prefix if another
+  part could be meant, or if it looks like a deeper label of the part before it: "3(u)(1)(A)(iv) and
+  3(v)". If no prefix is enough, the noun is repeated.
+- "Of this section" is left off only if the phrase has no other noun with labels, and the level is the
+  one just below the section's.
+- The reader's own part is "this section" when it stands alone, and keeps its label in a list or a range.
+- A name that two levels share is never used with "this", and never implies a container. Only a dotted
+  or parenthesized level may repeat an earlier level's name, in any case of letters.
+- Three or more nouns are set apart by commas, or by semicolons if any of them has a list.
+- A label can't be blank, have space at either end, or hold a control character, a parenthesis, a comma
+  or a semicolon. One of several words can't include "and", "of", "this", "through" or "to".
+- A part has to have a parent, unless its level is the first or is numbered continuously.
