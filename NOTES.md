@@ -29,12 +29,12 @@
 - Only a label in parentheses is printed without its prefix. It keeps more of the prefix if another
   part could be meant, or if it looks like a deeper label of the part before it: "3(u)(1)(A)(iv) and
   3(v)". If no prefix is enough, the noun is repeated.
-- "Of this section" is left off only if the phrase has no other noun with labels, and the level is the
-  one just below the section's.
+- "Of this section" is left off only if the phrase has just one list of labels, and what's said to be in
+  the section is of the level just below it.
 - The reader's own part is "this section" when it stands alone, and keeps its label in a list or a range.
 - A name that two levels share is never used with "this", and never implies a container. Only a dotted
   or parenthesized level may repeat an earlier level's name, in any case of letters.
-- Three or more nouns are set apart by commas, or by semicolons if any of them has a list.
+- Three or more groups, each with its noun, are set apart by commas, or by semicolons if any is a list.
 - A label can't be blank, have space at either end, or hold a control character, a parenthesis, a comma
   or a semicolon. One of several words can't include "and", "of", "this", "through" or "to".
 - A part has to have a parent, unless its level is the first or is numbered continuously.

@@ -88,10 +88,11 @@ Proved, for every outline and request, of the calls that return:
 - An id finds the part that has it, and a request is refused exactly when it has no targets or has an
   unknown id.
 
-Putting that choice into words is only tested: the nouns, the dropped prefixes, the relative wording
-and the links. So are the phrase's compactness and the refusal of ambiguous outlines. Besides worked
-examples, the tests write phrases for generated outlines, and have a separate reader parse the text
-from the stated place. It has to find just one meaning for each label, the same one as the link.
+Passing the parts that were found on to that choice is only tested, and so is putting the choice into
+words: the nouns, the dropped prefixes, the relative wording and the links. So are the phrase's
+compactness and the refusal of ambiguous outlines. Besides worked examples, the tests write phrases for
+generated outlines, and have a separate reader parse the text from the stated place. It has to find
+exactly the targets' content, and just one meaning for each label, the same one as the link.
 
 Indexes into the outline are checked at run time. An outline of 500,000 parts is tested too, and a
 phrase's cost grows with its targets and their depth, and not with the size of the outline.
