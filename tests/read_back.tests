@@ -93,7 +93,7 @@ fn check_request(edit rng: Rng, document: Document) -> Text {
   outline = Outline.new(document.levels, document.parts)
   place_id: Str? = if place is some(part) { document.parts[part].id } else { none }
   phrase = secref.phrase(outline, targets.map(part => document.parts[part].id), place_id, style)
-  reading = read_phrase(document, place, phrase.text())
+  reading = read_phrase(document, place, phrase.text(), style)
 
   // It covers exactly what was asked for, and each link goes where the reader went.
   wanted = content(document, targets)

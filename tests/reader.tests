@@ -2,7 +2,8 @@
 // code with the package. It looks for every part that a label could mean, and fails unless there's
 // exactly one.
 
-import secref { Level, Link, Part, Role }
+import secref { Level, Link, Part, Role, Style }
+import ./grammar { Group, Mention, Vocabulary }
 
 pub data Document { levels: List<Level>, parts: List<Part> }
 
@@ -29,24 +30,43 @@ fn Document.is_called(self, part: Int, noun: Str) -> Bool {
   @level(part).name == noun or @level(part).plural == noun
 }
 
+fn Document.is_attached(self, part: Int) -> Bool {
+  @level(part).numbering is :dotted | :parenthesized and @parent(part) is not none
+}
+
+fn Document.printed(self, part: Int) -> Text {
+  label = @parts[part].label
+  match @level(part).numbering {
+    :parenthesized => "({label})"
+    :dotted if @parent(part) is not none => ".{label}"
+    else => label
+  }
+}
+
+// A part's label may be printed after any number of those that it's attached to.
+fn Document.vocabulary(self) -> Vocabulary {
+  var labels = Set<Text>()
+  for part in @all() {
+    var text = ""
+    for outer in @lineage(part) {
+      text = @printed(outer) + text
+      labels.add(text)
+      if not @is_attached(outer) { break }
+    }
+  }
+
+  Vocabulary { levels: @levels, labels }
+}
+
 // The parts that `text` leads to, if it begins with the label of one of `heads`.
 fn Document.follow(self, heads: [Int], text: Str) -> List<Int> {
   var found = List<Int>()
   for head in heads {
-    label = @parts[head].label
-    printed = match @level(head).numbering {
-      :parenthesized => "({label})"
-      :dotted if @parent(head) is not none => ".{label}"
-      else => label
-    }
-
-    rest = text.strip_prefix(printed) else continue
+    rest = text.strip_prefix(@printed(head)) else continue
     if rest.is_empty() {
       found.push(head)
     } else {
-      attached =
-        @children(head).filter(child => @level(child).numbering is :dotted | :parenthesized)
-      found.append(@follow(attached, rest))
+      found.append(@follow(@children(head).filter(child => @is_attached(child)), rest))
     }
   }
 
@@ -64,26 +84,16 @@ fn only(meanings: [Int], word: Str) -> Int {
 // label was taken to mean.
 pub data Reading { parts: List<Int> = [], links: List<Link> = [] }
 
-type Reader { document: read Document, place: Int?, words: List<Text> }
+type Reader { document: read Document, place: Int? }
 
-pub fn read_phrase(document: Document, place: Int?, text: Str) -> Reading {
-  words = text
-    .replace(",", "")
-    .replace(";", "")
-    .words()
-    .filter(word => word != "and")
-    .map(word => "{word}")
-  var reader = Reader { document, place, words }, reading = Reading {}
-  while not reader.words.is_empty() { reader.read_group(edit reading) }
+pub fn read_phrase(document: Document, place: Int?, text: Str, style: Style = Style {}) -> Reading {
+  reader = Reader { document, place }
+  var reading = Reading {}
+  for group in grammar.parse(document.vocabulary(), text, style) {
+    reader.read_group(group, edit reading)
+  }
+
   reading
-}
-
-fn Reader.next(edit self) -> Text { @words.remove(0) }
-
-fn Reader.eat(edit self, word: Str) -> Bool {
-  is_next = @words.first() is some(first) and first == word
-  if is_next { _ = @next() }
-  is_next
 }
 
 fn Reader.link(self, part: Int, role: Role) -> Link { Link { id: @document.parts[part].id, role } }
@@ -92,40 +102,25 @@ fn Reader.around(self) -> List<Int> {
   if @place is some(place) { @document.lineage(place) } else { [] }
 }
 
-fn Reader.read_this(edit self) -> Int {
-  noun = @next()
+fn Reader.read_this(self, noun: Str) -> Int {
   only(@around().filter(part => @document.level(part).name == noun), "this {noun}")
 }
 
-fn Reader.is_label_next(self) -> Bool {
-  word = @words.first() else return false
-  word != "of"
-    and word != "this"
-    and not @document.levels.any(level => level.name == word or level.plural == word)
-}
-
-fn Reader.read_group(edit self, edit reading: Reading) {
-  if @eat("this") {
-    part = @read_this()
+fn Reader.read_group(self, group: Group, edit reading: Reading) {
+  mention = group.mentions[0]
+  if mention.items.is_empty() {
+    part = @read_this(mention.noun)
     reading.parts.push(part)
     reading.links.push(@link(part, :single))
     return
   }
 
-  noun = @next()
-  var items = List<(Text, Text?)>()
-  while @is_label_next() {
-    first = @next()
-    last: Text? = if @eat("through") or @eat("to") { @next() } else { none }
-    items.push((first, last))
-  }
-
   var containers = List<Link>(), previous: Int? = none
-  heads = @read_heads(noun, edit containers)
-  for (first_text, last_text) in items {
-    first = only(@meanings(heads, previous, first_text), first_text)
+  heads = @read_heads(group.mentions, edit containers)
+  for item in mention.items {
+    first = only(@meanings(heads, previous, item.first), item.first)
     previous = first
-    if last_text is some(text) {
+    if item.last is some(text) {
       later = @document.children(@document.parent(first)).filter(part => part >= first)
       last = only(@meanings(heads, first, text).filter(part => later.has(part)), text)
       previous = last
@@ -140,21 +135,20 @@ fn Reader.read_group(edit self, edit reading: Reading) {
   reading.links.append(containers)
 }
 
-// Reads any "of article II", and returns the parts whose labels could come straight after `noun`.
-fn Reader.read_heads(edit self, noun: Str, edit containers: List<Link>) -> List<Int> {
-  if not @eat("of") {
+// Reads any "of article II", and returns the parts whose labels could come straight after the first
+// noun.
+fn Reader.read_heads(self, mentions: [Mention], edit containers: List<Link>) -> List<Int> {
+  noun = mentions[0].noun
+  if mentions.size == 1 {
     return @document.all()
       .filter(part => @document.is_called(part, noun) and @needs_no_container(part))
   }
 
   var outer = List<Link>()
-  container = if @eat("this") {
-    @read_this()
+  container = if mentions[1].items.first() is some(item) {
+    only(@document.follow(@read_heads(mentions[1..], edit outer), item.first), item.first)
   } else {
-    container_noun = @next()
-    text = @next()
-    heads = @read_heads(container_noun, edit outer)
-    only(@document.follow(heads, text), text)
+    @read_this(mentions[1].noun)
   }
 
   containers.push(@link(container, :container))
