@@ -35,6 +35,9 @@
 - A name that two levels share is never used with "this", and never implies a container. Only a dotted
   or parenthesized level may repeat an earlier level's name, in any case of letters.
 - Three or more groups, each with its noun, are set apart by commas, or by semicolons if any is a list.
+- Even two groups are set apart by a semicolon if an "of" in one could be taken to reach the other:
+  "section 1 of article I; and article II". That goes by the levels, so it's the same whether or not
+  article II has a section 1.
 - A label can't be blank, have space at either end, or hold a control character, a parenthesis, a comma
   or a semicolon. One of several words can't include "and", "of", "this", "through" or "to".
 - A part has to have a parent, unless its level is the first or is numbered continuously.

@@ -262,3 +262,15 @@ internal fn Outline.holds(self, outer: Size, inner: Size) -> Bool {
 internal fn Outline.has_own_name(self, level: Int) -> Bool {
   @levels.count(other => share_a_name(@levels[level], other)) == 1
 }
+
+// The deepest level that goes by the name of `level`, or of a level above it.
+internal fn Outline.deepest_namesake(self, level: Int) -> Int {
+  outer = @levels[..=level]
+  @levels.find_last_where(other => outer.any(named => share_a_name(named, other))) else level
+}
+
+// Whether a part of the first level is cited just as an inner one could be, as "rule (1)" is if
+// rules have rules inside them.
+internal fn Outline.top_looks_inner(self) -> Bool {
+  @levels[0].numbering == :parenthesized and not @has_own_name(0)
+}

@@ -24,8 +24,9 @@ type Item { first: Labels, last: Labels? }
 pub fn write(outline: Outline, place: Size?, spans: [Span], style: Style) -> Phrase {
   groups = make_groups(outline, place, spans)
 
-  // Commas between groups would be lost among the commas and the "and" inside one.
-  mark = if groups.any(group => group.items.size > 1) { ";" } else { "," }
+  // Commas between three groups would be lost among the commas and the "and" inside one.
+  has_semicolons = (groups.size > 2 and groups.any(group => group.items.size > 1))
+    or could_regroup(outline, place, groups)
 
   // In "section 2 and subsection (b)", the subsection would seem to be section 2's.
   may_imply = not style.always_says_this
@@ -33,7 +34,10 @@ pub fn write(outline: Outline, place: Size?, spans: [Span], style: Style) -> Phr
 
   var phrase = Phrase {}
   for at, group in groups {
-    if at > 0 { phrase.add_words(separator(at, groups.size, mark, style)) }
+    if at > 0 {
+      phrase.add_words(separator(at, groups.size, has_semicolons, style))
+    }
+
     if just_here(outline, place, group) is some(part) {
       write_this(edit phrase, outline, part, :single)
     } else {
@@ -51,6 +55,33 @@ pub fn write(outline: Outline, place: Size?, spans: [Span], style: Style) -> Phr
 fn just_here(outline: Outline, place: Size?, group: Group) -> Size? {
   part = named_part(group.latest)
   if not group.is_plural() and is_here(outline, place, part) { part } else { none }
+}
+
+// Whether an "of" in one group could be taken to reach another, if no semicolon stood between them.
+// This goes by levels and not by labels, since a reader can't tell which parts there are.
+fn could_regroup(outline: Outline, place: Size?, groups: [Group]) -> Bool {
+  var follows_labels = false
+  for at, group in groups {
+    if just_here(outline, place, group) is not none { continue }
+    if group.container is not none {
+      // "Section 1 of article I and article II" could be section 1 of each.
+      if groups.get(at + 1) is some(next) and could_hold(outline, next, group) { return true }
+
+      // In "rule (1) and item (a) of this part", the rule could be one that's inside the part.
+      if follows_labels and outline.top_looks_inner() { return true }
+    }
+
+    follows_labels = true
+  }
+
+  false
+}
+
+// Whether one of `outer`'s parts could hold something that's called by a noun of `inner`'s, or of
+// its containers.
+fn could_hold(outline: Outline, outer: Group, inner: Group) -> Bool {
+  deepest = outline.deepest_namesake(inner.level)
+  outer.items.any(item => outline.parts[named_part(item.first)].level < deepest)
 }
 
 fn make_groups(outline: Outline, place: Size?, spans: [Span]) -> List<Group> {
@@ -83,9 +114,13 @@ fn make_groups(outline: Outline, place: Size?, spans: [Span]) -> List<Group> {
 }
 
 // What comes before the entry at `at`, in a list of `count`.
-fn separator(at: Int, count: Int, mark: Str, style: Style) -> Text {
-  if at < count - 1 { return "{mark} " }
-  if count > 2 and (style.has_serial_comma or mark == ";") { "{mark} and " } else { " and " }
+fn separator(at: Int, count: Int, has_semicolons: Bool, style: Style) -> Str {
+  is_last = at == count - 1
+  if has_semicolons {
+    return if is_last { "; and " } else { "; " }
+  }
+
+  if not is_last { ", " } else if count > 2 and style.has_serial_comma { ", and " } else { " and " }
 }
 
 fn write_items(edit phrase: Phrase, outline: Outline, group: Group, style: Style) {
@@ -94,7 +129,7 @@ fn write_items(edit phrase: Phrase, outline: Outline, group: Group, style: Style
 
   for at, item in group.items {
     if at > 0 {
-      phrase.add_words(separator(at, group.items.size, ",", style))
+      phrase.add_words(separator(at, group.items.size, has_semicolons: false, style: style))
     }
 
     if item.last is some(last) {

@@ -108,7 +108,7 @@ fn is_punctuated(terms: [Term], groups: [Group], style: Style) -> Bool {
   between_groups = groups[1..].map(group => group.joint)
   may_use_commas = groups.size <= 2 or groups.all(group => group.mentions[0].items.size <= 1)
   are_groups_listed = (may_use_commas and is_comma_list(between_groups, style))
-    or (groups.size > 2 and is_list(between_groups, "; ", "; and "))
+    or is_list(between_groups, "; ", "; and ")
 
   are_groups_listed and terms.split_where(term => term.noun is not none).all(labels => {
     is_comma_list(labels.map(term => term.joint).filter(joint => not is_range_word(joint)), style)

@@ -3,7 +3,7 @@
 import random { Rng }
 import secref { Level, Numbering, Outline, Part, Style }
 import ./reader { Document, read_phrase }
-import ./samples { level }
+import ./samples { charter, level, nested_rules }
 
 fn pick<T: Copy>(edit rng: Rng, choices: [T]) -> T { choices[rng.below(choices.size)] }
 
@@ -141,4 +141,32 @@ test "the reader notices a label with two meanings, or none" {
   expect read_phrase(document, none, "sections 3(h)(ii) and 3(i)").parts == [3, 4]
   expect read_phrase(document, none, "sections 3(h)(ii) and (i)") fails reader.Misread { .. }
   expect read_phrase(document, none, "subsection (h)") fails reader.Misread { .. }
+}
+
+test "the reader notices a phrase that groups in two ways" {
+  outline = charter()
+  document = Document { levels: outline.levels, parts: outline.parts }
+  place = outline.find("A")
+  (before, after) = each(
+    ("section 1 of article I of this title", "article II of this title"),
+    ("section 1 of article I of title A", "title B"),
+  )
+
+  expect read_phrase(document, place, "{before}; and {after}").parts.size == 2
+  expect read_phrase(document, place, "{before} and {after}") fails reader.Misgrouped { .. }
+}
+
+test "the reader notices a container that could reach back" {
+  outline = nested_rules()
+  document = Document { levels: outline.levels, parts: outline.parts }
+  expect read_phrase(
+    document,
+    outline.find("2/A"),
+    "rule (1); and item (b) of this part",
+  ).parts.size == 2
+  expect read_phrase(
+    document,
+    outline.find("2/A"),
+    "rule (1) and item (b) of this part",
+  ) fails reader.Misgrouped { .. }
 }

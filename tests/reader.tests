@@ -1,6 +1,6 @@
 // Reads a phrase as a careful person would, from its text and the caller's rows alone. It shares no
-// code with the package. It looks for every part that a label could mean, and fails unless there's
-// exactly one.
+// code with the package. It looks for every part that a label could mean, however the phrase is
+// grouped, and fails unless there's exactly one.
 
 import secref { Level, Link, Part, Role, Style }
 import ./grammar { Group, Mention, Vocabulary }
@@ -84,16 +84,58 @@ fn only(meanings: [Int], word: Str) -> Int {
 // label was taken to mean.
 pub data Reading { parts: List<Int> = [], links: List<Link> = [] }
 
+// The citation that begins with `noun` and `label` could also be taken for the part `rival`.
+pub data Misgrouped { noun: Text, label: Text, rival: Int }
+
+// `named` has the parts that a group names, and `containers` has those that follow its "of".
+data Meaning { named: List<Int>, containers: List<Int> = [] }
+
 type Reader { document: read Document, place: Int? }
 
 pub fn read_phrase(document: Document, place: Int?, text: Str, style: Style = Style {}) -> Reading {
   reader = Reader { document, place }
+  groups = grammar.parse(document.vocabulary(), text, style)
   var reading = Reading {}
-  for group in grammar.parse(document.vocabulary(), text, style) {
-    reader.read_group(group, edit reading)
+  meanings = groups.map(group => reader.read_group(group, edit reading))
+
+  // Only a semicolon keeps an "of" from reaching other groups.
+  for earlier in 0..groups.size {
+    for later in earlier + 1..groups.size {
+      if groups[later].joint.starts_with(";") { break }
+      if later == earlier + 1 { reader.check_forward(groups[earlier], meanings[later]) }
+      reader.check_backward(groups[earlier], meanings[earlier], meanings[later])
+    }
   }
 
   reading
+}
+
+// In "section 1 of article I and article II", there may be a section 1 of article II as well.
+fn Reader.check_forward(self, group: Group, next: Meaning) {
+  for mention in group.mentions[..group.mentions.size - 1] {
+    @check_no_rival(mention, next.named, [])
+  }
+}
+
+// In "rule (1) and item (a) of this part", the rule may be one of this part's.
+fn Reader.check_backward(self, group: Group, meaning: Meaning, later: Meaning) {
+  meant = meaning.named + meaning.containers
+  @check_no_rival(group.mentions[group.mentions.size - 1], later.containers, meant)
+}
+
+// Looks for what a mention could mean at any depth in `containers`, other than what's `meant`.
+fn Reader.check_no_rival(self, mention: Mention, containers: [Int], meant: [Int]) {
+  item = mention.items.first() else return
+  heads = @document.all().filter(part => {
+    @document.is_called(part, mention.noun)
+      and @document.lineage(part)[1..].any(outer => containers.has(outer))
+  })
+
+  for rival in @document.follow(heads, item.first) {
+    if not meant.has(rival) {
+      fail Misgrouped { noun: mention.noun, label: item.first, rival }
+    }
+  }
 }
 
 fn Reader.link(self, part: Int, role: Role) -> Link { Link { id: @document.parts[part].id, role } }
@@ -106,16 +148,16 @@ fn Reader.read_this(self, noun: Str) -> Int {
   only(@around().filter(part => @document.level(part).name == noun), "this {noun}")
 }
 
-fn Reader.read_group(self, group: Group, edit reading: Reading) {
+fn Reader.read_group(self, group: Group, edit reading: Reading) -> Meaning {
   mention = group.mentions[0]
   if mention.items.is_empty() {
     part = @read_this(mention.noun)
     reading.parts.push(part)
     reading.links.push(@link(part, :single))
-    return
+    return Meaning { named: [part] }
   }
 
-  var containers = List<Link>(), previous: Int? = none
+  var named = List<Int>(), containers = List<Int>(), previous: Int? = none
   heads = @read_heads(group.mentions, edit containers)
   for item in mention.items {
     first = only(@meanings(heads, previous, item.first), item.first)
@@ -124,34 +166,36 @@ fn Reader.read_group(self, group: Group, edit reading: Reading) {
       later = @document.children(@document.parent(first)).filter(part => part >= first)
       last = only(@meanings(heads, first, text).filter(part => later.has(part)), text)
       previous = last
-      reading.parts.append(later.filter(part => part <= last))
+      named.append(later.filter(part => part <= last))
       reading.links.extend([@link(first, :range_start), @link(last, :range_end)])
     } else {
-      reading.parts.push(first)
+      named.push(first)
       reading.links.push(@link(first, :single))
     }
   }
 
-  reading.links.append(containers)
+  reading.parts.extend(named)
+  reading.links.append(containers.map(container => @link(container, :container)))
+  Meaning { named, containers }
 }
 
 // Reads any "of article II", and returns the parts whose labels could come straight after the first
 // noun.
-fn Reader.read_heads(self, mentions: [Mention], edit containers: List<Link>) -> List<Int> {
+fn Reader.read_heads(self, mentions: [Mention], edit containers: List<Int>) -> List<Int> {
   noun = mentions[0].noun
   if mentions.size == 1 {
     return @document.all()
       .filter(part => @document.is_called(part, noun) and @needs_no_container(part))
   }
 
-  var outer = List<Link>()
+  var outer = List<Int>()
   container = if mentions[1].items.first() is some(item) {
     only(@document.follow(@read_heads(mentions[1..], edit outer), item.first), item.first)
   } else {
     @read_this(mentions[1].noun)
   }
 
-  containers.push(@link(container, :container))
+  containers.push(container)
   containers.append(outer)
   @document.children(container).filter(part => @document.is_called(part, noun))
 }

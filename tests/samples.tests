@@ -55,4 +55,11 @@ pub fn standard() -> Outline {
   sketch(levels, "4 4/1 4/1/a 4/1/b 4/2 4/3 4/4 5 5/1")
 }
 
+// "Rule (1)" could be at its first level or its last.
+pub fn nested_rules() -> Outline {
+  rule = level("rule", :parenthesized)
+  levels = [rule, level("part", :restarting), level("item", :parenthesized), rule]
+  sketch(levels, "1 2 2/A 2/A/a 2/A/a/1 2/A/b")
+}
+
 pub fn ids(words: Str) -> List<Text> { words.words().map(word => word) }

@@ -8,7 +8,8 @@ fn say(targets: Str, style: Style) -> Text {
 test "a British style" {
   style = Style { range_word: :to, has_serial_comma: false }
   expect say("1 3A 5 6 7", style) == "sections 1, 3A and 5 to 7"
-  expect say("1 3/a 5", style) == "section 1, subsection (a) of this section and section 5"
+  expect say("1 3/d 5", style) == "section 1, this subsection and section 5"
+  expect say("1 3/a 5", style) == "section 1; subsection (a) of this section; and section 5"
 }
 
 test "semicolons between groups don't depend on the serial comma" {

@@ -49,7 +49,7 @@ test "each label is tied to its part" {
     Piece { text: "I", link: Link { id: "A/I", role: :container } },
     Piece { text: " of title " },
     Piece { text: "A", link: Link { id: "A", role: :container } },
-    Piece { text: " and title " },
+    Piece { text: "; and title " },
     Piece { text: "B", link: Link { id: "B", role: :single } },
   ]
 }

@@ -1,0 +1,50 @@
+// An "of" in one group mustn't seem to reach another.
+
+import secref { Outline }
+import ./samples { charter, ids, level, nested_rules, sketch, statute }
+
+fn say(outline: Outline, targets: Str, place: Str? = none) -> Text {
+  secref.phrase(outline, ids(targets), place).text()
+}
+
+fn bylaws(parts: Str) -> Outline {
+  sketch([level("article", :continuous), level("section", :restarting)], parts)
+}
+
+test "a whole article can't be taken for a second container, whatever is in it" {
+  outline = bylaws("I I/1 I/2 II {each("II/1 II/2", "")} III")
+  expect say(outline, "I/1 II") == "section 1 of article I; and article II"
+  expect say(outline, "I/1 I/2 II") == "sections 1 and 2 of article I; and article II"
+  expect say(outline, "I/1 II III") == "section 1 of article I; and articles II and III"
+}
+
+test "nor can the reader's own part, or one that's further out" {
+  expect say(charter(), "A/I/1 A/II", "A/II/1") == "section 1 of article I; and this article"
+  expect say(charter(), "A/II B") == "article II of title A; and title B"
+  expect say(statute(), "3/a 5", "3/d") == "subsection (a) of this section; and section 5"
+}
+
+test "commas can't set apart three such groups" {
+  expect say(charter(), "A/I/1 A/II B")
+    == "section 1 of article I of title A; article II of title A; and title B"
+}
+
+test "no semicolon is needed if the next part couldn't be a container, or there's no of" {
+  outline = bylaws("I I/1 II II/1 II/2")
+  expect say(outline, "I II/1") == "article I and section 1 of article II"
+  expect say(outline, "I/1 II/1") == "section 1 of article I and section 1 of article II"
+  expect say(statute(), "3/a 4/b", "3/d") == "subsection (a) of this section and section 4(b)"
+  expect say(statute(), "3/d 5", "3/d") == "this subsection and section 5"
+}
+
+test "a container can't reach back to a part that's cited like an inner one" {
+  expect say(nested_rules(), "1 2/A/b", "2/A/a") == "rule (1); and item (b) of this part"
+  expect say(nested_rules(), "2/A/a 2/A/b", "2/A") == "items (a) and (b)"
+}
+
+test "a noun that a deeper level shares could be inside a deeper part" {
+  rule = level("rule", :parenthesized)
+  levels = [level("part", :continuous), rule, level("item", :continuous), rule]
+  outline = sketch(levels, "A A/a A/b A/b/1 A/b/1/a")
+  expect say(outline, "A/a A/b/1", "A") == "rule (a) of this part; and item 1"
+}
