@@ -1,44 +1,10 @@
 // Writes phrases for made-up outlines, and checks what the reader makes of them.
 
 import random { Rng }
-import secref { Level, Numbering, Outline, Part, Style }
+import secref { Outline, Part, Style }
+import ./made_up { make_document, pick }
 import ./reader { Document, read_phrase }
-import ./samples { charter, level, nested_rules }
-
-fn pick<T: Copy>(edit rng: Rng, choices: [T]) -> T { choices[rng.below(choices.size)] }
-
-fn is_accepted(document: Document) -> Bool {
-  _ = Outline.new(document.levels, document.parts) catch _ { return false }
-  true
-}
-
-// The labels are few and in no order, so that they often clash between levels. Whatever the package
-// accepts is kept, since it has to be able to cite all of that.
-fn make_document(edit rng: Rng) -> Document {
-  var document = Document { levels: [], parts: [] }
-  for name in ["part", "rule", "clause", "item", "point"][..2 + rng.below(4)] {
-    numbering = if rng.chance(0.4) {
-      Numbering.parenthesized
-    } else {
-      pick(edit rng, Numbering.all)
-    }
-
-    document.levels.push(level(if rng.chance(0.2) { "rule" } else { name }, numbering))
-    if not is_accepted(document) { _ = document.levels.pop() }
-  }
-
-  var depth = 0
-  for row in 0..rng.below(40) + 1 {
-    label = pick(edit rng, ["1", "2", "3", "3A", "1.1", "a", "b", "i", "v", "A", "B"])
-    document.parts.push(Part { id: "p{row}", level: depth, label, has_own_text: rng.chance(0.5) })
-    if not is_accepted(document) { _ = document.parts.pop() }
-
-    depth += pick(edit rng, [-2, -1, 0, 0, 0, 0, 1, 1, 1, 2])
-    depth = depth.clamp(0, document.levels.size - 1)
-  }
-
-  document
-}
+import ./samples { charter, nested_rules }
 
 // The parts that are, or are inside, one of `parts`, and that say something themselves.
 fn content(document: Document, parts: [Int]) -> List<Int> {

@@ -24,17 +24,20 @@ pub fn Document.children(self, parent: Int?) -> List<Int> {
   @all().filter(part => @parent(part) == parent)
 }
 
-fn Document.level(self, part: Int) -> read Level { @levels[@parts[part].level] }
+pub fn Document.level(self, part: Int) -> read Level { @levels[@parts[part].level] }
 
-fn Document.is_called(self, part: Int, noun: Str) -> Bool {
-  @level(part).name == noun or @level(part).plural == noun
+// A reader doesn't tell "Rule" from "rule".
+fn goes_by(level: Level, noun: Str) -> Bool {
+  level.name.equals_no_case_ascii(noun) or level.plural.equals_no_case_ascii(noun)
 }
 
-fn Document.is_attached(self, part: Int) -> Bool {
+fn Document.is_called(self, part: Int, noun: Str) -> Bool { goes_by(@level(part), noun) }
+
+pub fn Document.is_attached(self, part: Int) -> Bool {
   @level(part).numbering is :dotted | :parenthesized and @parent(part) is not none
 }
 
-fn Document.printed(self, part: Int) -> Text {
+pub fn Document.printed(self, part: Int) -> Text {
   label = @parts[part].label
   match @level(part).numbering {
     :parenthesized => "({label})"
@@ -145,7 +148,7 @@ fn Reader.around(self) -> List<Int> {
 }
 
 fn Reader.read_this(self, noun: Str) -> Int {
-  only(@around().filter(part => @document.level(part).name == noun), "this {noun}")
+  only(@around().filter(part => @document.is_called(part, noun)), "this {noun}")
 }
 
 fn Reader.read_group(self, group: Group, edit reading: Reading) -> Meaning {
@@ -185,7 +188,7 @@ fn Reader.read_heads(self, mentions: [Mention], edit containers: List<Int>) -> L
   noun = mentions[0].noun
   if mentions.size == 1 {
     return @document.all()
-      .filter(part => @document.is_called(part, noun) and @needs_no_container(part))
+      .filter(part => @document.is_called(part, noun) and @needs_no_container(part, noun))
   }
 
   var outer = List<Int>()
@@ -202,13 +205,13 @@ fn Reader.read_heads(self, mentions: [Mention], edit containers: List<Int>) -> L
 
 // "Paragraph (2)" is looked for in the reader's own subsection, unless other levels are paragraphs
 // too.
-fn Reader.needs_no_container(self, part: Int) -> Bool {
+fn Reader.needs_no_container(self, part: Int, noun: Str) -> Bool {
   level = @document.level(part)
   parent = @document.parent(part) else return true
   level.numbering == :continuous
     or (@around().has(parent)
       and @document.parts[parent].level + 1 == @document.parts[part].level
-      and @document.levels.count(other => other.name == level.name) == 1)
+      and @document.levels.count(other => goes_by(other, noun)) == 1)
 }
 
 // A label in parentheses might take the place of any label of the part before it.

@@ -1,0 +1,114 @@
+// Makes up outlines, a level or a part at a time. The model in refusals.tests decides what's kept,
+// and the package has to agree with it at each step, so it can't pass by refusing too much.
+
+import random { Rng }
+import secref { Level, Numbering, Outline, OutlineError, Part }
+import ./reader { Document }
+import ./refusals { level_faults, part_faults }
+import ./samples { level }
+
+pub fn pick<T: Copy>(edit rng: Rng, choices: [T]) -> T { choices[rng.below(choices.size)] }
+
+// These are few and in no order, so that they often clash between levels.
+const plain_labels: List<Text> = ["1", "2", "3", "3A", "1.1", "a", "b", "i", "v", "A", "B"]
+
+const odd_labels: List<Text> = [
+  "1 bis", "1 a", "a 1", "A B 1", "band 1", "1 top", "TO", "α",
+  "1 and 2", "1 Through 3", "a of 1", "this 1", "1 to",
+  "", " 1", "1 ", "1, 2", "1;", "1(a)", "a)", "1\t2",
+]
+
+// `refusals` has the package's reason for each level or part that was left out.
+type Draft { document: Document, refusals: List<OutlineError> = [] }
+
+pub fn make_document(edit rng: Rng) -> Document { make_draft(edit rng).document }
+
+fn make_draft(edit rng: Rng) -> Draft {
+  var draft = Draft { document: Document { levels: [], parts: [] } }
+  for name in ["part", "rule", "clause", "item", "point"][..2 + rng.below(4)] {
+    draft.offer_level(make_level(edit rng, name))
+    if draft.document.levels.is_empty() { draft.offer_level(level(name, :continuous)) }
+  }
+
+  var depth = 0
+  for row in 0..rng.below(50) + 1 {
+    draft.offer_part(Part {
+      id: "p{if rng.chance(0.02) { 0 } else { row }}",
+      level: if rng.chance(0.02) {
+        pick(edit rng, [-1, draft.document.levels.size])
+      } else {
+        depth
+      },
+      label: if rng.chance(0.25) {
+        pick(edit rng, odd_labels)
+      } else {
+        pick(edit rng, plain_labels)
+      },
+      has_own_text: rng.chance(0.5),
+    })
+
+    depth += pick(edit rng, [-2, -1, 0, 0, 0, 0, 1, 1, 1, 2])
+    depth = depth.clamp(0, draft.document.levels.size - 1)
+  }
+
+  if draft.document.parts.is_empty() { draft.offer_part(Part { id: "only", level: 0, label: "1" }) }
+  draft
+}
+
+fn make_level(edit rng: Rng, name: Str) -> Level {
+  numbering = if rng.chance(0.4) { Numbering.parenthesized } else { pick(edit rng, Numbering.all) }
+  match rng.below(20) {
+    0..=3 => level("rule", numbering)
+    4 => level("Rule", numbering)
+    5 => Level { name, plural: pick(edit rng, ["rule", "rules", " "]), numbering }
+    6 => Level { name, plural: name, numbering }
+    else => level(name, numbering)
+  }
+}
+
+fn Draft.offer_level(edit self, take offered: Level) {
+  @document.levels.push(offered)
+  if not @is_accepted(level_faults(@document.levels)) { _ = @document.levels.pop() }
+}
+
+fn Draft.offer_part(edit self, take offered: Part) {
+  @document.parts.push(offered)
+  if not @is_accepted(part_faults(@document)) { _ = @document.parts.pop() }
+}
+
+// The package and the model disagree about a document. `refusal` is none if the package accepted
+// it.
+data Disagreement { document: Document, faults: List<OutlineError>, refusal: OutlineError? }
+
+fn Draft.is_accepted(edit self, faults: [OutlineError]) -> Bool {
+  _ = Outline.new(@document.levels, @document.parts) catch refusal {
+    if not faults.has(refusal) { fail Disagreement { document: @document, faults, refusal } }
+    @refusals.push(refusal)
+    return false
+  }
+
+  if not faults.is_empty() {
+    fail Disagreement { document: @document, faults, refusal: none }
+  }
+
+  true
+}
+
+test "an outline is refused only for a fault that it has, and whenever it has one" (seed: Int) {
+  var rng = random.new(seed)
+  expect not make_document(edit rng).parts.is_empty()
+}
+
+test "the made-up outlines reach every refusal, and keep labels of several words" {
+  var rng = random.new(1)
+  drafts = List.filled_by(200, _ => make_draft(edit rng))
+  refusals = drafts.flat_map(draft => draft.refusals)
+  expect refusals.count(it => it is :blank_name(_)) >= 5
+  expect refusals.count(it => it is :repeated_name(_)) >= 5
+  expect refusals.count(it => it is :unknown_level(_)) >= 5
+  expect refusals.count(it => it is :repeated_id(_)) >= 5
+  expect refusals.count(it => it is :bad_label(_)) >= 5
+  expect refusals.count(it => it is :needs_parent(_)) >= 5
+  expect refusals.count(it => it is :cited_alike(_, _)) >= 5
+  expect drafts.count(draft => draft.document.parts.any(part => part.label.contains(" "))) >= 50
+}

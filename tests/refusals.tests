@@ -1,0 +1,68 @@
+// A slow, plain model of which outlines are refused. It's written from NOTES.md, and shares no code
+// with the package.
+
+import secref { Level, OutlineError }
+import ./reader { Document }
+
+// Every reason to refuse a document's last level, if the others are sound.
+pub fn level_faults(levels: [Level]) -> List<OutlineError> {
+  at = levels.size - 1
+  names = nouns(levels[at..]).map(noun => noun.lower_ascii())
+  var faults = List<OutlineError>()
+  if names.any(name => name.is_blank()) { faults.push(:blank_name(at)) }
+  if levels[at].numbering is :continuous | :restarting
+      and nouns(levels[..at]).any(noun => names.has(noun.lower_ascii())) {
+    faults.push(:repeated_name(at))
+  }
+
+  faults
+}
+
+fn nouns(levels: [Level]) -> List<Text> { levels.flat_map(level => [level.name, level.plural]) }
+
+// Every reason to refuse a document's last part, if all else is sound.
+pub fn part_faults(document: Document) -> List<OutlineError> {
+  at = document.parts.size - 1
+  part = document.parts[at]
+  if not 0 <= part.level < document.levels.size { return [:unknown_level(part.id)] }
+
+  var faults = List<OutlineError>()
+  if document.parts[..at].any(other => other.id == part.id) { faults.push(:repeated_id(part.id)) }
+  if is_bad_label(document, at) { faults.push(:bad_label(part.id)) }
+  if part.level > 0
+      and document.level(at).numbering != :continuous
+      and document.parent(at) is none {
+    faults.push(:needs_parent(part.id))
+  }
+
+  cited = citation(document, at)
+  for other in 0..at {
+    if citation(document, other) == cited {
+      faults.push(:cited_alike(document.parts[other].id, part.id))
+    }
+  }
+
+  faults
+}
+
+fn is_bad_label(document: Document, part: Int) -> Bool {
+  label = document.parts[part].label
+  if label.is_blank() or label.starts_with(" ") or label.ends_with(" ") { return true }
+  if label.bytes.any(byte => byte is 0..=31 | '(' | ')' | ',' | ';') { return true }
+
+  reserved: List<Text> = ["and", "of", "this", "through", "to"]
+  label.contains(" ") and reserved.any(word => " {label} ".lower_ascii().contains(" {word} "))
+}
+
+// A part's whole citation, such as "section 3(a) of article II".
+fn citation(document: Document, part: Int) -> Text {
+  var words = List<Text>(), labels = ""
+  for outer in document.lineage(part) {
+    labels = document.printed(outer) + labels
+    if document.is_attached(outer) { continue }
+    words.push("{document.level(outer).name} {replace(edit labels, "")}")
+    if document.level(outer).numbering == :continuous { break }
+  }
+
+  words.join(" of ")
+}
