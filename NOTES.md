@@ -39,5 +39,9 @@
   "section 1 of article I; and article II". That goes by the levels, so it's the same whether or not
   article II has a section 1.
 - A label can't be blank, have space at either end, or hold a control character, a parenthesis, a comma
-  or a semicolon. One of several words can't include "and", "of", "this", "through" or "to".
+  or a semicolon.
+- The words of a phrase are "and", "of", "this", "through", "to", and the first and last word of each
+  level's name and plural. A label of several words can't include one, in any case of letters. A label
+  of one word can't be spelled just like one, unless it's printed in parentheses or after a dot. So
+  "and" and "article 2" are refused, and "Schedule TO" and "item (to)" can be cited.
 - A part has to have a parent, unless its level is the first or is numbered continuously.

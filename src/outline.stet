@@ -94,11 +94,12 @@ pub fn Outline.new(take levels: List<Level>, take parts: List<Part>) -> Outline 
 
   check_levels(levels)
 
+  reserved = reserved_words(levels)
   var positions = Map<Text, Size>()
   for at, part in parts {
     if not 0 <= part.level < levels.size { fail :unknown_level(part.id) }
     if positions.has(part.id) { fail :repeated_id(part.id) }
-    if not is_label(part.label) { fail :bad_label(part.id) }
+    if not is_label(part, levels[part.level].numbering, reserved) { fail :bad_label(part.id) }
     positions[part.id] = at
   }
 
@@ -135,13 +136,34 @@ fn share_a_name(a: Level, b: Level) -> Bool {
 const phrase_marks = ascii_set("(),;")
 const phrase_words: List<Text> = ["and", "of", "this", "through", "to"]
 
-// A label may have several words, as "6 bis" does. But one such as "3 and 4" or "3(a)" would be
-// read as a reference to other parts.
-fn is_label(label: Str) -> Bool {
+// The words that a phrase has besides its labels. Of a name such as "statement of work", the first
+// and last are enough, since a label can't spell out the name, or either end of it, without one.
+fn reserved_words(levels: [Level]) -> List<Text> {
+  var reserved = copy phrase_words
+  for level in levels {
+    for name in [level.name, level.plural] {
+      words = unicode.words(name)
+      for word in words.first_items(1) + words.last_items(1) { reserved.push_unique(word) }
+    }
+  }
+
+  reserved
+}
+
+// A label may have several words, as "6 bis" does. But one such as "3 and 4", "article 2" or "3(a)"
+// would be read as a reference to other parts.
+fn is_label(part: Part, numbering: Numbering, reserved: [Text]) -> Bool {
+  label = part.label
   words = unicode.words(label)
   if words.is_empty() or unicode.trim(label) != label { return false }
   if label.has_controls() or label.find_in(phrase_marks) is not none { return false }
-  words.size == 1 or not words.any(word => phrase_words.has(word.lower_ascii()))
+  if words.size > 1 {
+    return not words.any(word => reserved.any(other => unicode.equals_no_case(word, other)))
+  }
+
+  // "Sections 1 and and" is no phrase, but "item (to)" and "Schedule TO" are plain enough.
+  is_set_off = numbering == :parenthesized or (numbering == :dotted and part.level > 0)
+  is_set_off or not reserved.has(label)
 }
 
 // All that a reader is told of a part that's cited in full. For "section 3(a) of article II",

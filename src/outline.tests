@@ -48,8 +48,32 @@ test "a label that wouldn't read as one label is refused" {
 }
 
 test "the labels of real documents are accepted" {
-  label = each("3A", "6 bis", "1.02", "77z-1", "XIV", "to", "α")
+  label = each("3A", "6 bis", "1.02", "77z-1", "XIV", "TO", "α")
   expect Outline.new(levels, [row("x", 0, label)]).printed_label(0) == label
+}
+
+test "a word of the phrase is a label only in parentheses or after a dot" {
+  label = each("and", "of", "this", "through", "to", "rule", "items")
+  numbering = each(Numbering.all)
+  scheme = [level_named("rule", numbering), level_named("item", numbering)]
+  top = [row("x", 0, label)]
+  inner = [row("top", 0, "1"), row("x", 1, label)]
+  match numbering {
+    :parenthesized => expect Outline.new(scheme, top).printed_label(0) == "({label})"
+    :continuous | :restarting | :dotted => expect Outline.new(scheme, top) fails :bad_label("x")
+  }
+
+  match numbering {
+    :parenthesized | :dotted => expect Outline.new(scheme, inner).parts.size == 2
+    :continuous | :restarting => expect Outline.new(scheme, inner) fails :bad_label("x")
+  }
+}
+
+test "a label can't pass for a citation, or finish another level's name" {
+  scheme = [level_named("annex", :continuous), level_named("annex section", :continuous)]
+  label = each("annex 2", "Annex 2", "1 annex 2", "section 2", "sections 2")
+  expect Outline.new(scheme, [row("x", each(0, 1), label)]) fails :bad_label("x")
+  expect Outline.new(scheme, [row("x", 0, "annexed 2"), row("y", 0, "Annex")]).parts.size == 2
 }
 
 test "a level needs both of its names" {

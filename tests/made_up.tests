@@ -13,9 +13,9 @@ pub fn pick<T: Copy>(edit rng: Rng, choices: [T]) -> T { choices[rng.below(choic
 const plain_labels: List<Text> = ["1", "2", "3", "3A", "1.1", "a", "b", "i", "v", "A", "B"]
 
 const odd_labels: List<Text> = [
-  "1 bis", "1 a", "a 1", "A B 1", "band 1", "1 top", "TO", "α",
-  "1 and 2", "1 Through 3", "a of 1", "this 1", "1 to",
-  "", " 1", "1 ", "1, 2", "1;", "1(a)", "a)", "1\t2",
+  "1 bis", "1 a", "a 1", "A B 1", "band 1", "1 top", "TO", "α", "1 and 2", "1 Through 3", "a of 1",
+  "this 1", "1 to", "and", "of", "this", "through", "to", "rule", "items", "item 1", "1 Clause a",
+  "order 1", "ruler 1", "", " 1", "1 ", "1, 2", "1;", "1(a)", "a)", "1\t2",
 ]
 
 // `refusals` has the package's reason for each level or part that was left out.
@@ -62,6 +62,8 @@ fn make_level(edit rng: Rng, name: Str) -> Level {
     4 => level("Rule", numbering)
     5 => Level { name, plural: pick(edit rng, ["rule", "rules", " "]), numbering }
     6 => Level { name, plural: name, numbering }
+    7 => level("rule item", numbering)
+    8 => Level { name: "point of order", plural: "points of order", numbering }
     else => level(name, numbering)
   }
 }

@@ -50,8 +50,15 @@ fn is_bad_label(document: Document, part: Int) -> Bool {
   if label.is_blank() or label.starts_with(" ") or label.ends_with(" ") { return true }
   if label.bytes.any(byte => byte is 0..=31 | '(' | ')' | ',' | ';') { return true }
 
-  reserved: List<Text> = ["and", "of", "this", "through", "to"]
-  label.contains(" ") and reserved.any(word => " {label} ".lower_ascii().contains(" {word} "))
+  var reserved: List<Text> = ["and", "of", "this", "through", "to"]
+  for noun in nouns(document.levels) {
+    (before, after) = noun.cut_last(' ')
+    reserved.extend([before.cut(' ').0, after else noun])
+  }
+
+  reserved.has(document.printed(part))
+    or (label.contains(" ")
+      and reserved.any(word => " {label} ".lower_ascii().contains(" {word.lower_ascii()} ")))
 }
 
 // A part's whole citation, such as "section 3(a) of article II".
