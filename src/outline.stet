@@ -67,6 +67,8 @@ pub type Outline {
 }
   claim @ends.size == @parts.size
   claim every part, end in @ends { is_end(@parts, part, end) }
+  claim @parents.size == @parts.size
+  claim every part, parent in @parents { is_parent(@parts, part, parent) }
   claim every at, part in @parts { @positions.get(part.id) == at }
   claim every id, at in @positions { at < @parts.size and @parts[at].id == id }
 
@@ -86,6 +88,18 @@ spec fn is_end(parts: [Part], part: Int, end: Int) -> Bool {
   0 <= part < end <= parts.size
     and (every row in part + 1..end { parts[row].level > parts[part].level })
     and (end == parts.size or parts[end].level <= parts[part].level)
+}
+
+// Whether `parent` is the nearest row above `part` that has a lower level, or none if no row has.
+pub spec fn is_parent(parts: [Part], part: Int, parent: Size?) -> Bool {
+  0 <= part < parts.size
+    and if parent is some(above) {
+      above < part
+        and parts[above].level < parts[part].level
+        and every row in above + 1..part { parts[row].level >= parts[part].level }
+    } else {
+      every row in 0..part { parts[row].level >= parts[part].level }
+    }
 }
 
 // Checks and indexes an outline, whose parts are in the order of the document.
@@ -194,10 +208,21 @@ fn Outline.check_citations(self) fails OutlineError {
 }
 
 fn find_parents(parts: [Part]) -> List<Size?> {
+  claim result.size == parts.size
+  claim every part, parent in result { is_parent(parts, part, parent) }
+
   var parents = List<Size?>()
   for at, part in parts {
+    invariant parents.size == at
+    invariant every row, parent in parents { is_parent(parts, row, parent) }
+
     var above = Size.of(at - 1)
     while above is some(candidate) and parts[candidate].level >= part.level {
+      spec passed = if above is some(row) { row + 1 } else { 0 }
+
+      // None of the rows that were passed over could be the parent.
+      invariant passed <= at and every row in passed..at { parts[row].level >= part.level }
+
       above = parents[candidate]
     }
 
@@ -236,7 +261,17 @@ pub fn Outline.find(self, id: Str) -> Size? {
   @positions.get(id)
 }
 
-internal fn Outline.parent(self, part: Size) -> Size? { @parents[part] }
+internal fn Outline.parent(self, part: Size) -> Size? {
+  claim is_parent(@parts, part, result)
+
+  // The wording goes by parents, and the selection by what's within what. They agree, since the
+  // parts around a part are just its parent and the parts around that.
+  claim every outer in 0..part {
+    is_within(@parts, part, outer) == (result is some(parent) and is_within(@parts, parent, outer))
+  }
+
+  @parents[part]
+}
 
 // The position just past the last of a part's descendants.
 internal fn Outline.end(self, part: Size) -> Size {
