@@ -3,6 +3,7 @@
 
 pub module
 
+import ./src/meaning { has_whole_ranges, is_asked_for, is_linked }
 import ./src/outline as outlines
 import ./src/phrase as phrases
 import ./src/selection
@@ -58,10 +59,22 @@ pub fn phrase(
     targets.all(id => has_id(outline, id)) and (if place is some(id) { has_id(outline, id) })
   claim succeeds == (not targets.is_empty() and are_known)
 
+  // The links cover all that was asked for, and nothing else that says anything.
+  claim if succeeds {
+    every row in 0..outline.parts.size {
+      if outlines.says_something(outline.parts, row) {
+        is_linked(outline, phrases.cited(result.pieces), row) == is_asked_for(outline, targets, row)
+      }
+    }
+  }
+
+  claim if succeeds { has_whole_ranges(outline, phrases.cited(result.pieces)) }
+
   if targets.is_empty() { fail :no_targets }
   parts = targets.map(id => find(outline, id))
   position = place.map(id => find(outline, id))
   spans = selection.select(outline, parts, style.shortest_range)
+  proof meaning.links_cover_spans(outline, spans)
   wording.write(outline, position, spans, style)
 }
 

@@ -20,6 +20,8 @@ pub fn is_here(outline: Outline, place: Size?, part: Size) -> Bool {
 
 // Leaves out the labels that the reader's place supplies.
 pub fn cite(outline: Outline, place: Size?, part: Size) -> Citation {
+  claim result.labels.last() == part
+
   var labels: List<Size> = [part], head = part
   while outline.numbering(head).is_attached() and outline.parent(head) is some(parent) {
     if outline.numbering(head) == :parenthesized and is_here(outline, place, parent) { break }
@@ -35,6 +37,8 @@ pub fn cite(outline: Outline, place: Size?, part: Size) -> Citation {
 // Drops as many labels as the reader can put back from `previous`, which comes just before in the
 // same list. Returns none if they would be misread there even with none dropped.
 pub fn shorten(outline: Outline, previous: Labels, labels: Labels) -> Labels? {
+  claim if result is some(short) { short.last() == labels.last() }
+
   var shared = 0
   while shared + 1 < min(previous.size, labels.size) and previous[shared] == labels[shared] {
     shared += 1

@@ -23,7 +23,19 @@ pub Phrase is Shown {
   fn text(self) -> Text { @pieces.map(piece => piece.text).join("") }
 }
 
+// The links to the parts that are meant, in order, without those that only say where they are.
+pub spec fn cited(pieces: [Piece]) -> [Link] {
+  last = pieces.last() else return []
+  cited(pieces[..pieces.size - 1]) + if last.link is some(link) { cited_link(link) } else { [] }
+}
+
+pub spec fn cited_link(link: Link) -> [Link] {
+  if link.role == :container { [] } else { [link] }
+}
+
 internal fn Phrase.add_words(edit self, words: Str) {
+  claim cited(@pieces) == cited(old @pieces)
+
   if edit @pieces.last() is some(last) and last.link is none {
     last.text.add(words)
   } else {
@@ -32,10 +44,14 @@ internal fn Phrase.add_words(edit self, words: Str) {
 }
 
 internal fn Phrase.add_label(edit self, text: Str, take link: Link) {
+  claim cited(@pieces) == cited(old @pieces) + cited_link(old link)
+
   @pieces.push(Piece { text, link })
 }
 
 internal fn Phrase.capitalize(edit self) {
+  claim cited(@pieces) == cited(old @pieces)
+
   edit first = @pieces.first() else return
   var rest = first.text[..]
   initial = rest.next_char() else return

@@ -1,8 +1,9 @@
 // Puts the chosen parts and ranges into words.
 
 import ./citing { Labels, cite, is_here, shorten }
-import ./outline { Outline }
-import ./phrase { Link, Phrase, Role }
+import ./meaning { link_to, links_for }
+import ./outline { Outline, Part }
+import ./phrase { Link, Phrase, Role, cited, cited_link }
 import ./selection { Span }
 import ./style { Style }
 
@@ -15,13 +16,37 @@ type Group {
   latest: Labels,
 }
 
+spec fn Group.is_sound(self) -> Bool {
+  @items.last() is some(item) and @latest.last() == (item.last else item.first).last()
+}
+
 fn Group.is_plural(self) -> Bool { @items.size > 1 or @items.any(item => item.last is not none) }
 
 // The labels that are printed for one part, or for the two ends of a range.
 type Item { first: Labels, last: Labels? }
 
+spec fn Item.links(self, parts: [Part]) -> [Link] {
+  if @last is some(last) {
+    [link_to(parts, named_part(@first), :range_start), link_to(parts, named_part(last), :range_end)]
+  } else {
+    [link_to(parts, named_part(@first), :single)]
+  }
+}
+
+spec fn item_links(parts: [Part], items: [Item]) -> [Link] {
+  item = items.last() else return []
+  item_links(parts, items[..items.size - 1]) + item.links(parts)
+}
+
+spec fn group_links(parts: [Part], groups: [Group]) -> [Link] {
+  group = groups.last() else return []
+  group_links(parts, groups[..groups.size - 1]) + item_links(parts, group.items)
+}
+
 // `place` is the part that the phrase will stand in.
 pub fn write(outline: Outline, place: Size?, spans: [Span], style: Style) -> Phrase {
+  claim cited(result.pieces) == links_for(outline.parts, spans)
+
   groups = make_groups(outline, place, spans)
 
   // Commas between three groups would be lost among the commas and the "and" inside one.
@@ -34,6 +59,8 @@ pub fn write(outline: Outline, place: Size?, spans: [Span], style: Style) -> Phr
 
   var phrase = Phrase {}
   for at, group in groups {
+    invariant cited(phrase.pieces) == group_links(outline.parts, groups[..at])
+
     if at > 0 {
       phrase.add_words(separator(at, groups.size, has_semicolons, style))
     }
@@ -53,6 +80,10 @@ pub fn write(outline: Outline, place: Size?, spans: [Span], style: Style) -> Phr
 // Returns the group's part if it has just one, and that can be called "this section" or the like.
 // In a list or a range a part keeps its label, which is shorter than breaking the list around it.
 fn just_here(outline: Outline, place: Size?, group: Group) -> Size? {
+  claim if group.is_sound() and result is some(here) {
+    item_links(outline.parts, group.items) == [link_to(outline.parts, here, :single)]
+  }
+
   part = named_part(group.latest)
   if not group.is_plural() and is_here(outline, place, part) { part } else { none }
 }
@@ -85,8 +116,14 @@ fn could_hold(outline: Outline, outer: Group, inner: Group) -> Bool {
 }
 
 fn make_groups(outline: Outline, place: Size?, spans: [Span]) -> List<Group> {
+  claim every group in result { group.is_sound() }
+  claim group_links(outline.parts, result) == links_for(outline.parts, spans)
+
   var groups = List<Group>()
-  for span in spans {
+  for at, span in spans {
+    invariant every group in groups { group.is_sound() }
+    invariant group_links(outline.parts, groups) == links_for(outline.parts, spans[..at])
+
     citation = cite(outline, place, span.first)
     level = outline.parts[citation.labels[0]].level
     end = cite(outline, place, span.last).labels
@@ -124,10 +161,15 @@ fn separator(at: Int, count: Int, has_semicolons: Bool, style: Style) -> Str {
 }
 
 fn write_items(edit phrase: Phrase, outline: Outline, group: Group, style: Style) {
+  claim cited(phrase.pieces) == cited(old phrase.pieces) + item_links(outline.parts, group.items)
+
   level = outline.levels[group.level]
   phrase.add_words("{if group.is_plural() { level.plural } else { level.name }} ")
 
   for at, item in group.items {
+    invariant cited(phrase.pieces)
+      == cited(old phrase.pieces) + item_links(outline.parts, group.items[..at])
+
     if at > 0 {
       phrase.add_words(separator(at, group.items.size, has_semicolons: false, style: style))
     }
@@ -150,8 +192,12 @@ fn write_containers(
   group: Group,
   may_imply: Bool,
 ) {
+  claim cited(phrase.pieces) == cited(old phrase.pieces)
+
   var next = group.container, level = group.level
   while next is some(container) {
+    invariant cited(phrase.pieces) == cited(old phrase.pieces)
+
     if is_here(outline, place, container) {
       if not (may_imply and implies_container(outline, level, container)) {
         phrase.add_words(" of ")
@@ -176,6 +222,9 @@ fn implies_container(outline: Outline, level: Int, container: Size) -> Bool {
 }
 
 fn write_this(edit phrase: Phrase, outline: Outline, part: Size, role: Role) {
+  claim cited(phrase.pieces)
+    == cited(old phrase.pieces) + cited_link(link_to(outline.parts, part, role))
+
   phrase.add_label("this {outline.level(part).name}", Link { id: outline.parts[part].id, role })
 }
 

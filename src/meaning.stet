@@ -1,0 +1,74 @@
+// What a phrase's links mean to the caller, who has only their ids and roles. Nothing here runs.
+
+import ./outline { Outline, Part, is_within }
+import ./phrase { Link }
+import ./selection { Span, is_covered }
+
+// The row that has an id, or else -1, which has nothing within it.
+pub spec fn row_of(outline: Outline, id: Str) -> Int { outline.find(id) else -1 }
+
+// Whether a row is one of the targets, or is inside one.
+pub spec fn is_asked_for(outline: Outline, targets: [Text], row: Int) -> Bool {
+  any id in targets { is_within(outline.parts, row, row_of(outline, id)) }
+}
+
+// Whether a row is within a linked part, or lies between the two ends of a range.
+pub spec fn is_linked(outline: Outline, links: [Link], row: Int) -> Bool {
+  any at in 0..links.size { takes_in(outline, links, at, row) }
+}
+
+spec fn takes_in(outline: Outline, links: [Link], at: Int, row: Int) -> Bool {
+  0 <= at < links.size
+    and (is_within(outline.parts, row, row_of(outline, links[at].id))
+      or (at > 0
+        and links[at].role == :range_end
+        and row_of(outline, links[at - 1].id) <= row <= row_of(outline, links[at].id)))
+}
+
+// Whether each range's start is followed by its end, which is a later sibling.
+pub spec fn has_whole_ranges(outline: Outline, links: [Link]) -> Bool {
+  every at, link in links {
+    (if link.role == :range_start { at + 1 < links.size and links[at + 1].role == :range_end })
+      and if link.role == :range_end {
+        at > 0 and links[at - 1].role == :range_start and is_range(outline, links[at - 1], link)
+      }
+  }
+}
+
+spec fn is_range(outline: Outline, start: Link, end: Link) -> Bool {
+  outline.find(start.id) is some(first)
+    and outline.find(end.id) is some(last)
+    and first < last
+    and Span { first, last }.is_of_siblings(outline.parts)
+}
+
+pub spec fn link_to(parts: [Part], part: Size, role: phrase.Role) -> Link {
+  Link { id: if part < parts.size { parts[part].id } else { "" }, role }
+}
+
+// The links that a phrase has to have for these spans.
+pub spec fn links_for(parts: [Part], spans: [Span]) -> [Link] {
+  span = spans.last() else return []
+  links_for(parts, spans[..spans.size - 1]) + span_links(parts, span)
+}
+
+pub spec fn span_links(parts: [Part], span: Span) -> [Link] {
+  if span.first == span.last {
+    [link_to(parts, span.first, :single)]
+  } else {
+    [link_to(parts, span.first, :range_start), link_to(parts, span.last, :range_end)]
+  }
+}
+
+pub proof fn links_cover_spans(outline: Outline, spans: [Span]) {
+  spec parts = outline.parts
+
+  require every span in spans { span.is_of_siblings(parts) }
+
+  claim has_whole_ranges(outline, links_for(parts, spans))
+  claim every row in 0..parts.size {
+    is_linked(outline, links_for(parts, spans), row) == is_covered(parts, spans, row)
+  }
+
+  if spans.size > 0 { links_cover_spans(outline, spans[..spans.size - 1]) }
+}
