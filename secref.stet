@@ -3,7 +3,7 @@
 
 pub module
 
-import ./src/meaning { has_whole_ranges, is_asked_for, is_linked }
+import ./src/meaning { has_whole_ranges, is_asked_for, is_linked, is_outermost, names_each_once }
 import ./src/outline as outlines
 import ./src/phrase as phrases
 import ./src/selection
@@ -70,11 +70,23 @@ pub fn phrase(
 
   claim if succeeds { has_whole_ranges(outline, phrases.cited(result.pieces)) }
 
+  // Nothing is named twice, and no part is named if one around it could have been.
+  claim if succeeds { names_each_once(outline, phrases.cited(result.pieces)) }
+  claim if succeeds {
+    every link in phrases.cited(result.pieces) { is_outermost(outline, targets, link) }
+  }
+
   if targets.is_empty() { fail :no_targets }
   parts = targets.map(id => find(outline, id))
   position = place.map(id => find(outline, id))
   spans = selection.select(outline, parts, style.shortest_range)
   proof meaning.links_cover_spans(outline, spans)
+  proof meaning.links_follow_spans(outline, spans)
+  prove every row in 0..outline.parts.size {
+    selection.is_under(outline.parts, parts, row) == is_asked_for(outline, targets, row)
+  }
+
+  proof meaning.links_are_outermost(outline, targets, parts, spans)
   wording.write(outline, position, spans, style)
 }
 

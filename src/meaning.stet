@@ -1,8 +1,8 @@
 // What a phrase's links mean to the caller, who has only their ids and roles. Nothing here runs.
 
-import ./outline { Outline, Part, is_within }
+import ./outline { Outline, Part, is_within, says_something }
 import ./phrase { Link }
-import ./selection { Span, is_covered }
+import ./selection { Span, are_in_order, is_collapsed, is_covered, is_past, is_under }
 
 // The row that has an id, or else -1, which has nothing within it.
 pub spec fn row_of(outline: Outline, id: Str) -> Int { outline.find(id) else -1 }
@@ -42,6 +42,27 @@ spec fn is_range(outline: Outline, start: Link, end: Link) -> Bool {
     and Span { first, last }.is_of_siblings(outline.parts)
 }
 
+// Whether the links follow the document, with none inside another.
+pub spec fn names_each_once(outline: Outline, links: [Link]) -> Bool {
+  every at in 1..links.size {
+    is_past(outline.parts, row_of(outline, links[at].id), row_of(outline, links[at - 1].id))
+  }
+}
+
+// Whether each part around a linked one has some content that wasn't asked for.
+pub spec fn is_outermost(outline: Outline, targets: [Text], link: Link) -> Bool {
+  parts = outline.parts
+  every outer in 0..row_of(outline, link.id) {
+    if is_within(parts, row_of(outline, link.id), outer) {
+      any row in 0..parts.size {
+        is_within(parts, row, outer)
+          and says_something(parts, row)
+          and not is_asked_for(outline, targets, row)
+      }
+    }
+  }
+}
+
 pub spec fn link_to(parts: [Part], part: Size, role: phrase.Role) -> Link {
   Link { id: if part < parts.size { parts[part].id } else { "" }, role }
 }
@@ -71,4 +92,46 @@ pub proof fn links_cover_spans(outline: Outline, spans: [Span]) {
   }
 
   if spans.size > 0 { links_cover_spans(outline, spans[..spans.size - 1]) }
+}
+
+pub proof fn links_follow_spans(outline: Outline, spans: [Span]) {
+  spec parts = outline.parts
+  spec links = links_for(parts, spans)
+
+  require are_in_order(parts, spans), every span in spans { span.is_of_siblings(parts) }
+
+  claim names_each_once(outline, links)
+  claim if spans.last() is some(span) {
+    links.last() is some(link) and row_of(outline, link.id) == span.last
+  } else {
+    links.size == 0
+  }
+
+  claim every link in links {
+    any span in spans {
+      row_of(outline, link.id) == span.first or row_of(outline, link.id) == span.last
+    }
+  }
+
+  if spans.size > 0 { links_follow_spans(outline, spans[..spans.size - 1]) }
+}
+
+pub proof fn links_are_outermost(outline: Outline, targets: [Text], found: [Size], spans: [Span]) {
+  spec parts = outline.parts
+
+  require are_in_order(parts, spans), every span in spans { span.is_of_siblings(parts) }
+  require every row in 0..parts.size {
+    is_under(parts, found, row) == is_asked_for(outline, targets, row)
+  }
+
+  require every span in spans {
+    is_collapsed(parts, found, span.first) and is_collapsed(parts, found, span.last)
+  }
+
+  claim every link in links_for(parts, spans) { is_outermost(outline, targets, link) }
+
+  links_follow_spans(outline, spans)
+  prove every link in links_for(parts, spans) {
+    is_collapsed(parts, found, row_of(outline, link.id))
+  }
 }

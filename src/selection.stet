@@ -27,6 +27,29 @@ pub spec fn Span.is_of_siblings(self, parts: [Part]) -> Bool {
     and every row in @first..=@last { parts[row].level >= parts[@first].level }
 }
 
+// Whether the row `later` comes after `earlier` and all that's inside it.
+pub spec fn is_past(parts: [Part], later: Int, earlier: Int) -> Bool {
+  earlier < later and not is_within(parts, later, earlier)
+}
+
+pub spec fn are_in_order(parts: [Part], spans: [Span]) -> Bool {
+  every at in 1..spans.size { is_past(parts, spans[at].first, spans[at - 1].last) }
+}
+
+// Whether a part has some content that wasn't asked for.
+pub spec fn has_more(parts: [Part], targets: [Size], part: Int) -> Bool {
+  any row in 0..parts.size {
+    is_within(parts, row, part) and says_something(parts, row) and not is_under(parts, targets, row)
+  }
+}
+
+// Whether no part around this one could be named in its place.
+pub spec fn is_collapsed(parts: [Part], targets: [Size], part: Int) -> Bool {
+  every outer in 0..part {
+    if is_within(parts, part, outer) { has_more(parts, targets, outer) }
+  }
+}
+
 // Returns what a phrase has to name to cover the targets, in the order of the document. A run of at
 // least `shortest_range` siblings is one span.
 pub fn select(outline: Outline, targets: [Size], shortest_range: Int) -> List<Span> {
@@ -40,6 +63,10 @@ pub fn select(outline: Outline, targets: [Size], shortest_range: Int) -> List<Sp
   }
 
   claim every span in result { span.is_of_siblings(parts) }
+  claim are_in_order(parts, result)
+  claim every span in result {
+    is_collapsed(parts, targets, span.first) and is_collapsed(parts, targets, span.last)
+  }
 
   find_ranges(outline, collapse(outline, targets), shortest_range)
 }
@@ -47,8 +74,11 @@ pub fn select(outline: Outline, targets: [Size], shortest_range: Int) -> List<Sp
 fn find_ranges(outline: Outline, parts: [Size], shortest_range: Int) -> List<Span> {
   spec rows = outline.parts
   proved require every part in parts { part < rows.size }
+  proved require every at in 1..parts.size { is_past(rows, parts[at], parts[at - 1]) }
   claim every row in 0..rows.size { is_covered(rows, result, row) == is_under(rows, parts, row) }
   claim every span in result { span.is_of_siblings(rows) }
+  claim are_in_order(rows, result)
+  claim every span in result { parts.has(span.first) and parts.has(span.last) }
 
   var spans = List<Span>(), start = 0
   while start < parts.size {
@@ -56,6 +86,10 @@ fn find_ranges(outline: Outline, parts: [Size], shortest_range: Int) -> List<Spa
     invariant every row in 0..rows.size {
       is_covered(rows, spans, row) == is_under(rows, parts[..start], row)
     }
+
+    invariant are_in_order(rows, spans)
+    invariant if spans.last() is some(span) { start > 0 and span.last == parts[start - 1] }
+    invariant every span in spans { parts.has(span.first) and parts.has(span.last) }
 
     var end = start + 1
     while end < parts.size and is_next_sibling(outline, parts[end - 1], parts[end]) {
@@ -72,7 +106,13 @@ fn find_ranges(outline: Outline, parts: [Size], shortest_range: Int) -> List<Spa
     if end - start >= shortest_range {
       spans.push(Span { first: parts[start], last: parts[end - 1] })
     } else {
-      for at in start..end { spans.push(Span { first: parts[at], last: parts[at] }) }
+      for at in start..end {
+        invariant are_in_order(rows, spans)
+        invariant if spans.last() is some(span) { at > 0 and span.last == parts[at - 1] }
+        invariant every span in spans { parts.has(span.first) and parts.has(span.last) }
+
+        spans.push(Span { first: parts[at], last: parts[at] })
+      }
     }
 
     start = end
@@ -94,11 +134,33 @@ fn collapse(outline: Outline, targets: [Size]) -> List<Size> {
     if says_something(rows, row) { is_under(rows, result, row) == is_under(rows, targets, row) }
   }
 
+  claim every at in 1..result.size { is_past(rows, result[at], result[at - 1]) }
+  claim every part in result { is_collapsed(rows, targets, part) }
+
   var parts = List<Size>()
   stretches = find_stretches(outline, targets)
   for index, stretch in stretches {
+    invariant every i in 1..parts.size { is_past(rows, parts[i], parts[i - 1]) }
+    invariant if parts.last() is some(last) {
+      index > 0 and last < rows.size and outline.end(last) <= stretches[index - 1].end
+    }
+
+    invariant every part in parts { is_collapsed(rows, targets, part) }
+
+    proof edges_have_more(outline, targets, stretches, index)
     var at = stretch.start
     while at < stretch.end {
+      invariant stretch.start <= at
+      invariant every i in 1..parts.size { is_past(rows, parts[i], parts[i - 1]) }
+      invariant if parts.last() is some(last) { last < rows.size and outline.end(last) <= at }
+      invariant at <= stretch.end
+      invariant every part in parts { is_collapsed(rows, targets, part) }
+
+      // A heading is passed over only if it goes on beyond the stretch.
+      invariant every outer in stretch.start..at {
+        if is_within(rows, at, outer) { is_within(rows, stretch.end, outer) }
+      }
+
       invariant every part in parts { part < rows.size }
       invariant every row in 0..rows.size {
         if says_something(rows, row) {
@@ -134,11 +196,61 @@ spec fn Stretch.is_closed(self, rows: [Part]) -> Bool {
   }
 }
 
+// Whether some content that's in no stretch comes before each one, unless it starts the document.
+spec fn are_apart(rows: [Part], stretches: [Stretch]) -> Bool {
+  (every stretch in stretches {
+    stretch.start == 0 or says_something(rows, stretch.start - 1)
+  })
+    and every later in 0..stretches.size {
+      every earlier in 0..later { stretches[earlier].end < stretches[later].start }
+    }
+}
+
+// A part that crosses either edge of a stretch has content that wasn't asked for.
+proof fn edges_have_more(outline: Outline, targets: [Size], stretches: [Stretch], index: Size) {
+  spec rows = outline.parts
+
+  require index < stretches.size, are_apart(rows, stretches)
+  require every stretch in stretches { stretch.is_closed(rows) }
+  require every row in 0..rows.size {
+    if says_something(rows, row) { is_in(stretches, row) == is_under(rows, targets, row) }
+  }
+
+  claim every outer in 0..stretches[index].start {
+    if is_within(rows, stretches[index].start, outer) { has_more(rows, targets, outer) }
+  }
+
+  claim every outer in 0..stretches[index].end {
+    if is_within(rows, stretches[index].end, outer) { has_more(rows, targets, outer) }
+  }
+
+  prove every stretch in stretches { not is_in(stretches, stretch.start - 1) }
+  prove every outer in 0..stretches[index].start {
+    if is_within(rows, stretches[index].start, outer) { has_more(rows, targets, outer) }
+  } by {
+    prove is_within(rows, stretches[index].start - 1, outer)
+  }
+
+  prove every outer in 0..stretches[index].end {
+    if is_within(rows, stretches[index].end, outer) { has_more(rows, targets, outer) }
+  } by {
+    leaf = outline.end(outer) - 1
+    if stretches.get(index + 1) is some(next) and next.start <= leaf {
+      prove is_within(rows, next.start - 1, outer) and says_something(rows, next.start - 1)
+      prove not is_in(stretches, next.start - 1)
+    } else {
+      prove is_within(rows, leaf, outer) and says_something(rows, leaf)
+      prove not is_in(stretches, leaf)
+    }
+  }
+}
+
 // A stretch takes in the bare headings above a target. They add no content, and so they join up
 // targets that have nothing else between them.
 fn find_stretches(outline: Outline, targets: [Size]) -> List<Stretch> {
   spec rows = outline.parts
   claim every stretch in result { stretch.is_closed(rows) }
+  claim are_apart(rows, result)
   claim every row in 0..rows.size {
     if says_something(rows, row) { is_in(result, row) == is_under(rows, targets, row) }
   }
@@ -147,6 +259,7 @@ fn find_stretches(outline: Outline, targets: [Size]) -> List<Stretch> {
   in_order = targets.sorted()
   for index, target in in_order {
     invariant every stretch in stretches { stretch.is_closed(rows) }
+    invariant are_apart(rows, stretches)
     invariant every stretch in stretches { index > 0 and stretch.start <= in_order[index - 1] }
     invariant every row in 0..rows.size {
       if says_something(rows, row) {
