@@ -3,7 +3,9 @@
 
 pub module
 
-import ./src/meaning { has_whole_ranges, is_asked_for, is_linked, is_outermost, names_each_once }
+import ./src/meaning {
+  has_whole_ranges, is_asked_for, is_linked, is_outermost, matches_link, names_each_once,
+}
 import ./src/outline as outlines
 import ./src/phrase as phrases
 import ./src/selection
@@ -74,6 +76,19 @@ pub fn phrase(
   claim if succeeds { names_each_once(outline, phrases.cited(result.pieces)) }
   claim if succeeds {
     every link in phrases.cited(result.pieces) { is_outermost(outline, targets, link) }
+  }
+
+  // Each label is that of the part that it links to, and "this" is only said of one that holds the
+  // reader. A capital changes the first piece's text.
+  claim if succeeds {
+    every at, piece in result.pieces {
+      (at == 0 and style.starts_sentence)
+        or matches_link(
+          outline,
+          if place is some(id) { meaning.row_of(outline, id) } else { -1 },
+          piece,
+        )
+    }
   }
 
   if targets.is_empty() { fail :no_targets }

@@ -1,7 +1,7 @@
 // Decides which labels a reader needs in order to find a part.
 
 import unicode
-import ./outline { Outline }
+import ./outline { Outline, is_parent, is_within }
 
 // The parts whose labels are printed together, outermost first, as in "3(a)(1)".
 pub type Labels = List<Size> where it.size > 0
@@ -20,10 +20,28 @@ pub fn is_here(outline: Outline, place: Size?, part: Size) -> Bool {
 
 // Leaves out the labels that the reader's place supplies.
 pub fn cite(outline: Outline, place: Size?, part: Size) -> Citation {
+  spec rows = outline.parts
+  spec first = result.labels[0]
+
+  // The labels lead down to the part with none missed out, from its container if it needs one.
   claim result.labels.last() == part
+  claim every at in 1..result.labels.size {
+    is_parent(rows, result.labels[at], result.labels[at - 1])
+  }
+
+  claim if outline.numbering(first) != :continuous { is_parent(rows, first, result.container) }
+
+  // A prefix is left off only if the reader is inside the part that it names.
+  claim if outline.numbering(first) is :dotted | :parenthesized
+      and result.container is some(outer) {
+    place is some(inner) and is_within(rows, inner, outer)
+  }
 
   var labels: List<Size> = [part], head = part
   while outline.numbering(head).is_attached() and outline.parent(head) is some(parent) {
+    invariant labels.first() == part and labels.last() == head
+    invariant every at in 1..labels.size { is_parent(rows, labels[at - 1], labels[at]) }
+
     if outline.numbering(head) == :parenthesized and is_here(outline, place, parent) { break }
     labels.push(parent)
     head = parent
@@ -37,7 +55,11 @@ pub fn cite(outline: Outline, place: Size?, part: Size) -> Citation {
 // Drops as many labels as the reader can put back from `previous`, which comes just before in the
 // same list. Returns none if they would be misread there even with none dropped.
 pub fn shorten(outline: Outline, previous: Labels, labels: Labels) -> Labels? {
-  claim if result is some(short) { short.last() == labels.last() }
+  // Putting back the start of `previous` gives the whole citation again.
+  claim if result is some(short) {
+    0 <= labels.size - short.size < previous.size
+      and previous[..labels.size - short.size] + short == labels
+  }
 
   var shared = 0
   while shared + 1 < min(previous.size, labels.size) and previous[shared] == labels[shared] {

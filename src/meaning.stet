@@ -1,7 +1,7 @@
 // What a phrase's links mean to the caller, who has only their ids and roles. Nothing here runs.
 
 import ./outline { Outline, Part, is_within, says_something }
-import ./phrase { Link }
+import ./phrase { Link, Piece }
 import ./selection { Span, are_in_order, is_collapsed, is_covered, is_past, is_under }
 
 // The row that has an id, or else -1, which has nothing within it.
@@ -61,6 +61,20 @@ pub spec fn is_outermost(outline: Outline, targets: [Text], link: Link) -> Bool 
       }
     }
   }
+}
+
+// Whether a piece that has a link ends with the linked part's own label, or else is "this section",
+// or the like, for a part that the reader is in.
+pub spec fn matches_link(outline: Outline, place: Int, piece: Piece) -> Bool {
+  opaque
+
+  link = piece.link else return true
+  row = outline.find(link.id) else return false
+  part = outline.parts[row]
+  level = outline.levels.get(part.level) else return false
+  piece.text.ends_with(
+    if level.numbering == :parenthesized { "({part.label})" } else { part.label }
+  ) or (piece.text == "this {level.name}" and is_within(outline.parts, place, row))
 }
 
 pub spec fn link_to(parts: [Part], part: Size, role: phrase.Role) -> Link {

@@ -291,7 +291,11 @@ internal fn Outline.is_content(self, part: Size) -> Bool {
 
 internal fn Outline.level(self, part: Size) -> read Level { @levels[@parts[part].level] }
 
-internal fn Outline.numbering(self, part: Size) -> Numbering { @level(part).numbering }
+internal fn Outline.numbering(self, part: Size) -> Numbering {
+  claim result == @levels[@parts[part].level].numbering
+
+  @level(part).numbering
+}
 
 // A part's own label, with the punctuation that its level adds.
 internal fn Outline.printed_label(self, part: Size) -> Text {

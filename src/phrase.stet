@@ -35,6 +35,9 @@ pub spec fn cited_link(link: Link) -> [Link] {
 
 internal fn Phrase.add_words(edit self, words: Str) {
   claim cited(@pieces) == cited(old @pieces)
+  claim every at, piece in @pieces {
+    piece.link is none or (at < (old @pieces).size and piece == (old @pieces)[at])
+  }
 
   if edit @pieces.last() is some(last) and last.link is none {
     last.text.add(words)
@@ -51,6 +54,8 @@ internal fn Phrase.add_label(edit self, text: Str, take link: Link) {
 
 internal fn Phrase.capitalize(edit self) {
   claim cited(@pieces) == cited(old @pieces)
+  claim @pieces.size == (old @pieces).size
+  claim every at in 1..@pieces.size { @pieces[at] == (old @pieces)[at] }
 
   edit first = @pieces.first() else return
   var rest = first.text[..]

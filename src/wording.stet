@@ -1,9 +1,9 @@
 // Puts the chosen parts and ranges into words.
 
 import ./citing { Labels, cite, is_here, shorten }
-import ./meaning { link_to, links_for }
-import ./outline { Outline, Part }
-import ./phrase { Link, Phrase, Role, cited, cited_link }
+import ./meaning { link_to, links_for, matches_link }
+import ./outline { Outline, Part, is_within }
+import ./phrase { Link, Phrase, Piece, Role, cited, cited_link }
 import ./selection { Span }
 import ./style { Style }
 
@@ -16,6 +16,7 @@ type Group {
   latest: Labels,
 }
 
+// Whether `latest` names the part that the last item ends with.
 spec fn Group.is_sound(self) -> Bool {
   @items.last() is some(item) and @latest.last() == (item.last else item.first).last()
 }
@@ -43,9 +44,16 @@ spec fn group_links(parts: [Part], groups: [Group]) -> [Link] {
   group_links(parts, groups[..groups.size - 1]) + item_links(parts, group.items)
 }
 
+spec fn all_match(outline: Outline, place: Size?, pieces: [Piece]) -> Bool {
+  every piece in pieces { matches_link(outline, place else -1, piece) }
+}
+
 // `place` is the part that the phrase will stand in.
 pub fn write(outline: Outline, place: Size?, spans: [Span], style: Style) -> Phrase {
   claim cited(result.pieces) == links_for(outline.parts, spans)
+  claim every at, piece in result.pieces {
+    (at == 0 and style.starts_sentence) or matches_link(outline, place else -1, piece)
+  }
 
   groups = make_groups(outline, place, spans)
 
@@ -60,19 +68,16 @@ pub fn write(outline: Outline, place: Size?, spans: [Span], style: Style) -> Phr
   var phrase = Phrase {}
   for at, group in groups {
     invariant cited(phrase.pieces) == group_links(outline.parts, groups[..at])
+    invariant all_match(outline, place, phrase.pieces)
 
     if at > 0 {
       phrase.add_words(separator(at, groups.size, has_semicolons, style))
     }
 
-    if just_here(outline, place, group) is some(part) {
-      write_this(edit phrase, outline, part, :single)
-    } else {
-      write_items(edit phrase, outline, group, style)
-      write_containers(edit phrase, outline, place, group, may_imply)
-    }
+    write_group(edit phrase, outline, place, group, style, may_imply)
   }
 
+  prove all_match(outline, place, phrase.pieces)
   if style.starts_sentence { phrase.capitalize() }
   phrase
 }
@@ -80,6 +85,7 @@ pub fn write(outline: Outline, place: Size?, spans: [Span], style: Style) -> Phr
 // Returns the group's part if it has just one, and that can be called "this section" or the like.
 // In a list or a range a part keeps its label, which is shorter than breaking the list around it.
 fn just_here(outline: Outline, place: Size?, group: Group) -> Size? {
+  claim if result is some(here) { is_within(outline.parts, place else -1, here) }
   claim if group.is_sound() and result is some(here) {
     item_links(outline.parts, group.items) == [link_to(outline.parts, here, :single)]
   }
@@ -160,8 +166,31 @@ fn separator(at: Int, count: Int, has_semicolons: Bool, style: Style) -> Str {
   if not is_last { ", " } else if count > 2 and style.has_serial_comma { ", and " } else { " and " }
 }
 
+fn write_group(
+  edit phrase: Phrase,
+  outline: Outline,
+  place: Size?,
+  group: Group,
+  style: Style,
+  may_imply: Bool,
+) {
+  proved require group.is_sound()
+  claim cited(phrase.pieces) == cited(old phrase.pieces) + item_links(outline.parts, group.items)
+  claim if all_match(outline, place, old phrase.pieces) { all_match(outline, place, phrase.pieces) }
+
+  if just_here(outline, place, group) is some(part) {
+    write_this(edit phrase, outline, part, :single)
+  } else {
+    write_items(edit phrase, outline, group, style)
+    write_containers(edit phrase, outline, place, group, may_imply)
+  }
+}
+
 fn write_items(edit phrase: Phrase, outline: Outline, group: Group, style: Style) {
   claim cited(phrase.pieces) == cited(old phrase.pieces) + item_links(outline.parts, group.items)
+  claim every place: Size? {
+    if all_match(outline, place, old phrase.pieces) { all_match(outline, place, phrase.pieces) }
+  }
 
   level = outline.levels[group.level]
   phrase.add_words("{if group.is_plural() { level.plural } else { level.name }} ")
@@ -169,6 +198,9 @@ fn write_items(edit phrase: Phrase, outline: Outline, group: Group, style: Style
   for at, item in group.items {
     invariant cited(phrase.pieces)
       == cited(old phrase.pieces) + item_links(outline.parts, group.items[..at])
+    invariant every place: Size? {
+      if all_match(outline, place, old phrase.pieces) { all_match(outline, place, phrase.pieces) }
+    }
 
     if at > 0 {
       phrase.add_words(separator(at, group.items.size, has_semicolons: false, style: style))
@@ -193,14 +225,22 @@ fn write_containers(
   may_imply: Bool,
 ) {
   claim cited(phrase.pieces) == cited(old phrase.pieces)
+  claim if all_match(outline, place, old phrase.pieces) { all_match(outline, place, phrase.pieces) }
 
   var next = group.container, level = group.level
   while next is some(container) {
     invariant cited(phrase.pieces) == cited(old phrase.pieces)
+    invariant if all_match(outline, place, old phrase.pieces) {
+      all_match(outline, place, phrase.pieces)
+    }
 
     if is_here(outline, place, container) {
       if not (may_imply and implies_container(outline, level, container)) {
         phrase.add_words(" of ")
+        prove if all_match(outline, place, old phrase.pieces) {
+          all_match(outline, place, phrase.pieces)
+        }
+
         write_this(edit phrase, outline, container, :container)
       }
 
@@ -210,6 +250,10 @@ fn write_containers(
     citation = cite(outline, place, container)
     level = outline.parts[citation.labels[0]].level
     phrase.add_words(" of {outline.levels[level].name} ")
+    prove if all_match(outline, place, old phrase.pieces) {
+      all_match(outline, place, phrase.pieces)
+    }
+
     write_labels(edit phrase, outline, citation.labels, :container)
     next = citation.container
   }
@@ -224,13 +268,30 @@ fn implies_container(outline: Outline, level: Int, container: Size) -> Bool {
 fn write_this(edit phrase: Phrase, outline: Outline, part: Size, role: Role) {
   claim cited(phrase.pieces)
     == cited(old phrase.pieces) + cited_link(link_to(outline.parts, part, role))
+  claim every place: Size? {
+    if is_within(outline.parts, place else -1, part)
+        and all_match(outline, place, old phrase.pieces) {
+      all_match(outline, place, phrase.pieces)
+    }
+  }
 
   phrase.add_label("this {outline.level(part).name}", Link { id: outline.parts[part].id, role })
 }
 
 fn write_labels(edit phrase: Phrase, outline: Outline, labels: Labels, role: Role) {
+  claim cited(phrase.pieces)
+    == cited(old phrase.pieces) + cited_link(link_to(outline.parts, named_part(labels), role))
+  claim every place: Size? {
+    if all_match(outline, place, old phrase.pieces) { all_match(outline, place, phrase.pieces) }
+  }
+
   text = labels.map(part => outline.printed_label(part)).join("")
+  prove text.ends_with(outline.printed_label(named_part(labels)))
   phrase.add_label(text, Link { id: outline.parts[named_part(labels)].id, role })
 }
 
-fn named_part(labels: Labels) -> Size { labels[labels.size - 1] }
+fn named_part(labels: Labels) -> Size {
+  claim result == labels.last()
+
+  labels[labels.size - 1]
+}
