@@ -119,3 +119,15 @@ test "a label with a dot can't pass for a dotted part" {
   parts = [row("top", 0, "3"), row("x", 1, "1"), row("y", 0, "3.1")]
   expect Outline.new(dotted, parts) fails :cited_alike("x", "y")
 }
+
+fn message(error: OutlineError) -> Text { "{error}" }
+
+test message {
+  :blank_name(1)         => "level 1 needs a name and a plural"
+  :repeated_name(2)      => "level 2 shares a name with an earlier one, so it has to be dotted or parenthesized"
+  :unknown_level("x")    => `the level of part "x" isn't one of the outline's levels`
+  :repeated_id("x")      => `two parts have the id "x"`
+  :bad_label("x")        => `the label of part "x" is blank, or wouldn't read as one label`
+  :needs_parent("x")     => `part "x" is cited through its parent, and has none`
+  :cited_alike("x", "y") => `parts "x" and "y" would be cited alike`
+}

@@ -1,7 +1,7 @@
 // Cites a code of half a million parts, both all at once and a few parts at a time. Work that grew
 // with the square of the outline, or with the outline for each small phrase, would never finish.
 
-import secref { Outline, Part }
+import secref { Level, Outline, Part }
 
 const section_count = 20_000
 const letters: List<Text> = ["a", "b", "c", "d"]
@@ -27,7 +27,29 @@ fn verify(is_right: Bool, text: Str) {
   if not is_right { fail WrongPhrase { start: text.first_chars(200) } }
 }
 
+// Each target is a group of its own, and only the last two need a semicolon between them.
+fn cite_many_groups() {
+  article_count = 100_000
+  levels: List<Level> = [
+    Level { name: "article", plural: "articles", numbering: :continuous },
+    Level { name: "section", plural: "sections", numbering: :restarting },
+  ]
+
+  var parts = List<Part>(), targets = List<Text>()
+  for article in 1..=article_count {
+    parts.push(Part { id: "{article}", level: 0, label: "{article}" })
+    parts.push(Part { id: "{article}/1", level: 1, label: "1" })
+    targets.push(if article < article_count { "{article}/1" } else { "{article}" })
+  }
+
+  text = secref.phrase(Outline.new(levels, parts), targets).text()
+  verify(text.starts_with("section 1 of article 1; section 1 of article 2; "), text)
+  verify(text.ends_with("; and article {article_count}"), text)
+}
+
 fn main() {
+  cite_many_groups()
+
   outline = code()
   paragraphs = outline.parts.filter(part => part.level == 2).reversed()
 

@@ -58,13 +58,24 @@ fn check_request(edit rng: Rng, document: Document) -> Text {
 
   outline = Outline.new(document.levels, document.parts)
   place_id: Str? = if place is some(part) { document.parts[part].id } else { none }
-  phrase = secref.phrase(outline, targets.map(part => document.parts[part].id), place_id, style)
+  ids = targets.map(part => document.parts[part].id)
+  phrase = secref.phrase(outline, ids, place_id, style)
   reading = read_phrase(document, place, phrase.text(), style)
 
   // It covers exactly what was asked for, and each link goes where the reader went.
   wanted = content(document, targets)
   expect content(document, reading.parts) == wanted
   expect phrase.pieces.filter_map(piece => piece.link) == reading.links
+
+  // Without a place, it reads the same from anywhere.
+  if place is none {
+    expect read_phrase(document, rng.below(document.parts.size), phrase.text(), style) == reading
+  }
+
+  // A capital changes the first letter, and nothing else.
+  opening = secref.phrase(outline, ids, place_id, Style { ..style, starts_sentence: true })
+  expect opening.text() == phrase.text()[..1].upper_ascii() + phrase.text()[1..]
+  expect opening.pieces.map(piece => piece.link) == phrase.pieces.map(piece => piece.link)
 
   // It's collapsed, in order, and has a range for each long run and for nothing else.
   expect reading.parts == largest_parts(document, wanted)
@@ -91,7 +102,7 @@ test "the made-up requests reach every kind of wording" {
   }
 
   for wording in [
-    " through ", ") to (", ") and (", ")(", " of this ", " of part ", " and this ", "; ",
+    " through ", ") to (", ") and (", ")(", " of this ", " of part ", " and this ", "; ", " bis",
   ] {
     expect phrases.count(phrase => phrase.contains(wording)) >= 5
   }

@@ -58,3 +58,8 @@ test "a request for nothing, or for a part that isn't there, is refused" {
   expect say(statute(), "") fails :no_targets
   expect say(statute(), "1 3B") fails :unknown_part("3B")
 }
+
+test "a refused request says why" {
+  expect "{secref.PhraseError.no_targets}" == "a phrase needs at least one target"
+  expect "{secref.PhraseError.unknown_part("3B")}" == `no part has the id "3B"`
+}
