@@ -76,6 +76,11 @@ test "a label can't pass for a citation, or finish another level's name" {
   expect Outline.new(scheme, [row("x", 0, "annexed 2"), row("y", 0, "Annex")]).parts.size == 2
 }
 
+test "a word from the middle of a level's name can be a label" {
+  scheme = [level_named("Schedule 1 paragraph", :continuous)]
+  expect Outline.new(scheme, [row("x", 0, each("1", "1 bis"))]).parts.size == 1
+}
+
 test "a level needs both of its names" {
   (name, plural) = each(("", "rules"), ("rule", " "))
   expect Outline.new([Level { name, plural, numbering: :continuous }], []) fails :blank_name(0)

@@ -32,6 +32,7 @@ test "commas can't set apart three such groups" {
 test "no semicolon is needed if the next part couldn't be a container, or there's no of" {
   outline = bylaws("I I/1 II II/1 II/2")
   expect say(outline, "I II/1") == "article I and section 1 of article II"
+  expect say(outline, "I II/1 II/2") == "article I and sections 1 and 2 of article II"
   expect say(outline, "I/1 II/1") == "section 1 of article I and section 1 of article II"
   expect say(statute(), "3/a 4/b", "3/d") == "subsection (a) of this section and section 4(b)"
   expect say(statute(), "3/d 5", "3/d") == "this subsection and section 5"
@@ -47,4 +48,27 @@ test "a noun that a deeper level shares could be inside a deeper part" {
   levels = [level("part", :continuous), rule, level("item", :continuous), rule]
   outline = sketch(levels, "A A/a A/b A/b/1 A/b/1/a")
   expect say(outline, "A/a A/b/1", "A") == "rule (a) of this part; and item 1"
+}
+
+test "so could a container's noun" {
+  rule = level("rule", :parenthesized)
+  levels = [
+    level("part", :continuous),
+    rule,
+    level("note", :restarting),
+    level("item", :continuous),
+    rule,
+  ]
+  outline = sketch(levels, "A A/a A/a/1 A/b A/b//1 A/b//1/a")
+  expect say(outline, "A/a/1 A/b//1", "A") == "note 1 of rule (a) of this part; and item 1"
+}
+
+test "a container reaches back only to labels that an inner part could have" {
+  note = level("note", :restarting)
+  rule = level("rule", :parenthesized)
+  clauses = [level("clause", :continuous), level("clause", :dotted), note]
+  expect say(sketch(clauses, "3 4 4/1 4/1/1"), "3 4/1/1") == "clause 3 and note 1 of clause 4.1"
+  expect say(sketch([rule, note], "1 2 2/1"), "1 2/1") == "rule (1) and note 1 of rule (2)"
+  expect say(sketch([rule, rule, note], "1 1//1 2 2//1"), "1//1 2//1", "1//1")
+    == "this note and note 1 of rule (2)"
 }

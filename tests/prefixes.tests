@@ -44,3 +44,12 @@ test "the noun is repeated if no prefix would be enough" {
   outline = sketch(levels, "1 1/1 1/2 1/3 2")
   expect say(outline, "1/1 2") == "rule (1)(1) and rule (2)"
 }
+
+test "a label keeps its prefix only if it looks like a deeper one" {
+  outline = sketch(secref.statute_levels, "3 3/h 3/h/i 3/j 3/j/1 3/j/1/A 3/j/2")
+  expect say(outline, "3/h/i 3/j") == "sections 3(h)(i) and 3(j)"
+  expect say(outline, "3/j/1/A 3/j/2") == "sections 3(j)(1)(A) and (2)"
+
+  levels = [level("rule", :continuous), level("item", :parenthesized), level("point", :dotted)]
+  expect say(sketch(levels, "4 4/a 4/a/b 4/c"), "4/a/b 4/c") == "rules 4(a).b and (c)"
+}
