@@ -97,10 +97,6 @@ pub fn phrase(
   spans = selection.select(outline, parts, style.shortest_range)
   proof meaning.links_cover_spans(outline, spans)
   proof meaning.links_follow_spans(outline, spans)
-  prove every row in 0..outline.parts.size {
-    selection.is_under(outline.parts, parts, row) == is_asked_for(outline, targets, row)
-  }
-
   proof meaning.links_are_outermost(outline, targets, parts, spans)
   wording.write(outline, position, spans, style)
 }

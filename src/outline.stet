@@ -213,9 +213,6 @@ fn find_parents(parts: [Part]) -> List<Size?> {
 
   var parents = List<Size?>()
   for at, part in parts {
-    invariant parents.size == at
-    invariant every row, parent in parents { is_parent(parts, row, parent) }
-
     var above = Size.of(at - 1)
     while above is some(candidate) and parts[candidate].level >= part.level {
       spec passed = if above is some(row) { row + 1 } else { 0 }

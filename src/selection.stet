@@ -107,6 +107,11 @@ fn find_ranges(outline: Outline, parts: [Size], shortest_range: Int) -> List<Spa
       spans.push(Span { first: parts[start], last: parts[end - 1] })
     } else {
       for at in start..end {
+        // Too few for a range, so each part is a span that covers just itself.
+        invariant every row in 0..rows.size {
+          is_covered(rows, spans, row) == is_under(rows, parts[..at], row)
+        }
+
         invariant are_in_order(rows, spans)
         invariant if spans.last() is some(span) { at > 0 and span.last == parts[at - 1] }
         invariant every span in spans { parts.has(span.first) and parts.has(span.last) }
@@ -150,18 +155,13 @@ fn collapse(outline: Outline, targets: [Size]) -> List<Size> {
     proof edges_have_more(outline, targets, stretches, index)
     var at = stretch.start
     while at < stretch.end {
-      invariant stretch.start <= at
-      invariant every i in 1..parts.size { is_past(rows, parts[i], parts[i - 1]) }
       invariant if parts.last() is some(last) { last < rows.size and outline.end(last) <= at }
-      invariant at <= stretch.end
-      invariant every part in parts { is_collapsed(rows, targets, part) }
 
       // A heading is passed over only if it goes on beyond the stretch.
       invariant every outer in stretch.start..at {
         if is_within(rows, at, outer) { is_within(rows, stretch.end, outer) }
       }
 
-      invariant every part in parts { part < rows.size }
       invariant every row in 0..rows.size {
         if says_something(rows, row) {
           is_under(rows, parts, row)
@@ -224,24 +224,13 @@ proof fn edges_have_more(outline: Outline, targets: [Size], stretches: [Stretch]
     if is_within(rows, stretches[index].end, outer) { has_more(rows, targets, outer) }
   }
 
-  prove every stretch in stretches { not is_in(stretches, stretch.start - 1) }
-  prove every outer in 0..stretches[index].start {
-    if is_within(rows, stretches[index].start, outer) { has_more(rows, targets, outer) }
-  } by {
-    prove is_within(rows, stretches[index].start - 1, outer)
-  }
-
   prove every outer in 0..stretches[index].end {
     if is_within(rows, stretches[index].end, outer) { has_more(rows, targets, outer) }
   } by {
+    // What wasn't asked for is the row just before the next stretch, or else the part's last row.
     leaf = outline.end(outer) - 1
-    if stretches.get(index + 1) is some(next) and next.start <= leaf {
-      prove is_within(rows, next.start - 1, outer) and says_something(rows, next.start - 1)
-      prove not is_in(stretches, next.start - 1)
-    } else {
-      prove is_within(rows, leaf, outer) and says_something(rows, leaf)
-      prove not is_in(stretches, leaf)
-    }
+    row = if stretches.get(index + 1) is some(next) { min(next.start - 1, leaf) } else { leaf }
+    prove is_within(rows, row, outer) and says_something(rows, row) and not is_in(stretches, row)
   }
 }
 
@@ -259,7 +248,6 @@ fn find_stretches(outline: Outline, targets: [Size]) -> List<Stretch> {
   in_order = targets.sorted()
   for index, target in in_order {
     invariant every stretch in stretches { stretch.is_closed(rows) }
-    invariant are_apart(rows, stretches)
     invariant every stretch in stretches { index > 0 and stretch.start <= in_order[index - 1] }
     invariant every row in 0..rows.size {
       if says_something(rows, row) {

@@ -67,6 +67,7 @@ pub fn write(outline: Outline, place: Size?, spans: [Span], style: Style) -> Phr
 
   var phrase = Phrase {}
   for at, group in groups {
+    // The phrase so far has the links of the groups so far.
     invariant cited(phrase.pieces) == group_links(outline.parts, groups[..at])
     invariant all_match(outline, place, phrase.pieces)
 
@@ -77,7 +78,6 @@ pub fn write(outline: Outline, place: Size?, spans: [Span], style: Style) -> Phr
     write_group(edit phrase, outline, place, group, style, may_imply)
   }
 
-  prove all_match(outline, place, phrase.pieces)
   if style.starts_sentence { phrase.capitalize() }
   phrase
 }
@@ -229,18 +229,9 @@ fn write_containers(
 
   var next = group.container, level = group.level
   while next is some(container) {
-    invariant cited(phrase.pieces) == cited(old phrase.pieces)
-    invariant if all_match(outline, place, old phrase.pieces) {
-      all_match(outline, place, phrase.pieces)
-    }
-
     if is_here(outline, place, container) {
       if not (may_imply and implies_container(outline, level, container)) {
         phrase.add_words(" of ")
-        prove if all_match(outline, place, old phrase.pieces) {
-          all_match(outline, place, phrase.pieces)
-        }
-
         write_this(edit phrase, outline, container, :container)
       }
 
@@ -250,10 +241,6 @@ fn write_containers(
     citation = cite(outline, place, container)
     level = outline.parts[citation.labels[0]].level
     phrase.add_words(" of {outline.levels[level].name} ")
-    prove if all_match(outline, place, old phrase.pieces) {
-      all_match(outline, place, phrase.pieces)
-    }
-
     write_labels(edit phrase, outline, citation.labels, :container)
     next = citation.container
   }
@@ -286,7 +273,6 @@ fn write_labels(edit phrase: Phrase, outline: Outline, labels: Labels, role: Rol
   }
 
   text = labels.map(part => outline.printed_label(part)).join("")
-  prove text.ends_with(outline.printed_label(named_part(labels)))
   phrase.add_label(text, Link { id: outline.parts[named_part(labels)].id, role })
 }
 
