@@ -6,6 +6,9 @@
 - **How is it known that a parent has no content but its children?** The caller says so, part by part.
   Unless it does, the parent is taken to have text of its own, and its children never collapse into it.
 - **Which language and house style?** English, in the American style of the spec's example.
+- **How is "section 1 of article I and article II" kept from meaning section 1 of each?** By a semicolon
+  before the "and". Putting the whole article first would read more smoothly, but would give up the
+  order of the document.
 
 ## Rules that must always hold
 1. Read from where it stands, my phrase covers every part that I asked for, and no other.
@@ -16,6 +19,8 @@
 6. The phrase is compact: complete groups are collapsed, runs are ranges, and nothing is named twice.
 7. An outline in which two parts would be cited alike, or a request for a part that isn't there, is
    refused, and never guessed at.
+8. A phrase groups in just one way, and no label can be taken for its other words.
+9. An outline is refused only for a fault that it has.
 
 ## Other rules that a user would notice
 - Parts are named in the order of the document. Neighbors share a noun, which is plural for two or
@@ -44,4 +49,6 @@
   level's name and plural. A label of several words can't include one, in any case of letters. A label
   of one word can't be spelled just like one, unless it's printed in parentheses or after a dot. So
   "and" and "article 2" are refused, and "Schedule TO" and "item (to)" can be cited.
+- Labels are compared by their exact characters, so "6 bis" with a no-break space is another label. A
+  level's name is printed as it's given, and is refused only if it's blank or repeated.
 - A part has to have a parent, unless its level is the first or is numbered continuously.

@@ -51,7 +51,7 @@ first, as in `Level { name: "article", plural: "articles", numbering: :continuou
 | `:parenthesized` | section 5(a) | follow their parent's in parentheses (this one is "a") |
 
 It fails with an `OutlineError` if the outline couldn't be cited without ambiguity, as when two parts
-would be cited alike, or a label is "3 and 4".
+would be cited alike, or a label is "and", "3 and 4" or "section 2".
 
 ## The phrase
 `secref.phrase(outline, targets, place, style)` takes the ids of the targets, in any order. Each means
@@ -66,6 +66,9 @@ targets or an id is unknown.
 | 3(a)(3) | 3(c) | subsection (a)(3) |
 | 2 and 4(b) | 4(a) | section 2 and subsection (b) of this section |
 | 3 | 3(b)(1) | this section |
+| 3(a) and 5 | 3(d) | subsection (a) of this section; and section 5 |
+
+The semicolon in the last one keeps it from being read as subsection (a) of both sections.
 
 A `Phrase` has `text()`, and `pieces` that join up to the same text. A piece that's a label, or words
 such as "this section", has a `link` with the part's `id` and a `role`: `:single`, `:range_start`,
@@ -80,19 +83,36 @@ such as "this section", has a `link` with the part's `id` and a `role`: `:single
 | `starts_sentence` | `false` | "Sections 1 and 3" |
 
 ## What's proved and what's tested
-Proved, for every outline and request, of the calls that return:
-- The parts and ranges that are chosen for a phrase cover all of the targets' content, and no other
-  content. So a range never sweeps in a part that wasn't asked for, and a parent is chosen only if all
-  that it says is meant.
-- The two ends of a range are siblings at one level.
-- An id finds the part that has it, and a request is refused exactly when it has no targets or has an
-  unknown id.
+**Proved** of `secref.phrase`, for every outline, request and style, of the calls that return:
+- Its links, leaving aside those to containers, cover all of the targets' content and no other content.
+  So a range never sweeps in a part that wasn't asked for, and a parent is linked only if all that it
+  says is meant.
+- A range's start is followed by its end, which is a later sibling at the same level.
+- Those links are in the order of the document, and none is inside another. No part is linked if one
+  around it could have been.
+- Each linked piece ends with that part's own label, or else is "this section", or the like, for a part
+  that holds the place. That leaves out the first piece of a phrase that starts a sentence.
+- A request is refused exactly when it has no targets or has an unknown id.
 
-Passing the parts that were found on to that choice is only tested, and so is putting the choice into
-words: the nouns, the dropped prefixes, the relative wording and the links. So are the phrase's
-compactness and the refusal of ambiguous outlines. Besides worked examples, the tests write phrases for
-generated outlines, and have a separate reader parse the text from the stated place. It has to find
-exactly the targets' content, and just one meaning for each label, the same one as the link.
+**Proved** of the steps on the way:
+- An outline keeps the caller's rows, and an id finds the part that has it. The parents that the wording
+  uses, and the nesting that the selection uses, both follow from the rows' levels, and agree.
+- A citation's labels lead down to its part with none missed out. A prefix is left off only if it names
+  a part that holds the place, or is the start of the citation that it's shortened against.
 
-Indexes into the outline are checked at run time. An outline of 500,000 parts is tested too, and a
-phrase's cost grows with its targets and their depth, and not with the size of the outline.
+**Only tested.** The proofs stop at the links and the ends of the labels, and don't say how a person
+reads the text. So these are only tested:
+- The nouns, the punctuation, the printed prefixes, and which containers are named and linked.
+- That a dropped prefix can be put back in just one way, and that a phrase groups in just one way.
+- That a run is written as a range just when it's long enough.
+- Which outlines are refused.
+
+Besides worked examples, the tests make up outlines, with labels of several words and labels and names
+that clash. A plain model says which to refuse, and `Outline.new` has to agree at each row. A separate
+reader then parses each phrase from its stated place, with all of its punctuation. It has to find exactly
+the targets' content, one way to group the words, and one meaning for each label, the same one as the
+link. That reader follows the conventions in NOTES.md, so it can't show that every person would.
+
+**Checked at run time.** Indexes into the outline are checked as they're used, and it isn't proved that
+no call panics or that each one ends. A script tests an outline of 500,000 parts, and a phrase of 100,000
+groups. A phrase's cost grows with its targets and their depth, and not with the size of the outline.
