@@ -109,10 +109,12 @@ reads the text. So these are only tested:
 
 Besides worked examples, the tests make up outlines, with labels of several words and labels and names
 that clash. A plain model says which to refuse, and `Outline.new` has to agree at each row. A separate
-reader then parses each phrase from its stated place, with all of its punctuation. It has to find exactly
-the targets' content, one way to group the words, and one meaning for each label, the same one as the
-link. That reader follows the conventions in NOTES.md, so it can't show that every person would.
+reader then parses each phrase from its stated place, with all of its punctuation. It has to find
+exactly the targets' content, one way to group the words, and one meaning for each label, the same one
+as the link. That reader follows the conventions in NOTES.md, so it can't show that every person
+would.
 
-**Checked at run time.** Indexes into the outline are checked as they're used, and it isn't proved that
-no call panics or that each one ends. A script tests an outline of 500,000 parts, and a phrase of 100,000
-groups. A phrase's cost grows with its targets and their depth, and not with the size of the outline.
+**Checked at run time.** Indexes into the outline are checked as they're used, and it isn't proved
+that no call panics or that each one ends. A script tests an outline of 500,000 parts, and a phrase of
+100,000 groups. A phrase's cost grows with its targets and their depth, and not with the size of the
+outline.
