@@ -6,6 +6,8 @@ pub fn level(name: Str, numbering: Numbering) -> Level {
   Level { name, plural: "{name}s", numbering }
 }
 
+pub fn part(id: Str, depth: Int, label: Str) -> Part { Part { id, level: depth, label } }
+
 // Each word is a part's id, which is its path, as in "3/a/1". An empty step skips a level. A word
 // that ends in a colon is only a heading.
 pub fn sketch(levels: [Level], words: Str) -> Outline {
