@@ -12,7 +12,7 @@ pub fn pick<T: Copy>(edit rng: Rng, choices: [T]) -> T { choices[rng.below(choic
 // These are few and in no order, so that they often clash between levels.
 const plain_labels: List<Text> = ["1", "2", "3", "3A", "1.1", "a", "b", "i", "v", "A", "B"]
 
-const odd_labels: List<Text> = [
+pub const odd_labels: List<Text> = [
   "1 bis", "1 a", "a 1", "A B 1", "band 1", "1 top", "TO", "α", "1 and 2", "1 Through 3", "a of 1",
   "this 1", "1 to", "and", "of", "this", "through", "to", "rule", "items", "item 1", "1 Clause a",
   "order 1", "ruler 1", "", " 1", "1 ", "1, 2", "1;", "1(a)", "a)", "1\t2",
