@@ -49,6 +49,8 @@
   level's name and plural. A label of several words can't include one, in any case of letters. A label
   of one word can't be spelled just like one, unless it's printed in parentheses or after a dot. So
   "and" and "article 2" are refused, and "Schedule TO" and "item (to)" can be cited.
-- Labels are compared by their exact characters, so "6 bis" with a no-break space is another label. A
-  level's name is printed as it's given, and is refused only if it's blank or repeated.
+- Labels and names are printed as they're given, but are checked and compared by how they look. So
+  invisible characters, the kind and number of spaces, and how an accent was typed don't count, and nor
+  does space around a name. "3¹" and "31" are different labels.
+- A level's name is refused only if it's blank or repeated.
 - A part has to have a parent, unless its level is the first or is numbered continuously.

@@ -1,6 +1,7 @@
 // Decides which labels a reader needs in order to find a part.
 
 import unicode
+import ./appearance
 import ./outline { Outline, is_parent, is_within }
 
 // The parts whose labels are printed together, outermost first, as in "3(a)(1)".
@@ -80,7 +81,7 @@ fn reads_in_place(outline: Outline, previous: Labels, at: Size, part: Size) -> B
   if outline.numbering(part) != :parenthesized { return at == 0 }
   if outline.parts[previous[at]].level != outline.parts[part].level { return false }
 
-  label = outline.printed_label(part)
+  label = outline.seen_label(part)
   for index, other in previous {
     if index == at { continue }
 
@@ -103,7 +104,7 @@ fn look_alike(outline: Outline, a: Size, b: Size) -> Bool {
 type Series = digits | capitals | other
 
 fn series(label: Str) -> Series {
-  initial = label.first_chars(1).char_list()
+  initial = appearance.visible(label).first_chars(1).char_list()
   if initial.any(unicode.is_digit) {
     :digits
   } else if initial.any(unicode.is_upper) {

@@ -1,6 +1,7 @@
 // A document's outline: its levels, its parts, and which parts are inside which.
 
 import unicode
+import ./appearance
 
 // How the parts of one level are cited.
 pub type Numbering =
@@ -17,6 +18,13 @@ pub type Numbering =
 internal fn Numbering.is_attached(self) -> Bool { self is :dotted | :parenthesized }
 
 pub data Level { name: Text, plural: Text, numbering: Numbering }
+
+// How a level's name and plural look, in one case of letters.
+type Nouns = [Text; 2]
+
+fn Level.nouns(self) -> Nouns {
+  [unicode.fold_simple(appearance.of(@name)), unicode.fold_simple(appearance.of(@plural))]
+}
 
 // One row of an outline. Its parent is the nearest row above it that has a lower level.
 pub data Part {
@@ -59,10 +67,11 @@ pub OutlineError is Shown {
 pub type Outline {
   pub readonly levels: List<Level>,
   pub readonly parts: List<Part>,
+  nouns: List<Nouns>,
   parents: List<Size?>,
   ends: List<Size>,
   positions: Map<Text, Size>,
-  // Each part's parent and printed label.
+  // Each part's parent, and how its printed label looks.
   labels_in_use: Set<(Size?, Text)> = Set(),
 }
   claim @ends.size == @parts.size
@@ -106,7 +115,8 @@ pub spec fn is_parent(parts: [Part], part: Int, parent: Size?) -> Bool {
 pub fn Outline.new(take levels: List<Level>, take parts: List<Part>) -> Outline fails OutlineError {
   claim if succeeds { result.levels == old levels and result.parts == old parts }
 
-  check_levels(levels)
+  nouns = levels.map(level => level.nouns())
+  check_levels(levels, nouns)
 
   reserved = reserved_words(levels)
   var positions = Map<Text, Size>()
@@ -119,33 +129,28 @@ pub fn Outline.new(take levels: List<Level>, take parts: List<Part>) -> Outline 
 
   parents = find_parents(parts)
   ends = find_ends(parts)
-  var outline = Outline { levels, parts, parents, ends, positions }
+  var outline = Outline { levels, parts, nouns, parents, ends, positions }
   outline.check_citations()
   for at in 0..outline.parts.size {
-    outline.labels_in_use.add((outline.parent(at), outline.printed_label(at)))
+    outline.labels_in_use.add((outline.parent(at), outline.seen_label(at)))
   }
 
   outline
 }
 
-fn check_levels(levels: [Level]) fails OutlineError {
+fn check_levels(levels: [Level], nouns: [Nouns]) fails OutlineError {
   for at, level in levels {
-    if [level.name, level.plural].any(name => unicode.trim(name).is_empty()) {
-      fail :blank_name(at)
-    }
+    if nouns[at].has("") { fail :blank_name(at) }
 
     // "Clause 3" may hold "clause 3.1", but if both were bare numbers, "clause 1" could be either.
-    if not level.numbering.is_attached() and levels[..at].any(other => share_a_name(level, other)) {
+    if not level.numbering.is_attached()
+        and nouns[..at].any(other => share_a_name(nouns[at], other)) {
       fail :repeated_name(at)
     }
   }
 }
 
-fn share_a_name(a: Level, b: Level) -> Bool {
-  [a.name, a.plural].any(
-    name => [b.name, b.plural].any(other => unicode.equals_no_case(name, other))
-  )
-}
+fn share_a_name(a: Nouns, b: Nouns) -> Bool { a.any(noun => b.has(noun)) }
 
 const phrase_marks = ascii_set("(),;")
 const phrase_words: List<Text> = ["and", "of", "this", "through", "to"]
@@ -156,7 +161,8 @@ fn reserved_words(levels: [Level]) -> List<Text> {
   var reserved = copy phrase_words
   for level in levels {
     for name in [level.name, level.plural] {
-      words = unicode.words(name)
+      seen = appearance.visible(name)
+      words = unicode.words(seen)
       for word in words.first_items(1) + words.last_items(1) { reserved.push_unique(word) }
     }
   }
@@ -167,7 +173,7 @@ fn reserved_words(levels: [Level]) -> List<Text> {
 // A label may have several words, as "6 bis" does. But one such as "3 and 4", "article 2" or "3(a)"
 // would be read as a reference to other parts.
 fn is_label(part: Part, numbering: Numbering, reserved: [Text]) -> Bool {
-  label = part.label
+  label = appearance.visible(part.label)
   words = unicode.words(label)
   if words.is_empty() or unicode.trim(label) != label { return false }
   if label.has_controls() or label.find_in(phrase_marks) is not none { return false }
@@ -189,7 +195,7 @@ type Citation { container: Size?, level: Int, labels: Text }
 fn Outline.check_citations(self) fails OutlineError {
   var citations = List<Citation>(), cited = Map<Citation, Size>()
   for at, part in @parts {
-    label = @printed_label(at)
+    label = @seen_label(at)
     citation = if part.level == 0 or @numbering(at) == :continuous {
       Citation { container: none, level: part.level, labels: label }
     } else {
@@ -304,7 +310,9 @@ internal fn Outline.printed_label(self, part: Size) -> Text {
   }
 }
 
-// Whether a part or one of its siblings is printed as `label`.
+internal fn Outline.seen_label(self, part: Size) -> Text { appearance.of(@printed_label(part)) }
+
+// Whether a part or one of its siblings has `label` as its `seen_label`.
 internal fn Outline.has_sibling_labeled(self, part: Size, label: Str) -> Bool {
   @labels_in_use.has((@parent(part), label))
 }
@@ -318,13 +326,13 @@ internal fn Outline.holds(self, outer: Size, inner: Size) -> Bool {
 
 // Whether a level's name is enough to tell it from the others.
 internal fn Outline.has_own_name(self, level: Int) -> Bool {
-  @levels.count(other => share_a_name(@levels[level], other)) == 1
+  @nouns.count(other => share_a_name(@nouns[level], other)) == 1
 }
 
 // The deepest level that goes by the name of `level`, or of a level above it.
 internal fn Outline.deepest_namesake(self, level: Int) -> Int {
-  outer = @levels[..=level]
-  @levels.find_last_where(other => outer.any(named => share_a_name(named, other))) else level
+  outer = @nouns[..=level]
+  @nouns.find_last_where(other => outer.any(named => share_a_name(named, other))) else level
 }
 
 // Whether a part of the first level is cited just as an inner one could be, as "rule (1)" is if

@@ -1,6 +1,7 @@
 // A finished phrase, in pieces that a caller can turn into links.
 
 import unicode
+import ./appearance
 
 // Why a label is in the phrase.
 pub type Role =
@@ -58,7 +59,8 @@ internal fn Phrase.capitalize(edit self) {
   claim every at in 1..@pieces.size { @pieces[at] == (old @pieces)[at] }
 
   edit first = @pieces.first() else return
-  var rest = first.text[..]
+  (unseen, seen) = unicode.split_prefix_where(first.text, appearance.is_unseen)
+  var rest = seen
   initial = rest.next_char() else return
-  first.text = "{unicode.title_char(initial)}{rest}"
+  first.text = "{unseen}{unicode.title_char(initial)}{rest}"
 }
