@@ -42,3 +42,14 @@ test "a capital goes on the first letter that can be seen" {
   phrase = secref.phrase(outline, ["1"], style: Style { starts_sentence: true })
   expect phrase.text() == "{before}Rule 1"
 }
+
+// U+202E shows what follows it backward, so "21" would be seen as "12".
+test "a label can't turn the phrase around, or break its line" {
+  label = each("\u{202e}21", "\u{2067}1", "1\u{2028}2")
+  expect Outline.new(secref.statute_levels, [part("x", 0, label)]) fails :bad_label("x")
+}
+
+test "nor can a level's name" {
+  name = each("rule\u{202e}", "sub\nrule", "rule\u{1b}[8m")
+  expect Outline.new([level(name, :continuous)], []) fails secref.OutlineError
+}
