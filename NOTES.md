@@ -43,8 +43,8 @@
 - Even two groups are set apart by a semicolon if an "of" in one could be taken to reach the other:
   "section 1 of article I; and article II". That goes by the levels, so it's the same whether or not
   article II has a section 1.
-- A label can't be blank, have space at either end, or hold a control character, a parenthesis, a comma
-  or a semicolon.
+- A label can't be blank, have space at either end, or hold a parenthesis, a comma or a semicolon.
+  Neither a label nor a name can hold a control character, a line separator or a direction mark.
 - The words of a phrase are "and", "of", "this", "through", "to", and the first and last word of each
   level's name and plural. A label of several words can't include one, in any case of letters. A label
   of one word can't be spelled just like one, unless it's printed in parentheses or after a dot. So
@@ -52,5 +52,4 @@
 - Labels and names are printed as they're given, but are checked and compared by how they look. So
   invisible characters, the kind and number of spaces, and how an accent was typed don't count, and nor
   does space around a name. "3¹" and "31" are different labels.
-- A level's name is refused only if it's blank or repeated.
 - A part has to have a parent, unless its level is the first or is numbered continuously.

@@ -5,6 +5,9 @@ import unicode
 
 pub fn is_unseen(c: Char) -> Bool { c.is_space() or unicode.is_default_ignorable(c) }
 
+// Whether text could break the line that it's printed in, or change the order of what's shown.
+pub fn is_disruptive(text: Str) -> Bool { text.chars.any(c => c.is_unsafe_to_print()) }
+
 // Leaves out invisible characters, and spells each accent in one way. It doesn't use the
 // compatibility forms, since section 3¹ isn't section 31.
 pub fn visible(text: Str) -> Text {

@@ -41,6 +41,7 @@ pub data Part {
 // A case about a level holds its index, and one about a part holds its id.
 pub type OutlineError =
   | blank_name(Int)
+  | bad_name(Int)
   | repeated_name(Int)
   | unknown_level(Text)
   | repeated_id(Text)
@@ -52,6 +53,7 @@ pub OutlineError is Shown {
   fn text(self) -> Text {
     match self {
       :blank_name(level) => "level {level} needs a name and a plural"
+      :bad_name(level) => "the name or plural of level {level} wouldn't read as one name"
       :repeated_name(level) =>
         "level {level} shares a name with an earlier one, so it has to be dotted or parenthesized"
       :unknown_level(id) => "the level of part \"{id}\" isn't one of the outline's levels"
@@ -141,6 +143,7 @@ pub fn Outline.new(take levels: List<Level>, take parts: List<Part>) -> Outline 
 fn check_levels(levels: [Level], nouns: [Nouns]) fails OutlineError {
   for at, level in levels {
     if nouns[at].has("") { fail :blank_name(at) }
+    if [level.name, level.plural].any(appearance.is_disruptive) { fail :bad_name(at) }
 
     // "Clause 3" may hold "clause 3.1", but if both were bare numbers, "clause 1" could be either.
     if not level.numbering.is_attached()
@@ -176,7 +179,10 @@ fn is_label(part: Part, numbering: Numbering, reserved: [Text]) -> Bool {
   label = appearance.visible(part.label)
   words = unicode.words(label)
   if words.is_empty() or unicode.trim(label) != label { return false }
-  if label.has_controls() or label.find_in(phrase_marks) is not none { return false }
+  if appearance.is_disruptive(part.label) or label.find_in(phrase_marks) is not none {
+    return false
+  }
+
   if words.size > 1 {
     return not words.any(word => reserved.any(other => unicode.equals_no_case(word, other)))
   }

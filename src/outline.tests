@@ -129,6 +129,7 @@ fn message(error: OutlineError) -> Text { "{error}" }
 
 test message {
   :blank_name(1)         => "level 1 needs a name and a plural"
+  :bad_name(1)           => "the name or plural of level 1 wouldn't read as one name"
   :repeated_name(2)      => "level 2 shares a name with an earlier one, so it has to be dotted or parenthesized"
   :unknown_level("x")    => `the level of part "x" isn't one of the outline's levels`
   :repeated_id("x")      => `two parts have the id "x"`

@@ -51,5 +51,7 @@ test "a label can't turn the phrase around, or break its line" {
 
 test "nor can a level's name" {
   name = each("rule\u{202e}", "sub\nrule", "rule\u{1b}[8m")
-  expect Outline.new([level(name, :continuous)], []) fails secref.OutlineError
+  rule = level("rule", :continuous)
+  spoiled = each(Level { ..rule, name }, Level { ..rule, plural: name })
+  expect Outline.new([spoiled], []) fails :bad_name(0)
 }
