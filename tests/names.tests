@@ -1,6 +1,9 @@
 // A level's name may have several words, but mustn't be mistaken for more of the phrase.
 
+import random
 import secref { Level, Outline }
+import ./made_up { make_document, pick }
+import ./reader { Document, read_phrase }
 import ./samples { level }
 
 fn schedules(name: Str) -> List<Level> {
@@ -16,4 +19,35 @@ test "a name can't spell out a citation, and then go on with the phrase" {
 test "other names may have the words of a phrase, or another level's name" {
   name = each("Schedule of Fees", "Term and Condition", "Schedule 1 rule", "Party to the Deed")
   expect Outline.new(schedules(name), []).levels.size == 3
+}
+
+// The runs of a phrase's words that begin as a citation does, with a noun or "this".
+fn excerpts(levels: [Level], text: Str) -> List<Text> {
+  words = text.words().list()
+  var found = List<Text>()
+  for start, word in words {
+    if word == "this"
+        or levels.any(it => it.name.starts_with(word) or it.plural.starts_with(word)) {
+      for end in start + 1..=words.size { found.push(words[start..end].join(" ")) }
+    }
+  }
+
+  found
+}
+
+test "no name that's accepted gives a phrase a second reading" (seed: Int) {
+  var rng = random.new(seed)
+  document = make_document(edit rng)
+  targets = List.filled_by(1 + rng.below(3), _ => pick(edit rng, document.parts).id)
+  place = rng.below(document.parts.size)
+  place_id = document.parts[place].id
+  text = secref.phrase(Outline.new(document.levels, document.parts), targets, place_id).text()
+  reading = read_phrase(document, place, text)
+
+  for name in excerpts(document.levels, text) {
+    levels = document.levels + [Level { name, plural: name, numbering: :continuous }]
+    outline = Outline.new(levels, document.parts) catch _ { continue }
+    again = secref.phrase(outline, targets, place_id).text()
+    expect read_phrase(Document { ..document, levels }, place, again) == reading
+  }
 }
