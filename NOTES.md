@@ -49,6 +49,9 @@
   level's name and plural. A label of several words can't include one, in any case of letters. A label
   of one word can't be spelled just like one, unless it's printed in parentheses or after a dot. So
   "and" and "article 2" are refused, and "Schedule TO" and "item (to)" can be cited.
+- A level's name can't begin with "this" or another name, and then have "and", "of", "through", "to", a
+  comma or a semicolon, as "Part 1 of Schedule" does. An "of" straight after the other name is safe, so
+  "Schedule" and "Schedule of Fees" can both be levels.
 - Labels and names are printed as they're given, but are checked and compared by how they look. So
   invisible characters, the kind and number of spaces, and how an accent was typed don't count, and nor
   does space around a name. "3¹" and "31" are different labels.

@@ -144,6 +144,7 @@ fn check_levels(levels: [Level], nouns: [Nouns]) fails OutlineError {
   for at, level in levels {
     if nouns[at].has("") { fail :blank_name(at) }
     if [level.name, level.plural].any(appearance.is_disruptive) { fail :bad_name(at) }
+    if nouns[at].any(noun => passes_for_citation(noun, nouns)) { fail :bad_name(at) }
 
     // "Clause 3" may hold "clause 3.1", but if both were bare numbers, "clause 1" could be either.
     if not level.numbering.is_attached()
@@ -154,6 +155,22 @@ fn check_levels(levels: [Level], nouns: [Nouns]) fails OutlineError {
 }
 
 fn share_a_name(a: Nouns, b: Nouns) -> Bool { a.any(noun => b.has(noun)) }
+
+const joints: List<Text> = [" and ", " of ", " through ", " to ", ", ", "; "]
+
+// With a level called "part 1 of schedule", "part 1 of schedule 2" could be read in two ways.
+fn passes_for_citation(noun: Str, nouns: [Nouns]) -> Bool {
+  goes_on_from(noun, "this") or nouns.any(pair => pair.any(other => goes_on_from(noun, other)))
+}
+
+// Whether `noun` begins with the words `start`, and then has a joint. "Schedule of fees" is safe,
+// since an "of" only ever follows a label.
+fn goes_on_from(noun: Str, start: Str) -> Bool {
+  rest = "{noun.strip_prefix(start) else return false} "
+  rest[0] is ' ' | ',' | ';'
+    and not rest.starts_with(" of ")
+    and joints.any(joint => rest.contains(joint))
+}
 
 const phrase_marks = ascii_set("(),;")
 const phrase_words: List<Text> = ["and", "of", "this", "through", "to"]

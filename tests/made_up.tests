@@ -18,6 +18,10 @@ pub const odd_labels: List<Text> = [
   "order 1", "ruler 1", "", " 1", "1 ", "1, 2", "1;", "1(a)", "a)", "1\t2",
 ]
 
+const odd_names: List<Text> = [
+  "part 9 of rule", "Rule 9, item", "item; rule", "this and that", "rule of law", "party to it",
+]
+
 // `refusals` has the package's reason for each level or part that was left out.
 type Draft { document: Document, refusals: List<OutlineError> = [] }
 
@@ -64,6 +68,7 @@ fn make_level(edit rng: Rng, name: Str) -> Level {
     6 => Level { name, plural: name, numbering }
     7 => level("rule item", numbering)
     8 => Level { name: "point of order", plural: "points of order", numbering }
+    9 => level(pick(edit rng, odd_names), numbering)
     else => level(name, numbering)
   }
 }
@@ -106,6 +111,7 @@ test "the made-up outlines reach every refusal, and keep labels of several words
   drafts = List.filled_by(200, _ => make_draft(edit rng))
   refusals = drafts.flat_map(draft => draft.refusals)
   expect refusals.count(it => it is :blank_name(_)) >= 5
+  expect refusals.count(it => it is :bad_name(_)) >= 5
   expect refusals.count(it => it is :repeated_name(_)) >= 5
   expect refusals.count(it => it is :unknown_level(_)) >= 5
   expect refusals.count(it => it is :repeated_id(_)) >= 5

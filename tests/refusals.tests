@@ -10,6 +10,14 @@ pub fn level_faults(levels: [Level]) -> List<OutlineError> {
   names = nouns(levels[at..]).map(noun => noun.lower_ascii())
   var faults = List<OutlineError>()
   if names.any(name => name.is_blank()) { faults.push(:blank_name(at)) }
+
+  // A new name can show up an earlier one.
+  for index in 0..levels.size {
+    if nouns([levels[index]]).any(noun => spells_citation(noun, nouns(levels))) {
+      faults.push(:bad_name(index))
+    }
+  }
+
   if levels[at].numbering is :continuous | :restarting
       and nouns(levels[..at]).any(noun => names.has(noun.lower_ascii())) {
     faults.push(:repeated_name(at))
@@ -19,6 +27,22 @@ pub fn level_faults(levels: [Level]) -> List<OutlineError> {
 }
 
 fn nouns(levels: [Level]) -> List<Text> { levels.flat_map(level => [level.name, level.plural]) }
+
+// Whether the first words of `noun` are "this" or a noun, and a later one joins up a phrase.
+fn spells_citation(noun: Str, all_nouns: [Text]) -> Bool {
+  spaced = noun.lower_ascii().replace(",", " ,").replace(";", " ;")
+  words = spaced.words().list()
+  for size in 1..words.size {
+    start = words[..size].join(" ")
+    if (start == "this" or all_nouns.any(other => other.equals_no_case_ascii(start)))
+        and words[size] != "of"
+        and words[size..].any(word => word is "and" | "of" | "through" | "to" | "," | ";") {
+      return true
+    }
+  }
+
+  false
+}
 
 // Every reason to refuse a document's last part, if all else is sound.
 pub fn part_faults(document: Document) -> List<OutlineError> {
