@@ -1,10 +1,10 @@
 // A level's name may have several words, but mustn't be mistaken for more of the phrase.
 
 import random
-import secref { Level, Outline }
+import secref { Level, Numbering, Outline }
 import ./made_up { make_document, pick }
 import ./reader { Document, read_phrase }
-import ./samples { level }
+import ./samples { level, part }
 
 fn schedules(name: Str) -> List<Level> {
   [level("Schedule", :continuous), level("Part", :restarting), level(name, :continuous)]
@@ -19,6 +19,20 @@ test "a name can't spell out a citation, and then go on with the phrase" {
 test "other names may have the words of a phrase, or another level's name" {
   name = each("Schedule of Fees", "Term and Condition", "Schedule 1 rule", "Party to the Deed")
   expect Outline.new(schedules(name), []).levels.size == 3
+}
+
+// With the first, "rule A.band 1" would be both the second part and the third.
+test "labels that are printed together can't spell either end of a name" {
+  (name, numbering, label) = each(
+    ("rule A.band", Numbering.dotted, "band 1"),
+    ("A(a) and rule", Numbering.parenthesized, "a"),
+    ("(a) and rule", Numbering.parenthesized, "a"),
+  )
+
+  levels = [level("rule", :continuous), level("item", numbering), level(name, :continuous)]
+  parts = [part("x", 0, "A"), part("y", 1, label), part("z", 2, "1")]
+  expect Outline.new(levels, parts) fails :bad_label("y")
+  expect Outline.new(levels, [parts[0], part("y", 1, "b"), parts[2]]).parts.size == 3
 }
 
 // The runs of a phrase's words that begin as a citation does, with a noun or "this".
