@@ -1,7 +1,7 @@
 // A level's name may have several words, but mustn't be mistaken for more of the phrase.
 
 import random
-import secref { Level, Numbering, Outline }
+import secref { Level, Numbering, Outline, Phrase }
 import ./made_up { make_document, pick }
 import ./reader { Document, read_phrase }
 import ./samples { level, part }
@@ -35,15 +35,28 @@ test "labels that are printed together can't spell either end of a name" {
   expect Outline.new(levels, [parts[0], part("y", 1, "b"), parts[2]]).parts.size == 3
 }
 
-// The runs of a phrase's words that begin as a citation does, with a noun or "this".
-fn excerpts(levels: [Level], text: Str) -> List<Text> {
-  words = text.words().list()
-  var found = List<Text>()
-  for start, word in words {
-    if word == "this"
-        or levels.any(it => it.name.starts_with(word) or it.plural.starts_with(word)) {
-      for end in start + 1..=words.size { found.push(words[start..end].join(" ")) }
+// The runs of a phrase's words that begin with a noun, "this" or a label.
+fn excerpts(levels: [Level], phrase: Phrase) -> List<Text> {
+  var words = List<Text>(), starts = List<Int>()
+  for piece in phrase.pieces {
+    if piece.link is not none { starts.push(words.size) }
+    for word in piece.text.words() {
+      if word is "," | ";" {
+        words[words.size - 1].add(word)
+        continue
+      }
+
+      if levels.any(it => it.name.starts_with(word) or it.plural.starts_with(word)) {
+        starts.push_unique(words.size)
+      }
+
+      words.push(word)
     }
+  }
+
+  var found = List<Text>()
+  for start in starts {
+    for end in start + 1..=words.size { found.push(words[start..end].join(" ")) }
   }
 
   found
@@ -55,10 +68,10 @@ test "no name that's accepted gives a phrase a second reading" (seed: Int) {
   targets = List.filled_by(1 + rng.below(3), _ => pick(edit rng, document.parts).id)
   place = rng.below(document.parts.size)
   place_id = document.parts[place].id
-  text = secref.phrase(Outline.new(document.levels, document.parts), targets, place_id).text()
-  reading = read_phrase(document, place, text)
+  phrase = secref.phrase(Outline.new(document.levels, document.parts), targets, place_id)
+  reading = read_phrase(document, place, phrase.text())
 
-  for name in excerpts(document.levels, text) {
+  for name in excerpts(document.levels, phrase) {
     levels = document.levels + [Level { name, plural: name, numbering: :continuous }]
     outline = Outline.new(levels, document.parts) catch _ { continue }
     again = secref.phrase(outline, targets, place_id).text()
