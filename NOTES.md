@@ -46,9 +46,9 @@
 - A label can't be blank, have space at either end, or hold a parenthesis, a comma or a semicolon.
   Neither a label nor a name can hold a control character, a line separator or a direction mark.
 - The words of a phrase are "and", "of", "this", "through", "to", and the first and last word of each
-  level's name and plural. A label of several words can't include one, in any case of letters. A label
-  of one word can't be spelled just like one, unless it's printed in parentheses or after a dot. So
-  "and" and "article 2" are refused, and "Schedule TO" and "item (to)" can be cited.
+  level's name and plural. A label of several words can't include one, in any case of letters. Nor can
+  a label spell one exactly as it's printed, with its parentheses or with the labels that it's joined to.
+  So "and" and "article 2" are refused, and "Schedule TO", "item (to)" and "rule 1.to" can be cited.
 - A level's name can't begin with "this" or another name, and then have "and", "of", "through", "to", a
   comma or a semicolon, as "Part 1 of Schedule" does. An "of" straight after the other name is safe, so
   "Schedule" and "Schedule of Fees" can both be levels.

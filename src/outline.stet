@@ -125,14 +125,14 @@ pub fn Outline.new(take levels: List<Level>, take parts: List<Part>) -> Outline 
   for at, part in parts {
     if not 0 <= part.level < levels.size { fail :unknown_level(part.id) }
     if positions.has(part.id) { fail :repeated_id(part.id) }
-    if not is_label(part, levels[part.level].numbering, reserved) { fail :bad_label(part.id) }
+    if not is_label(part.label, reserved) { fail :bad_label(part.id) }
     positions[part.id] = at
   }
 
   parents = find_parents(parts)
   ends = find_ends(parts)
   var outline = Outline { levels, parts, nouns, parents, ends, positions }
-  outline.check_citations()
+  outline.check_citations(reserved)
   for at in 0..outline.parts.size {
     outline.labels_in_use.add((outline.parent(at), outline.seen_label(at)))
   }
@@ -181,7 +181,7 @@ fn reserved_words(levels: [Level]) -> List<Text> {
   var reserved = copy phrase_words
   for level in levels {
     for name in [level.name, level.plural] {
-      seen = appearance.visible(name)
+      seen = appearance.visible(name).replace(",", " ").replace(";", " ")
       words = unicode.words(seen)
       for word in words.first_items(1) + words.last_items(1) { reserved.push_unique(word) }
     }
@@ -192,21 +192,22 @@ fn reserved_words(levels: [Level]) -> List<Text> {
 
 // A label may have several words, as "6 bis" does. But one such as "3 and 4", "article 2" or "3(a)"
 // would be read as a reference to other parts.
-fn is_label(part: Part, numbering: Numbering, reserved: [Text]) -> Bool {
-  label = appearance.visible(part.label)
+fn is_label(given: Str, reserved: [Text]) -> Bool {
+  label = appearance.visible(given)
   words = unicode.words(label)
   if words.is_empty() or unicode.trim(label) != label { return false }
-  if appearance.is_disruptive(part.label) or label.find_in(phrase_marks) is not none {
-    return false
-  }
+  if appearance.is_disruptive(given) or label.find_in(phrase_marks) is not none { return false }
+  words.size == 1
+    or not words.any(word => reserved.any(other => unicode.equals_no_case(word, other)))
+}
 
-  if words.size > 1 {
-    return not words.any(word => reserved.any(other => unicode.equals_no_case(word, other)))
-  }
-
-  // "Sections 1 and and" is no phrase, but "item (to)" and "Schedule TO" are plain enough.
-  is_set_off = numbering == :parenthesized or (numbering == :dotted and part.level > 0)
-  is_set_off or not reserved.has(label)
+// Whether labels that are printed together spell a reserved word, with or without the prefix that
+// may be dropped before a parenthesis. "Sections 1 and and" is no phrase, but "item (to)" and
+// "Schedule TO" are plain enough.
+fn spell_reserved_word(labels: Str, reserved: [Text]) -> Bool {
+  labels.words().any(word => {
+    reserved.any(other => word == other or (other.starts_with("(") and word.ends_with(other)))
+  })
 }
 
 // All that a reader is told of a part that's cited in full. For "section 3(a) of article II",
@@ -215,7 +216,7 @@ type Citation { container: Size?, level: Int, labels: Text }
 
 // Comparing siblings' labels wouldn't be enough, since a label "3.1" is cited like a dotted "1" in
 // "3".
-fn Outline.check_citations(self) fails OutlineError {
+fn Outline.check_citations(self, reserved: [Text]) fails OutlineError {
   var citations = List<Citation>(), cited = Map<Citation, Size>()
   for at, part in @parts {
     label = @seen_label(at)
@@ -230,6 +231,7 @@ fn Outline.check_citations(self) fails OutlineError {
       }
     }
 
+    if spell_reserved_word(citation.labels, reserved) { fail :bad_label(part.id) }
     if cited.get(citation) is some(earlier) { fail :cited_alike(@parts[earlier].id, part.id) }
     cited[citation] = at
     citations.push(citation)

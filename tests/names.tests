@@ -26,6 +26,7 @@ test "labels that are printed together can't spell either end of a name" {
   (name, numbering, label) = each(
     ("rule A.band", Numbering.dotted, "band 1"),
     ("A(a) and rule", Numbering.parenthesized, "a"),
+    ("A(a), rule", Numbering.parenthesized, "a"),
     ("(a) and rule", Numbering.parenthesized, "a"),
   )
 

@@ -69,6 +69,8 @@ pub fn part_faults(document: Document) -> List<OutlineError> {
   faults
 }
 
+const marks = ascii_set(",;")
+
 fn is_bad_label(document: Document, part: Int) -> Bool {
   label = document.parts[part].label
   if label.is_blank() or label.starts_with(" ") or label.ends_with(" ") { return true }
@@ -77,12 +79,19 @@ fn is_bad_label(document: Document, part: Int) -> Bool {
   var reserved: List<Text> = ["and", "of", "this", "through", "to"]
   for noun in nouns(document.levels) {
     (before, after) = noun.cut_last(' ')
-    reserved.extend([before.cut(' ').0, after else noun])
+    reserved.extend([before.cut(' ').0, after else noun].map(word => word.trim_chars(marks)))
   }
 
-  reserved.has(document.printed(part))
-    or (label.contains(" ")
-      and reserved.any(word => " {label} ".lower_ascii().contains(" {word.lower_ascii()} ")))
+  // The label may be printed after any number of those that it's attached to.
+  var printed = ""
+  for outer in document.lineage(part) {
+    printed = document.printed(outer) + printed
+    if printed.words().any(word => reserved.has(word)) { return true }
+    if not document.is_attached(outer) { break }
+  }
+
+  label.contains(" ")
+    and reserved.any(word => " {label} ".lower_ascii().contains(" {word.lower_ascii()} "))
 }
 
 // A part's whole citation, such as "section 3(a) of article II".
