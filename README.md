@@ -94,6 +94,9 @@ such as "this section", has a `link` with the part's `id` and a `role`: `:single
   that holds the place. That leaves out the first piece of a phrase that starts a sentence.
 - A request is refused exactly when it has no targets or has an unknown id.
 
+**Proved** of every call of `Outline.new` and `secref.phrase`: it ends, and doesn't panic. That leaves
+out running out of memory.
+
 **Proved** of the steps on the way:
 - An outline keeps the caller's rows, and an id finds the part that has it. The parents that the wording
   uses, and the nesting that the selection uses, both follow from the rows' levels, and agree.
@@ -114,7 +117,5 @@ exactly the targets' content, one way to group the words, and one meaning for ea
 as the link. That reader follows the conventions in NOTES.md, so it can't show that every person
 would.
 
-**Checked at run time.** Indexes into the outline are checked as they're used, and it isn't proved
-that no call panics or that each one ends. A script tests an outline of 500,000 parts, and a phrase of
-100,000 groups. A phrase's cost grows with its targets and their depth, and not with the size of the
-outline.
+Speed is only tested, by a script with an outline of 500,000 parts, and a phrase of 100,000 groups. A
+phrase's cost grows with its targets and the number of levels, and not with the number of parts.

@@ -61,6 +61,9 @@ pub fn phrase(
     targets.all(id => has_id(outline, id)) and (if place is some(id) { has_id(outline, id) })
   claim succeeds == (not targets.is_empty() and are_known)
 
+  claim terminates
+  claim never panics
+
   // The links cover all that was asked for, and nothing else that says anything.
   claim if succeeds {
     every row in 0..outline.parts.size {

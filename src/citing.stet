@@ -7,6 +7,10 @@ import ./outline { Outline, is_parent, is_within }
 // The parts whose labels are printed together, outermost first, as in "3(a)(1)".
 pub type Labels = List<Size> where it.size > 0
 
+pub spec fn are_rows(outline: Outline, labels: [Size]) -> Bool {
+  every part in labels { part < outline.parts.size }
+}
+
 // One noun's worth of a reference. In "section 3(a) of article II", the labels are those of 3 and
 // (a), and the container is the article.
 pub data Citation { labels: Labels, container: Size? }
@@ -32,6 +36,10 @@ pub fn cite(outline: Outline, place: Size?, part: Size) -> Citation {
 
   claim if outline.numbering(first) != :continuous { is_parent(rows, first, result.container) }
 
+  // A container comes before what's in it, so a chain of them ends.
+  claim if result.container is some(outer) { outer < part }
+  claim if part < rows.size { are_rows(outline, result.labels) }
+
   // A prefix is left off only if the reader is inside the part that it names.
   claim if outline.numbering(first) is :dotted | :parenthesized
       and result.container is some(outer) {
@@ -41,6 +49,7 @@ pub fn cite(outline: Outline, place: Size?, part: Size) -> Citation {
   var labels: List<Size> = [part], head = part
   while outline.numbering(head).is_attached() and outline.parent(head) is some(parent) {
     invariant labels.first() == part and labels.last() == head
+    invariant every row in labels { row <= part }
     invariant every at in 1..labels.size { is_parent(rows, labels[at - 1], labels[at]) }
 
     if outline.numbering(head) == :parenthesized and is_here(outline, place, parent) { break }
@@ -61,6 +70,8 @@ pub fn shorten(outline: Outline, previous: Labels, labels: Labels) -> Labels? {
     0 <= labels.size - short.size < previous.size
       and previous[..labels.size - short.size] + short == labels
   }
+
+  claim if are_rows(outline, labels) and result is some(short) { are_rows(outline, short) }
 
   var shared = 0
   while shared + 1 < min(previous.size, labels.size) and previous[shared] == labels[shared] {

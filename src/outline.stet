@@ -76,6 +76,8 @@ pub type Outline {
   // Each part's parent, and how its printed label looks.
   labels_in_use: Set<(Size?, Text)> = Set(),
 }
+  claim @nouns.size == @levels.size
+  claim every part in @parts { 0 <= part.level < @levels.size }
   claim @ends.size == @parts.size
   claim every part, end in @ends { is_end(@parts, part, end) }
   claim @parents.size == @parts.size
@@ -116,6 +118,8 @@ pub spec fn is_parent(parts: [Part], part: Int, parent: Size?) -> Bool {
 // Checks and indexes an outline, whose parts are in the order of the document.
 pub fn Outline.new(take levels: List<Level>, take parts: List<Part>) -> Outline fails OutlineError {
   claim if succeeds { result.levels == old levels and result.parts == old parts }
+  claim terminates
+  claim never panics
 
   nouns = levels.map(level => level.nouns())
   check_levels(levels, nouns)
@@ -141,6 +145,8 @@ pub fn Outline.new(take levels: List<Level>, take parts: List<Part>) -> Outline 
 }
 
 fn check_levels(levels: [Level], nouns: [Nouns]) fails OutlineError {
+  proved require nouns.size == levels.size
+
   for at, level in levels {
     if nouns[at].has("") { fail :blank_name(at) }
     if [level.name, level.plural].any(appearance.is_disruptive) { fail :bad_name(at) }
@@ -219,6 +225,8 @@ type Citation { container: Size?, level: Int, labels: Text }
 fn Outline.check_citations(self, reserved: [Text]) fails OutlineError {
   var citations = List<Citation>(), cited = Map<Citation, Size>()
   for at, part in @parts {
+    invariant citations.size == at and every _, earlier in cited { earlier < at }
+
     label = @seen_label(at)
     citation = if part.level == 0 or @numbering(at) == :continuous {
       Citation { container: none, level: part.level, labels: label }
@@ -247,6 +255,8 @@ fn find_parents(parts: [Part]) -> List<Size?> {
     var above = Size.of(at - 1)
     while above is some(candidate) and parts[candidate].level >= part.level {
       spec passed = if above is some(row) { row + 1 } else { 0 }
+
+      decreases passed
 
       // None of the rows that were passed over could be the parent.
       invariant passed <= at and every row in passed..at { parts[row].level >= part.level }

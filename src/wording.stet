@@ -1,6 +1,6 @@
 // Puts the chosen parts and ranges into words.
 
-import ./citing { Labels, cite, is_here, shorten }
+import ./citing { Labels, are_rows, cite, is_here, shorten }
 import ./meaning { link_to, links_for, matches_link }
 import ./outline { Outline, Part, is_within }
 import ./phrase { Link, Phrase, Piece, Role, cited, cited_link }
@@ -19,6 +19,16 @@ type Group {
 // Whether `latest` names the part that the last item ends with.
 spec fn Group.is_sound(self) -> Bool {
   @items.last() is some(item) and @latest.last() == (item.last else item.first).last()
+}
+
+// Whether its level and its parts are all in the outline.
+spec fn Group.fits(self, outline: Outline) -> Bool {
+  0 <= @level < outline.levels.size
+    and (if @container is some(part) { part < outline.parts.size })
+    and are_rows(outline, @latest)
+    and every item in @items {
+      are_rows(outline, item.first) and if item.last is some(last) { are_rows(outline, last) }
+    }
 }
 
 fn Group.is_plural(self) -> Bool { @items.size > 1 or @items.any(item => item.last is not none) }
@@ -50,6 +60,7 @@ spec fn all_match(outline: Outline, place: Size?, pieces: [Piece]) -> Bool {
 
 // `place` is the part that the phrase will stand in.
 pub fn write(outline: Outline, place: Size?, spans: [Span], style: Style) -> Phrase {
+  proved require every span in spans { span.first <= span.last < outline.parts.size }
   claim cited(result.pieces) == links_for(outline.parts, spans)
   claim every at, piece in result.pieces {
     (at == 0 and style.starts_sentence) or matches_link(outline, place else -1, piece)
@@ -122,12 +133,13 @@ fn could_hold(outline: Outline, outer: Group, inner: Group) -> Bool {
 }
 
 fn make_groups(outline: Outline, place: Size?, spans: [Span]) -> List<Group> {
-  claim every group in result { group.is_sound() }
+  proved require every span in spans { span.first <= span.last < outline.parts.size }
+  claim every group in result { group.is_sound() and group.fits(outline) }
   claim group_links(outline.parts, result) == links_for(outline.parts, spans)
 
   var groups = List<Group>()
   for at, span in spans {
-    invariant every group in groups { group.is_sound() }
+    invariant every group in groups { group.is_sound() and group.fits(outline) }
     invariant group_links(outline.parts, groups) == links_for(outline.parts, spans[..at])
 
     citation = cite(outline, place, span.first)
@@ -229,6 +241,8 @@ fn write_containers(
 
   var next = group.container, level = group.level
   while next is some(container) {
+    decreases if next is some(row) { row + 1 } else { 0 }
+
     if is_here(outline, place, container) {
       if not (may_imply and implies_container(outline, level, container)) {
         phrase.add_words(" of ")
