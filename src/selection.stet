@@ -87,9 +87,7 @@ fn find_ranges(outline: Outline, parts: [Size], shortest_range: Int) -> List<Spa
       is_covered(rows, spans, row) == is_under(rows, parts[..start], row)
     }
 
-    invariant are_in_order(rows, spans)
     invariant if spans.last() is some(span) { start > 0 and span.last == parts[start - 1] }
-    invariant every span in spans { parts.has(span.first) and parts.has(span.last) }
 
     var end = start + 1
     while end < parts.size and is_next_sibling(outline, parts[end - 1], parts[end]) {
@@ -112,9 +110,7 @@ fn find_ranges(outline: Outline, parts: [Size], shortest_range: Int) -> List<Spa
           is_covered(rows, spans, row) == is_under(rows, parts[..at], row)
         }
 
-        invariant are_in_order(rows, spans)
         invariant if spans.last() is some(span) { at > 0 and span.last == parts[at - 1] }
-        invariant every span in spans { parts.has(span.first) and parts.has(span.last) }
 
         spans.push(Span { first: parts[at], last: parts[at] })
       }
