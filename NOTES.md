@@ -9,6 +9,13 @@
 - **How is "section 1 of article I and article II" kept from meaning section 1 of each?** By a semicolon
   before the "and". Putting the whole article first would read more smoothly, but would give up the
   order of the document.
+- **Should a label that a person might take for something else be refused?** "3–5", "3 or 4" and "3（a）",
+  with full-width parentheses, are accepted, and so is a Cyrillic "А" beside a Latin "A". Refusing them
+  would also refuse real labels, such as "77z-1", or a row "3–5" for repealed sections.
+- **Should a label be allowed parentheses?** They're refused, so the tax regulation "1.401(k)-1" can't be
+  a section's label. The alternative is to refuse one only if it's cited like another part.
+- **Should a range go by the labels as well as the rows?** It doesn't. If 3A is printed after section 4,
+  then "sections 2 through 4" leaves it out, though someone without the outline would take it in.
 
 ## Rules that must always hold
 1. Read from where it stands, my phrase covers every part that I asked for, and no other.

@@ -51,7 +51,9 @@ first, as in `Level { name: "article", plural: "articles", numbering: :continuou
 | `:parenthesized` | section 5(a) | follow their parent's in parentheses (this one is "a") |
 
 It fails with an `OutlineError` if the outline couldn't be cited without ambiguity, as when two parts
-would be cited alike, or a label is "and", "3 and 4" or "section 2".
+would be cited alike, a label is "and", "3 and 4" or "section 2", or one level is called "part" and
+another "part 1 of schedule". Labels and names are compared by how they look, so a no-break space or an
+invisible character doesn't make one different.
 
 ## The phrase
 `secref.phrase(outline, targets, place, style)` takes the ids of the targets, in any order. Each means
@@ -83,7 +85,7 @@ such as "this section", has a `link` with the part's `id` and a `role`: `:single
 | `starts_sentence` | `false` | "Sections 1 and 3" |
 
 ## What's proved and what's tested
-**Proved** of `secref.phrase`, for every outline, request and style, of the calls that return:
+**Proved** of `secref.phrase`, for every outline, request and style:
 - Its links, leaving aside those to containers, cover all of the targets' content and no other content.
   So a range never sweeps in a part that wasn't asked for, and a parent is linked only if all that it
   says is meant.
@@ -109,13 +111,15 @@ reads the text. So these are only tested:
 - That a dropped prefix can be put back in just one way, and that a phrase groups in just one way.
 - That a run is written as a range just when it's long enough.
 - Which outlines are refused.
+- That labels and names that look the same are treated the same.
 
 Besides worked examples, the tests make up outlines, with labels of several words and labels and names
 that clash. A plain model says which to refuse, and `Outline.new` has to agree at each row. A separate
 reader then parses each phrase from its stated place, with all of its punctuation. It has to find
 exactly the targets' content, one way to group the words, and one meaning for each label, the same one
 as the link. That reader follows the conventions in NOTES.md, so it can't show that every person
-would.
+would. Other tests respell an outline so that it looks the same, and name levels after excerpts of its
+phrases.
 
 Speed is only tested, by a script with an outline of 500,000 parts, and a phrase of 100,000 groups. A
 phrase's cost grows with its targets and the number of levels, and not with the number of parts.
