@@ -1,33 +1,25 @@
 # Notes
 
 ## Open questions about the spec
-- **Can a target be just a parent's lead-in?** Taken as no: a target is a part with all that's inside
-  it. A caller that has to cite a lead-in alone can give it a part of its own.
-- **How is it known that a parent has no content but its children?** The caller says so, part by part.
-  Unless it does, the parent is taken to have text of its own, and its children never collapse into it.
-- **Which language and house style?** English, in the American style of the spec's example.
-- **How is "section 1 of article I and article II" kept from meaning section 1 of each?** By a semicolon
-  before the "and". Putting the whole article first would read more smoothly, but would give up the
-  order of the document.
-- **Should a label that a person might take for something else be refused?** "3–5", "3 or 4" and "3（a）",
-  with full-width parentheses, are accepted, and so is a Cyrillic "А" beside a Latin "A". Refusing them
-  would also refuse real labels, such as "77z-1", or a row "3–5" for repealed sections.
-- **Should a label be allowed parentheses?** They're refused, so the tax regulation "1.401(k)-1" can't be
-  a section's label. The alternative is to refuse one only if it's cited like another part.
-- **Should a range go by the labels as well as the rows?** It doesn't. If 3A is printed after section 4,
-  then "sections 2 through 4" leaves it out, though someone without the outline would take it in.
+- **Does a part whose name two levels share supply a prefix inside its exception?** Taken as no, just as
+  it supplies none as a place: "clause 4.1 (other than clause 4.1(b))". "Item (b)" would be shorter, but
+  the same rule would give "rule (1) (other than rule (2))".
 
 ## Rules that must always hold
-1. Read from where it stands, my phrase covers every part that I asked for, and no other.
+1. Read from where it stands, my phrase covers exactly the targets' content less what I left out, and so
+   do its links.
 2. A range never sweeps in a part that I didn't ask for, such as an inserted section 3A.
-3. A parent is named for its children only when all of its content is meant.
+3. A part is named without an exception only when all of its content is meant.
 4. A prefix is dropped only when the reader can put it back in just one way.
 5. Each printed label links to the part that a reader would take it for.
 6. The phrase is compact: complete groups are collapsed, runs are ranges, and nothing is named twice.
-7. An outline in which two parts would be cited alike, or a request for a part that isn't there, is
-   refused, and never guessed at.
+7. An outline in which two parts would be cited alike, or a request for a part that isn't there or with
+   nothing left, is refused, and never guessed at.
 8. A phrase groups in just one way, and no label can be taken for its other words.
 9. An outline is refused only for a fault that it has.
+10. An exception names only parts inside the part that it follows, leaves some of that part, and can't be
+    read as belonging to another.
+11. If I leave nothing out, I get the same phrase and links as before parts could be left out.
 
 ## Other rules that a user would notice
 - Parts are named in the order of the document. Neighbors share a noun, which is plural for two or
@@ -63,3 +55,29 @@
   invisible characters, the kind and number of spaces, and how an accent was typed don't count, and nor
   does space around a name. "3¹" and "31" are different labels.
 - A part has to have a parent, unless its level is the first or is numbered continuously.
+
+### Leaving parts out
+- Leaving out always wins, and a left-out part that shares no content with a target changes nothing.
+- The targets are collapsed first. A part that then loses everything isn't named, and one that loses
+  something is named with an exception. Neither is ever in a range, at an end or in the middle.
+- An exception names what its part loses, collapsed, in the order of the document, with ranges as usual.
+- What's left of a part is named instead, if that needs no exception and takes no more labels than the
+  part and its exception. A range counts as two, any other named part as one, and a container as none.
+- An exception is " (other than …)", straight after its part's label or "this section", and before any
+  "of". Exceptions never nest, and the rest of the phrase reads as if they weren't there.
+- Inside the parentheses, parts are cited as if the place were the part that they follow. That part, and
+  any around it, is understood in every style wherever it would have been called "this".
+- "This" always means the reader's own place. A left-out part is "this subsection", or the like, only if
+  it holds the reader, is alone in its parentheses, and has a name that no other level shares.
+- The style's range word, shortest range and serial comma apply inside the parentheses too.
+
+### Decided by the owner
+- A target is a part with all that's inside it. A lead-in alone is asked for by leaving out all of the
+  part's children.
+- The caller says which parts have text. Unless it says otherwise, a parent has text of its own.
+- The phrase is in English and in the order of the document, so "section 1 of article I; and article II"
+  keeps its semicolon.
+- Ranges go by the rows. If 3A is printed after section 4, then "sections 2 through 4" doesn't take it in.
+- A label that a person might take for something else is accepted, such as "3–5", "3 or 4", "3（a）" with
+  full-width parentheses, or a Cyrillic "А" beside a Latin "A".
+- A label with parentheses, such as "1.401(k)-1", is refused.
