@@ -97,7 +97,7 @@ pub fn phrase(
   if targets.is_empty() { fail :no_targets }
   parts = targets.map(id => find(outline, id))
   position = place.map(id => find(outline, id))
-  spans = selection.select(outline, parts, style.shortest_range)
+  spans = selection.select(outline, parts, [], style.shortest_range).spans
   proof meaning.links_cover_spans(outline, spans)
   proof meaning.links_follow_spans(outline, spans)
   proof meaning.links_are_outermost(outline, targets, parts, spans)

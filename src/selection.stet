@@ -6,6 +6,13 @@ import ./outline { Outline, Part, is_within, says_something }
 // The siblings from `first` through `last`, with all that's inside them. One part is a span too.
 pub data Span { first: Size, last: Size }
 
+// What a phrase names, in the order of the document.
+pub data Selection {
+  spans: List<Span> = [],
+  // What a part loses, for each one that's named with an exception. It's a span by itself.
+  exceptions: Map<Size, List<Span>> = Map(),
+}
+
 // Whether a row is one of `named`, or is inside one.
 pub spec fn is_under(parts: [Part], named: [Size], row: Int) -> Bool {
   any outer in named { is_within(parts, row, outer) }
@@ -50,25 +57,58 @@ pub spec fn is_collapsed(parts: [Part], targets: [Size], part: Int) -> Bool {
   }
 }
 
-// Returns what a phrase has to name to cover the targets, in the order of the document. A run of at
-// least `shortest_range` siblings is one span.
-pub fn select(outline: Outline, targets: [Size], shortest_range: Int) -> List<Span> {
+// Returns what a phrase has to name to cover the targets, less the parts that are left out. A run
+// of at least `shortest_range` siblings is one span.
+pub fn select(
+  outline: Outline,
+  targets: [Size],
+  left_out: [Size],
+  shortest_range: Int,
+) -> Selection {
   spec parts = outline.parts
 
-  // All that was asked for is covered, and nothing else that says anything.
+  // With nothing left out, all that was asked for is covered, and nothing else that says anything.
   claim every row in 0..parts.size {
-    if says_something(parts, row) {
-      is_covered(parts, result, row) == is_under(parts, targets, row)
+    if left_out.is_empty() and says_something(parts, row) {
+      is_covered(parts, result.spans, row) == is_under(parts, targets, row)
     }
   }
 
-  claim every span in result { span.is_of_siblings(parts) }
-  claim are_in_order(parts, result)
-  claim every span in result {
+  claim every span in result.spans { span.is_of_siblings(parts) }
+  claim are_in_order(parts, result.spans)
+  claim every span in result.spans {
     is_collapsed(parts, targets, span.first) and is_collapsed(parts, targets, span.last)
   }
 
-  find_ranges(outline, collapse(outline, targets), shortest_range)
+  asked = collapse(outline, targets)
+  lost = collapse(outline, left_out)
+
+  // The parts from `start` on have lost nothing, and are waiting to be made into ranges.
+  var selection = Selection {}, start = 0
+  for at, part in asked {
+    losses = overlapping(outline, lost, part)
+    if losses.is_empty() { continue }
+
+    selection.spans.append(find_ranges(outline, asked[start..at], shortest_range))
+    start = at + 1
+
+    // The losses are collapsed, so if they're all of a part's content, one of them holds it.
+    if outline.holds(losses[0], part) { continue }
+
+    selection.spans.push(Span { first: part, last: part })
+    selection.exceptions[part] = find_ranges(outline, losses, shortest_range)
+  }
+
+  selection.spans.append(find_ranges(outline, asked[start..], shortest_range))
+  selection
+}
+
+// Returns those of `parts` that hold `part` or are inside it. They have to be in order, with none
+// inside another.
+fn overlapping(outline: Outline, parts: [Size], part: Size) -> [Size] {
+  start = parts.partition_point(other => outline.end(other) <= part)
+  end = parts.partition_point(other => other < outline.end(part))
+  parts[start..end]
 }
 
 fn find_ranges(outline: Outline, parts: [Size], shortest_range: Int) -> List<Span> {

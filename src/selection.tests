@@ -44,9 +44,21 @@ test "a group with a part missing doesn't collapse, even if that part is empty" 
   expect collapsed("1: -a -b 2: -c -d", "b c") == "b c"
 }
 
-fn selected(words: Str, targets: Str, shortest_range: Int = 3) -> Text {
+// An exception is in brackets after its part.
+fn selected(words: Str, targets: Str, left_out: Str = "", shortest_range: Int = 3) -> Text {
   outline = sketch(words)
-  select(outline, positions(outline, targets), shortest_range)
+  chosen =
+    select(outline, positions(outline, targets), positions(outline, left_out), shortest_range)
+  chosen.spans
+    .map(span => {
+      exception = chosen.exceptions.get(span.first) else return shown(outline, [span])
+      "{shown(outline, [span])}[{shown(outline, exception)}]"
+    })
+    .join(" ")
+}
+
+fn shown(outline: Outline, spans: [Span]) -> Text {
+  spans
     .map(span => {
       (first, last) = (outline.parts[span.first].id, outline.parts[span.last].id)
       if first == last { first } else { "{first}..{last}" }
@@ -74,4 +86,33 @@ test "a collapsed group can be in a range, and an incomplete one breaks it" {
 test "a range keeps to one parent and one level" {
   expect selected("1: -a -b -c 2: -d -e -f", "b c d e") == "b c d e"
   expect selected("1 --x --y -a -b", "x y a b") == "x y a b"
+}
+
+test "a part that loses nothing is named as usual" {
+  expect selected("1 2 3 4 -a", "1 2 3", left_out: "a 4") == "1..3"
+  expect selected("1 -a -b", "a", left_out: "b") == "a"
+}
+
+test "a part that loses everything isn't named, and no range crosses it" {
+  expect selected("1 2 3 4 5 6", "1 2 3 4 5 6", left_out: "4") == "1..3 5 6"
+  expect selected("1 2: -a -b 3", "1 2 3", left_out: "a b") == "1 3"
+  expect selected("1 -a -b 2", "a b 2", left_out: "1") == "2"
+  expect selected("1: -a", "1", left_out: "a") == ""
+}
+
+test "a part that loses something has an exception, and is never in a range" {
+  outline = "1 -a 2 3 -b 4 5 -c"
+  expect selected(outline, "1 2 3 4 5", left_out: "a") == "1[a] 2..5"
+  expect selected(outline, "1 2 3 4 5", left_out: "b") == "1 2 3[b] 4 5"
+  expect selected(outline, "1 2 3 4 5", left_out: "c b", shortest_range: 2) == "1..2 3[b] 4 5[c]"
+}
+
+test "an exception is collapsed and in order, and has ranges" {
+  expect selected("1 -a: --x --y -b -c -d", "1", left_out: "c y x b x") == "1[a..c]"
+  expect selected("1 -a --x --y -b", "1", left_out: "b y x") == "1[x y b]"
+  expect selected("1 -a --x -b", "1", left_out: "x a") == "1[a]"
+}
+
+test "the targets are collapsed before anything is left out" {
+  expect selected("1: -a --x -b", "a b", left_out: "x") == "1[x]"
 }
