@@ -2,6 +2,7 @@
 // actual outline, whatever its numbering seems to say.
 
 import ./outline { Outline, Part, is_within, says_something }
+import ./remainder
 
 // The siblings from `first` through `last`, with all that's inside them. One part is a span too.
 pub data Span { first: Size, last: Size }
@@ -77,7 +78,9 @@ pub fn select(
   claim every span in result.spans { span.is_of_siblings(parts) }
   claim are_in_order(parts, result.spans)
   claim every span in result.spans {
-    is_collapsed(parts, targets, span.first) and is_collapsed(parts, targets, span.last)
+    if left_out.is_empty() {
+      is_collapsed(parts, targets, span.first) and is_collapsed(parts, targets, span.last)
+    }
   }
 
   asked = collapse(outline, targets)
@@ -95,13 +98,21 @@ pub fn select(
     // The losses are collapsed, so if they're all of a part's content, one of them holds it.
     if outline.holds(losses[0], part) { continue }
 
-    selection.spans.push(Span { first: part, last: part })
-    selection.exceptions[part] = find_ranges(outline, losses, shortest_range)
+    exception = find_ranges(outline, losses, shortest_range)
+    if remainder.find(outline, part, losses, shortest_range) is some(rest)
+        and label_count(rest) <= 1 + label_count(exception) {
+      selection.spans.extend(rest)
+    } else {
+      selection.spans.push(Span { first: part, last: part })
+      selection.exceptions[part] = exception
+    }
   }
 
   selection.spans.append(find_ranges(outline, asked[start..], shortest_range))
   selection
 }
+
+fn label_count(spans: [Span]) -> Int { spans.size + spans.count(span => span.first != span.last) }
 
 // Returns those of `parts` that hold `part` or are inside it. They have to be in order, with none
 // inside another.

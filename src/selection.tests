@@ -116,3 +116,33 @@ test "an exception is collapsed and in order, and has ranges" {
 test "the targets are collapsed before anything is left out" {
   expect selected("1: -a --x -b", "a b", left_out: "x") == "1[x]"
 }
+
+test "what's left is named instead, if it takes no more labels" {
+  outline = "1: -a -b -c -d -e -f 2"
+  expect selected(outline, "1", left_out: "f") == "a..e"
+  expect selected(outline, "1 2", left_out: "a") == "b..f 2"
+  expect selected(outline, "1", left_out: "b") == "1[b]"
+  expect selected(outline, "1", left_out: "c") == "1[c]"
+  expect selected(outline, "1", left_out: "b c") == "a d..f"
+  expect selected(outline, "1", left_out: "c d") == "1[c d]"
+  expect selected(outline, "1", left_out: "b c d") == "a e f"
+  expect selected("1: -a: --x --y -b", "1", left_out: "x") == "y b"
+}
+
+test "the labels are counted as the style would print them" {
+  expect selected("1: -a -b -c -d", "1", left_out: "d", shortest_range: 3) == "a..c"
+  expect selected("1: -a -b -c -d", "1", left_out: "d", shortest_range: 4) == "1[d]"
+}
+
+test "what's left isn't named instead if that would lose a lead-in" {
+  expect selected("1 -a -b", "1", left_out: "a") == "1[a]"
+  expect selected("1 -a -b", "1", left_out: "a b") == "1[a b]"
+  expect selected("1: -a --x --y", "1", left_out: "x") == "1[x]"
+}
+
+test "a range of what's left keeps to one parent and one level" {
+  outline = "1: --v --w --x -a --y -b -c -d -e -f -g 2 --z"
+  expect selected(outline, "1", left_out: "c d e f g") == "1[c..g]"
+  expect selected(outline, "1", left_out: "b c d e f g") == "v..x a"
+  expect selected("1: -a: --p --q --r --s -b: --t -c", "1", left_out: "p c") == "q..s b"
+}
