@@ -37,25 +37,28 @@ pub const statute_levels: List<Level> = [
   Level { name: "subclause", plural: "subclauses", numbering: :parenthesized },
 ]
 
-pub type PhraseError = no_targets | unknown_part(Text)
+pub type PhraseError = no_targets | unknown_part(Text) | nothing_left
 
 pub PhraseError is Shown {
   fn text(self) -> Text {
     match self {
       :no_targets => "a phrase needs at least one target"
       :unknown_part(id) => "no part has the id \"{id}\""
+      :nothing_left => "all of the targets' content is left out"
     }
   }
 }
 
 // Writes a reference to the parts whose ids are `targets`, each with all that's inside it. They may
 // be in any order, and may overlap. `place` is the id of the part whose text the phrase will stand
-// in. Without one, the phrase reads the same from anywhere.
+// in. Without one, the phrase reads the same from anywhere. The parts whose ids are in `left_out`
+// are taken out of the targets, each with all that's inside it.
 pub fn phrase(
   outline: Outline,
   targets: [Text],
   place: Str? = none,
   style: Style = Style {},
+  left_out: [Text] = [],
 ) -> Phrase fails PhraseError {
   spec are_known =
     targets.all(id => has_id(outline, id)) and (if place is some(id) { has_id(outline, id) })
@@ -97,11 +100,15 @@ pub fn phrase(
   if targets.is_empty() { fail :no_targets }
   parts = targets.map(id => find(outline, id))
   position = place.map(id => find(outline, id))
-  spans = selection.select(outline, parts, [], style.shortest_range).spans
+  lost = left_out.map(id => find(outline, id))
+  chosen = selection.select(outline, parts, lost, style.shortest_range)
+  if chosen.spans.is_empty() { fail :nothing_left }
+
+  spec spans = chosen.spans
   proof meaning.links_cover_spans(outline, spans)
   proof meaning.links_follow_spans(outline, spans)
   proof meaning.links_are_outermost(outline, targets, parts, spans)
-  wording.write(outline, position, spans, style)
+  wording.write(outline, position, chosen, style)
 }
 
 fn find(outline: Outline, id: Str) -> Size fails PhraseError {

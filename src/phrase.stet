@@ -5,15 +5,21 @@ import ./appearance
 
 // Why a label is in the phrase.
 pub type Role =
-  // It names one of the parts that are meant.
+  // It names one of the parts that are meant, or that are left out.
   | single
   | range_start
   | range_end
   // It only says where other parts are, as "II" does in "section 3 of article II".
   | container
 
-// `id` is the caller's id for the part.
-pub data Link { id: Text, role: Role }
+pub data Link {
+  // The caller's id for the part.
+  id: Text,
+  role: Role,
+  // Whether an exception names the part, as in "(other than subsection (b))". A container is never
+  // left out, even in an exception.
+  is_left_out: Bool = false,
+}
 
 // A printed label with its link, or else all the words between two labels.
 pub data Piece { text: Text, link: Link? = none }
@@ -51,6 +57,20 @@ internal fn Phrase.add_label(edit self, text: Str, take link: Link) {
   claim cited(@pieces) == cited(old @pieces) + cited_link(old link)
 
   @pieces.push(Piece { text, link })
+}
+
+// Adds the words that say which parts are left out of the one that was just named.
+internal fn Phrase.add_exception(edit self, lost: Phrase) {
+  @add_words(" (other than ")
+  for piece in lost.pieces {
+    if piece.link is some(link) {
+      @add_label(piece.text, Link { ..link, is_left_out: link.role != :container })
+    } else {
+      @add_words(piece.text)
+    }
+  }
+
+  @add_words(")")
 }
 
 internal fn Phrase.capitalize(edit self) {

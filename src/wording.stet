@@ -4,7 +4,7 @@ import ./citing { Labels, are_rows, cite, is_here, shorten }
 import ./meaning { link_to, links_for, matches_link }
 import ./outline { Outline, Part, is_within }
 import ./phrase { Link, Phrase, Piece, Role, cited, cited_link }
-import ./selection { Span }
+import ./selection { Selection, Span }
 import ./style { Style }
 
 // The items that share a noun and a container, as in "sections 1 and 3 through 5 of article II".
@@ -58,23 +58,91 @@ spec fn all_match(outline: Outline, place: Size?, pieces: [Piece]) -> Bool {
   every piece in pieces { matches_link(outline, place else -1, piece) }
 }
 
+// What's done about "of this section", for a container that holds the place.
+type OfThis = said | said_if_needed | unsaid
+
 // `place` is the part that the phrase will stand in.
-pub fn write(outline: Outline, place: Size?, spans: [Span], style: Style) -> Phrase {
-  proved require every span in spans { span.first <= span.last < outline.parts.size }
-  claim cited(result.pieces) == links_for(outline.parts, spans)
+pub fn write(outline: Outline, place: Size?, selection: Selection, style: Style) -> Phrase {
   claim every at, piece in result.pieces {
     (at == 0 and style.starts_sentence) or matches_link(outline, place else -1, piece)
   }
 
-  groups = make_groups(outline, place, spans)
+  var phrase = write_spans(outline, place, selection.spans, style)
+  if not selection.exceptions.is_empty() {
+    phrase = with_exceptions(outline, place, phrase, selection.exceptions, style)
+  }
 
-  // Commas between three groups would be lost among the commas and the "and" inside one.
-  has_semicolons = (groups.size > 2 and groups.any(group => group.items.size > 1))
-    or could_regroup(outline, place, groups)
+  if style.starts_sentence { phrase.capitalize() }
+  phrase
+}
+
+// The exceptions go into a finished phrase, so they can't change how the rest of it reads.
+fn with_exceptions(
+  outline: Outline,
+  place: Size?,
+  plain: Phrase,
+  exceptions: Map<Size, List<Span>>,
+  style: Style,
+) -> Phrase {
+  var phrase = Phrase {}
+  for piece in plain.pieces {
+    link = piece.link else {
+      phrase.add_words(piece.text)
+      continue
+    }
+
+    phrase.add_label(piece.text, link)
+    if link.role == :single
+        and outline.find(link.id) is some(part)
+        and exceptions.get(part) is some(lost) {
+      phrase.add_exception(write_exception(outline, place, part, lost, style))
+    }
+  }
+
+  phrase
+}
+
+// Writes what follows "other than", for the spans that `part` loses.
+fn write_exception(
+  outline: Outline,
+  place: Size?,
+  part: Size,
+  lost: [Span],
+  style: Style,
+) -> Phrase {
+  var phrase = Phrase {}
+  if lost is [span] and span.first == span.last and is_here(outline, place, span.first) {
+    write_this(edit phrase, outline, span.first, :single)
+    return phrase
+  }
+
+  // From here on `part` stands in for the place. The reader may be elsewhere, so nothing is "this".
+  groups = make_groups(outline, part, lost)
+  has_semicolons = needs_semicolons(outline, part, groups, :unsaid)
+  for at, group in groups {
+    if at > 0 {
+      phrase.add_words(separator(at, groups.size, has_semicolons, style))
+    }
+
+    write_items(edit phrase, outline, group, style)
+    write_containers(edit phrase, outline, part, group, :unsaid)
+  }
+
+  phrase
+}
+
+fn write_spans(outline: Outline, place: Size?, spans: [Span], style: Style) -> Phrase {
+  proved require every span in spans { span.first <= span.last < outline.parts.size }
+  claim cited(result.pieces) == links_for(outline.parts, spans)
+  claim all_match(outline, place, result.pieces)
+
+  groups = make_groups(outline, place, spans)
 
   // In "section 2 and subsection (b)", the subsection would seem to be section 2's.
   may_imply = not style.always_says_this
     and groups.count(group => just_here(outline, place, group) is none) == 1
+  of_this: OfThis = if may_imply { :said_if_needed } else { :said }
+  has_semicolons = needs_semicolons(outline, place, groups, of_this)
 
   var phrase = Phrase {}
   for at, group in groups {
@@ -86,10 +154,9 @@ pub fn write(outline: Outline, place: Size?, spans: [Span], style: Style) -> Phr
       phrase.add_words(separator(at, groups.size, has_semicolons, style))
     }
 
-    write_group(edit phrase, outline, place, group, style, may_imply)
+    write_group(edit phrase, outline, place, group, style, of_this)
   }
 
-  if style.starts_sentence { phrase.capitalize() }
   phrase
 }
 
@@ -105,13 +172,20 @@ fn just_here(outline: Outline, place: Size?, group: Group) -> Size? {
   if not group.is_plural() and is_here(outline, place, part) { part } else { none }
 }
 
+fn needs_semicolons(outline: Outline, place: Size?, groups: [Group], of_this: OfThis) -> Bool {
+  // Commas between three groups would be lost among the commas and the "and" inside one.
+  (groups.size > 2 and groups.any(group => group.items.size > 1))
+    or could_regroup(outline, place, groups, of_this)
+}
+
 // Whether an "of" in one group could be taken to reach another, if no semicolon stood between them.
 // This goes by levels and not by labels, since a reader can't tell which parts there are.
-fn could_regroup(outline: Outline, place: Size?, groups: [Group]) -> Bool {
+fn could_regroup(outline: Outline, place: Size?, groups: [Group], of_this: OfThis) -> Bool {
   var follows_labels = false
   for at, group in groups {
     if just_here(outline, place, group) is not none { continue }
-    if group.container is not none {
+    if group.container is some(container)
+        and not (of_this == :unsaid and is_here(outline, place, container)) {
       // "Section 1 of article I and article II" could be section 1 of each.
       if groups.get(at + 1) is some(next) and could_hold(outline, next, group) { return true }
 
@@ -184,7 +258,7 @@ fn write_group(
   place: Size?,
   group: Group,
   style: Style,
-  may_imply: Bool,
+  of_this: OfThis,
 ) {
   proved require group.is_sound()
   claim cited(phrase.pieces) == cited(old phrase.pieces) + item_links(outline.parts, group.items)
@@ -194,7 +268,7 @@ fn write_group(
     write_this(edit phrase, outline, part, :single)
   } else {
     write_items(edit phrase, outline, group, style)
-    write_containers(edit phrase, outline, place, group, may_imply)
+    write_containers(edit phrase, outline, place, group, of_this)
   }
 }
 
@@ -234,7 +308,7 @@ fn write_containers(
   outline: Outline,
   place: Size?,
   group: Group,
-  may_imply: Bool,
+  of_this: OfThis,
 ) {
   claim cited(phrase.pieces) == cited(old phrase.pieces)
   claim if all_match(outline, place, old phrase.pieces) { all_match(outline, place, phrase.pieces) }
@@ -244,7 +318,13 @@ fn write_containers(
     decreases if next is some(row) { row + 1 } else { 0 }
 
     if is_here(outline, place, container) {
-      if not (may_imply and implies_container(outline, level, container)) {
+      is_said = match of_this {
+        :said => true
+        :said_if_needed => not implies_container(outline, level, container)
+        :unsaid => false
+      }
+
+      if is_said {
         phrase.add_words(" of ")
         write_this(edit phrase, outline, container, :container)
       }

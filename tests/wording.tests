@@ -62,4 +62,5 @@ test "a request for nothing, or for a part that isn't there, is refused" {
 test "a refused request says why" {
   expect "{secref.PhraseError.no_targets}" == "a phrase needs at least one target"
   expect "{secref.PhraseError.unknown_part("3B")}" == `no part has the id "3B"`
+  expect "{secref.PhraseError.nothing_left}" == "all of the targets' content is left out"
 }

@@ -1,0 +1,136 @@
+// Leaving parts out with "other than".
+
+import secref { Link, Outline, Piece, Role, Style }
+import ./samples { charter, ids, level, sketch, standard }
+
+fn act() -> Outline {
+  sketch(secref.statute_levels, """
+    1 2 3 3/a 3/a/1 3/a/2 3/a/3 3/b 3/c 3/d 3A 4 4/a 4/b 5: 5/a 5/b 5/c 5/d 5/e 5/f 6 7
+    """)
+}
+
+fn say(
+  outline: Outline,
+  targets: Str,
+  left_out: Str,
+  place: Str? = none,
+  style: Style = Style {},
+) -> Text {
+  secref.phrase(outline, ids(targets), place, style, ids(left_out)).text()
+}
+
+fn left_out_link(id: Str, role: Role) -> Link { Link { id, role, is_left_out: true } }
+
+test "an exception follows its part, which is understood inside it in every style" {
+  style = Style { always_says_this: each(false, true) }
+  expect secref.phrase(act(), ["3"], "4/a", style, left_out: ["3/b"]).pieces == [
+    Piece { text: "section " },
+    Piece { text: "3", link: Link { id: "3", role: :single } },
+    Piece { text: " (other than subsection " },
+    Piece { text: "(b)", link: left_out_link("3/b", :single) },
+    Piece { text: ")" },
+  ]
+}
+
+test "this always means the reader's own place" {
+  expect say(act(), "3", "3/b", "3/c") == "this section (other than subsection (b))"
+  expect say(act(), "3", "3/b", "3/b") == "this section (other than this subsection)"
+  expect say(act(), "3", "3/a", "3/a/2") == "this section (other than this subsection)"
+  expect say(act(), "3", "3/a/1", "3/a/2") == "this section (other than subsection (a)(1))"
+  expect say(act(), "3 4", "3/b", "3/b") == "sections 3 (other than this subsection) and 4"
+  expect secref.phrase(act(), ["3"], "3/b", left_out: ["3/b"]).pieces[2]
+    == Piece { text: "this subsection", link: left_out_link("3/b", :single) }
+}
+
+test "the reader's own part keeps its label if it isn't alone, or shares its name" {
+  expect say(act(), "3", "3/b 3/d", "3/b") == "this section (other than subsections (b) and (d))"
+  expect say(act(), "3", "3/b 3/c 3/d", "3/b")
+    == "this section (other than subsections (b) through (d))"
+  expect say(standard(), "4", "4/2", "4/2") == "clause 4 (other than clause 4.2)"
+}
+
+test "no range has a part that loses anything" {
+  all = "1 2 3 3A 4 5 6 7"
+  expect say(act(), all, "3/d 3/a/2 3/c")
+    == "sections 1, 2, 3 (other than subsections (a)(2), (c), and (d)), and 3A through 7"
+  expect say(act(), all, "3A") == "sections 1 through 3 and 4 through 7"
+}
+
+test "a lead-in alone is its part without any of the children" {
+  phrase = secref.phrase(act(), ["3"], left_out: ids("3/a 3/b 3/c 3/d"))
+  expect phrase.text() == "section 3 (other than subsections (a) through (d))"
+  expect phrase.pieces.filter_map(piece => piece.link) == [
+    Link { id: "3", role: :single },
+    left_out_link("3/a", :range_start),
+    left_out_link("3/d", :range_end),
+  ]
+}
+
+test "what's left of a heading is named if that's no longer" {
+  expect say(act(), "5", "5/c") == "section 5 (other than subsection (c))"
+  expect say(act(), "5", "5/f") == "sections 5(a) through (e)"
+}
+
+test "the rest of the phrase reads as if the exception weren't there" {
+  expect say(act(), "3/a 3/c", "3/a/2") == "sections 3(a) (other than paragraph (2)) and (c)"
+  expect say(act(), "3/a 6", "3/a/2", "3/d")
+    == "subsection (a) (other than paragraph (2)) of this section; and section 6"
+}
+
+test "an exception comes before any of" {
+  levels = [
+    level("article", :continuous),
+    level("section", :restarting),
+    level("subsection", :parenthesized),
+  ]
+
+  outline = sketch(levels, "I I/1 I/2 I/3 II II/1 II/2 II/2/a II/2/b II/3")
+  expect say(outline, "II", "II/2", "I/1") == "article II (other than section 2)"
+  expect say(outline, "II/2", "II/2/b", "I/1")
+    == "section 2 (other than subsection (b)) of article II"
+}
+
+test "a dotted label keeps its prefix in an exception" {
+  outline = sketch([level("clause", :continuous), level("clause", :dotted)], "4 4/1 4/2 4/3")
+  expect say(outline, "4", "4/2") == "clause 4 (other than clause 4.2)"
+}
+
+test "a part outside the targets changes nothing" { expect say(act(), "4", "6") == "section 4" }
+
+test "a request with nothing left, or that leaves out an unknown part, is refused" {
+  expect say(act(), "3/b", "3") fails :nothing_left
+  expect say(act(), "5", "5/a 5/b 5/c 5/d 5/e 5/f") fails :nothing_left
+  expect say(act(), "4", "9") fails :unknown_part("9")
+  expect say(act(), "4", "4 9") fails :unknown_part("9")
+  expect say(act(), "", "4") fails :no_targets
+}
+
+test "a container inside the part is named, and isn't left out" {
+  phrase = secref.phrase(charter(), ["A"], "A/I/3", left_out: ["A/I/1"])
+  expect phrase.text() == "this title (other than section 1 of article I)"
+  expect phrase.pieces[4] == Piece { text: "I", link: Link { id: "A/I", role: :container } }
+}
+
+test "groups in an exception have a semicolon only for an of that's printed" {
+  expect say(charter(), "A", "A/I/1 A/II")
+    == "title A (other than section 1 of article I; and article II)"
+  expect say(sketch(secref.statute_levels, "3 3//1 3/a 3/b"), "3", "3//1 3/a")
+    == "section 3 (other than paragraph (1) and subsection (a))"
+}
+
+test "a name that two levels share is cited as it would be from the part" {
+  expect say(standard(), "4/1", "4/1/b") == "clause 4.1 (other than clause 4.1(b))"
+
+  paragraph = level("paragraph", :parenthesized)
+  outline = sketch([level("section", :continuous), paragraph, paragraph], "8 9 9/b 9/b/1 9/b/2")
+  expect say(outline, "9", "9/b/1", "8") == "section 9 (other than paragraph (b)(1))"
+  expect say(outline, "9/b", "9/b/1", "8") == "section 9(b) (other than paragraph (b)(1))"
+}
+
+test "the style applies inside an exception, and its capital only at the start" {
+  british = Style { range_word: :to, has_serial_comma: false, starts_sentence: true }
+  expect say(act(), "3", "3/a/1 3/b 3/d", style: british)
+    == "Section 3 (other than subsections (a)(1), (b) and (d))"
+  expect say(act(), "3", "3/c 3/d", "3/a", Style { ..british, shortest_range: 2 })
+    == "This section (other than subsections (c) to (d))"
+}
