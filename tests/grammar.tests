@@ -3,11 +3,12 @@
 
 import secref { Level, Style }
 
-// The labels of one part, or of the two ends of a range.
-pub data Item { first: Text, last: Text? = none }
+// The labels of one part, or of the two ends of a range. `exception` is what follows "other than".
+pub data Item { first: Text, last: Text? = none, exception: List<Group> = [] }
 
-// A noun and its labels, as in "sections 1 and 3". "This section" has no items.
-pub data Mention { noun: Text, items: List<Item> }
+// A noun and its labels, as in "sections 1 and 3". "This section" has no items, and so holds
+// its own exception.
+pub data Mention { noun: Text, items: List<Item>, exception: List<Group> = [] }
 
 // `joint` is what stands between it and the group before. Each mention but the first follows "of".
 pub data Group { joint: Text, mentions: List<Mention> }
@@ -18,7 +19,7 @@ pub data BadGrammar { text: Text, why: Text }
 pub data Vocabulary { levels: List<Level>, labels: Set<Text> }
 
 // "Section 3" has a noun and a label, "this section" only a noun, and "3" only a label.
-data Term { joint: Text, noun: Text?, label: Text? }
+data Term { joint: Text, noun: Text?, label: Text?, exception: List<Term> = [] }
 
 const joints: List<Text> = [", ", " and ", ", and ", "; ", "; and ", " of ", " through ", " to "]
 
@@ -28,8 +29,17 @@ pub fn parse(vocabulary: Vocabulary, text: Str, style: Style) -> List<Group> {
     fail BadGrammar { text, why: "it splits in {ways.size} ways" }
   }
 
-  groups = group_terms(ways[0], style) else fail BadGrammar { text, why: "a term is out of place" }
-  if not is_punctuated(ways[0], groups, style) { fail BadGrammar { text, why: "its punctuation" } }
+  check_terms(vocabulary, text, ways[0], style)
+}
+
+// `terms` are those of the whole of `text`, or of one of its exceptions.
+fn check_terms(vocabulary: Vocabulary, text: Str, terms: [Term], style: Style) -> List<Group> {
+  for term in terms {
+    if not term.exception.is_empty() { _ = check_terms(vocabulary, text, term.exception, style) }
+  }
+
+  groups = group_terms(terms, style) else fail BadGrammar { text, why: "a term is out of place" }
+  if not is_punctuated(terms, groups, style) { fail BadGrammar { text, why: "its punctuation" } }
   if not groups.all(group => group.mentions.all(mention => agrees(vocabulary, mention))) {
     fail BadGrammar { text, why: "a noun is of the wrong number" }
   }
@@ -70,6 +80,20 @@ fn first_terms(vocabulary: Vocabulary, joint: Str, text: Str) -> List<(Term, Int
     }
   }
 
+  terms + terms.flat_map(((term, size)) => with_exceptions(vocabulary, term, size, text))
+}
+
+// Each way that an exception could follow a term, which takes up `size` bytes of `text`.
+fn with_exceptions(vocabulary: Vocabulary, term: Term, size: Int, text: Str) -> List<(Term, Int)> {
+  rest = text[size..].strip_prefix(" (other than ") else return []
+  var terms = List<(Term, Int)>()
+  for close in 0..rest.size {
+    if rest[close] != ')' { continue }
+    for exception in splits(vocabulary, "", rest[..close]) {
+      terms.push((Term { ..term, exception }, text.size - rest.size + close + 1))
+    }
+  }
+
   terms
 }
 
@@ -78,13 +102,26 @@ fn is_range_word(joint: Str) -> Bool { joint is " through " | " to " }
 fn group_terms(terms: [Term], style: Style) -> List<Group>? {
   var groups = List<Group>()
   for term in terms {
+    // Exceptions don't nest, and neither a container nor a range has one.
+    exception = try group_terms(term.exception, style)
+    if term.exception.any(inner => not inner.exception.is_empty()) { return none }
+    if not exception.is_empty() and (term.joint == " of " or is_range_word(term.joint)) {
+      return none
+    }
+
     if term.noun is some(noun) {
       if is_range_word(term.joint) { return none }
-      items: List<Item> = if term.label is some(first) { [Item { first }] } else { [] }
       if term.joint != " of " { groups.push(Group { joint: term.joint, mentions: [] }) }
       edit group = groups.last() else return none
       if group.mentions.any(mention => mention.items.is_empty()) { return none }
-      group.mentions.push(Mention { noun, items })
+      group.mentions.push(
+        if term.label is some(first) {
+          Mention { noun, items: [Item { first, exception }] }
+        } else {
+          Mention { noun, items: [], exception }
+        }
+      )
+
       continue
     }
 
@@ -94,9 +131,10 @@ fn group_terms(terms: [Term], style: Style) -> List<Group>? {
     edit item = group.mentions[0].items.last() else return none
     if is_range_word(term.joint) {
       if item.last is not none or term.joint != " {style.range_word.name} " { return none }
+      if not item.exception.is_empty() { return none }
       item.last = term.label
     } else {
-      group.mentions[0].items.push(Item { first: try term.label })
+      group.mentions[0].items.push(Item { first: try term.label, exception })
     }
   }
 
@@ -182,4 +220,27 @@ test "a label that could be taken for more of the phrase is noticed" {
     why: "it splits in 2 ways",
     ..,
   }
+}
+
+test "an exception belongs to the label before it" {
+  groups = parse_with(["1", "2", "(a)"], "sections 1 (other than clause (a)) and 2")
+  lost = Group { joint: "", mentions: [Mention { noun: "clause", items: [Item { first: "(a)" }] }] }
+  expect groups[0].mentions[0].items
+    == [Item { first: "1", exception: [lost] }, Item { first: "2" }]
+}
+
+test "an exception that's out of place or badly written is noticed" {
+  text = each(
+    "sections 1 through 3 (other than clause 2)",
+    "sections 1 (other than clause 2) through 3",
+    "clause 1 of section 3 (other than clause 2)",
+    "section 1 (other than clause 2 (other than clause 3))",
+    "section 1 (other than clause 2) (other than clause 3)",
+    "section 1 (other than clause 2",
+    "section 1 (other than 2)",
+    "section 1 (other than clauses 2)",
+    "section 1 (other than clauses 2, 3)",
+  )
+
+  expect parse_with(["1", "2", "3"], text) fails BadGrammar { .. }
 }

@@ -147,3 +147,18 @@ test "the reader notices a container that could reach back" {
     "rule (1) and item (b) of this part",
   ) fails reader.Misgrouped { .. }
 }
+
+test "the reader looks for an exception's parts from the part that it follows" {
+  outline = charter()
+  document = Document { levels: outline.levels, parts: outline.parts }
+  text = "article I (other than section 2(a) and this section) of title A"
+  reading = read_phrase(document, outline.find("B/I/1"), text)
+  expect reading.links.map(link => (link.id, link.is_left_out))
+    == [("A/I", false), ("A/I/2/a", true), ("B/I/1", true), ("A", false)]
+
+  expect read_phrase(
+    document,
+    outline.find("A/I/1"),
+    "title A (other than section 2)",
+  ) fails reader.Misread { .. }
+}

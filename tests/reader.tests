@@ -3,7 +3,7 @@
 // grouped, and fails unless there's exactly one.
 
 import secref { Level, Link, Part, Role, Style }
-import ./grammar { Group, Mention, Vocabulary }
+import ./grammar { Group, Item, Mention, Vocabulary }
 
 pub data Document { levels: List<Level>, parts: List<Part> }
 
@@ -84,8 +84,12 @@ fn only(meanings: [Int], word: Str) -> Int {
 }
 
 // `parts` has each part that the phrase names or takes into a range, and `links` has what each
-// label was taken to mean.
-pub data Reading { parts: List<Int> = [], links: List<Link> = [] }
+// label was taken to mean. `exceptions` has the parts that are taken out of each that has one.
+pub data Reading {
+  parts: List<Int> = [],
+  links: List<Link> = [],
+  exceptions: Map<Int, List<Int>> = Map(),
+}
 
 // The citation that begins with `noun` and `label` could also be taken for the part `rival`.
 pub data Misgrouped { noun: Text, label: Text, rival: Int }
@@ -93,20 +97,23 @@ pub data Misgrouped { noun: Text, label: Text, rival: Int }
 // `named` has the parts that a group names, and `containers` has those that follow its "of".
 data Meaning { named: List<Int>, containers: List<Int> = [] }
 
-type Reader { document: read Document, place: Int? }
+// Inside an exception, `whole` is the part that it follows.
+type Reader { document: read Document, place: Int?, whole: Int? = none }
 
 pub fn read_phrase(document: Document, place: Int?, text: Str, style: Style = Style {}) -> Reading {
-  reader = Reader { document, place }
-  groups = grammar.parse(document.vocabulary(), text, style)
+  Reader { document, place }.read_groups(grammar.parse(document.vocabulary(), text, style))
+}
+
+fn Reader.read_groups(self, groups: [Group]) -> Reading {
   var reading = Reading {}
-  meanings = groups.map(group => reader.read_group(group, edit reading))
+  meanings = groups.map(group => @read_group(group, edit reading))
 
   // Only a semicolon keeps an "of" from reaching other groups.
   for earlier in 0..groups.size {
     for later in earlier + 1..groups.size {
       if groups[later].joint.starts_with(";") { break }
-      if later == earlier + 1 { reader.check_forward(groups[earlier], meanings[later]) }
-      reader.check_backward(groups[earlier], meanings[earlier], meanings[later])
+      if later == earlier + 1 { @check_forward(groups[earlier], meanings[later]) }
+      @check_backward(groups[earlier], meanings[earlier], meanings[later])
     }
   }
 
@@ -141,7 +148,20 @@ fn Reader.check_no_rival(self, mention: Mention, containers: [Int], meant: [Int]
   }
 }
 
-fn Reader.link(self, part: Int, role: Role) -> Link { Link { id: @document.parts[part].id, role } }
+fn Reader.link(self, part: Int, role: Role) -> Link {
+  Link {
+    id: @document.parts[part].id,
+    role,
+    is_left_out: @whole is not none and role != :container,
+  }
+}
+
+fn Reader.read_exception(self, whole: Int, groups: [Group], edit reading: Reading) {
+  if groups.is_empty() { return }
+  lost = Reader { document: @document, place: @place, whole }.read_groups(groups)
+  reading.exceptions[whole] = lost.parts
+  reading.links.extend(lost.links)
+}
 
 fn Reader.around(self) -> List<Int> {
   if @place is some(place) { @document.lineage(place) } else { [] }
@@ -157,6 +177,7 @@ fn Reader.read_group(self, group: Group, edit reading: Reading) -> Meaning {
     part = @read_this(mention.noun)
     reading.parts.push(part)
     reading.links.push(@link(part, :single))
+    @read_exception(part, mention.exception, edit reading)
     return Meaning { named: [part] }
   }
 
@@ -174,6 +195,7 @@ fn Reader.read_group(self, group: Group, edit reading: Reading) -> Meaning {
     } else {
       named.push(first)
       reading.links.push(@link(first, :single))
+      @read_exception(first, item.exception, edit reading)
     }
   }
 
@@ -187,8 +209,10 @@ fn Reader.read_group(self, group: Group, edit reading: Reading) -> Meaning {
 fn Reader.read_heads(self, mentions: [Mention], edit containers: List<Int>) -> List<Int> {
   noun = mentions[0].noun
   if mentions.size == 1 {
-    return @document.all()
+    heads = @document.all()
       .filter(part => @document.is_called(part, noun) and @needs_no_container(part, noun))
+
+    return if @whole is none { heads } else { @heads_in_exception(heads, mentions[0].items[0]) }
   }
 
   var outer = List<Int>()
@@ -203,15 +227,40 @@ fn Reader.read_heads(self, mentions: [Mention], edit containers: List<Int>) -> L
   @document.children(container).filter(part => @document.is_called(part, noun))
 }
 
+// A citation that's complete as it stands means what it would anywhere. If the first isn't, the
+// whole list has the same container as its first part.
+fn Reader.heads_in_exception(self, heads: [Int], first: Item) -> List<Int> {
+  complete = heads.filter(head => @document.is_cited_alone(head))
+  if not @document.follow(complete, first.first).is_empty() { return complete }
+
+  leading = heads.filter(head => not @document.follow([head], first.first).is_empty())
+  heads.filter(head => leading.any(other => @document.parent(other) == @document.parent(head)))
+}
+
+fn Document.is_cited_alone(self, part: Int) -> Bool {
+  @parent(part) is none or @level(part).numbering == :continuous
+}
+
+fn Document.is_own_name(self, noun: Str) -> Bool {
+  @levels.count(other => goes_by(other, noun)) == 1
+}
+
 // "Paragraph (2)" is looked for in the reader's own subsection, unless other levels are paragraphs
 // too.
 fn Reader.needs_no_container(self, part: Int, noun: Str) -> Bool {
-  level = @document.level(part)
+  if @document.is_cited_alone(part) { return true }
   parent = @document.parent(part) else return true
-  level.numbering == :continuous
-    or (@around().has(parent)
-      and @document.parts[parent].level + 1 == @document.parts[part].level
-      and @document.levels.count(other => goes_by(other, noun)) == 1)
+
+  // An exception leaves unsaid its own part, or one around it, if that could be called "this".
+  if @whole is some(whole) {
+    return (parent == whole or @document.lineage(whole).has(part))
+      and @document.is_own_name(@document.level(parent).name)
+      and @document.is_own_name(@document.level(parent).plural)
+  }
+
+  @around().has(parent)
+    and @document.parts[parent].level + 1 == @document.parts[part].level
+    and @document.is_own_name(noun)
 }
 
 // A label in parentheses might take the place of any label of the part before it.
