@@ -67,6 +67,9 @@
   "of". Exceptions never nest, and the rest of the phrase reads as if they weren't there.
 - Inside the parentheses, parts are cited as if the place were the part that they follow. That part, and
   any around it, is understood in every style wherever it would have been called "this".
+- But an exception's parts are cited in full if a shared name and a label would also fit a part of the
+  first level, or one that's around the part or directly in it: "item (a) (other than part A(a)(1) of
+  rule (2))", where "rule (1)" is another rule.
 - "This" always means the reader's own place. A left-out part is "this subsection", or the like, only if
   it holds the reader, is alone in its parentheses, and has a name that no other level shares.
 - The style's range word, shortest range and serial comma apply inside the parentheses too.

@@ -62,6 +62,45 @@ pub fn cite(outline: Outline, place: Size?, part: Size) -> Citation {
   Citation { labels, container }
 }
 
+// The last citation in a reference to `part`, which is its own unless it needs an "of". If this has
+// a container, that's one that holds the place.
+pub fn last_citation(outline: Outline, place: Size?, part: Size) -> Citation {
+  var citation = cite(outline, place, part)
+  while citation.container is some(container) and not is_here(outline, place, container) {
+    citation = cite(outline, place, container)
+  }
+
+  citation
+}
+
+// Whether `part` could be taken for another in the exception of `whole`, which has no "of this" to
+// tell them apart. In "item (a) (other than rule (1))", the rule could be one of the first level.
+pub fn has_rival(outline: Outline, whole: Size, part: Size) -> Bool {
+  citation = last_citation(outline, whole, part)
+  container = citation.container else return false
+  head = citation.labels[0]
+  level = outline.parts[head].level
+  if outline.numbering(head) != :parenthesized or outline.has_own_name(level) { return false }
+
+  // A reader might look at the first level, directly in `whole`, or at a part that holds it.
+  label = outline.seen_label(head)
+  if outline.are_namesakes(level, 0) and outline.has_sibling_labeled(0, label) { return true }
+  if container != whole and outline.has_sibling_labeled(whole + 1, label) { return true }
+
+  var next: Size? = whole
+  while next is some(outer) {
+    if outer != head
+        and outline.are_namesakes(level, outline.parts[outer].level)
+        and outline.seen_label(outer) == label {
+      return true
+    }
+
+    next = outline.parent(outer)
+  }
+
+  false
+}
+
 // Drops as many labels as the reader can put back from `previous`, which comes just before in the
 // same list. Returns none if they would be misread there even with none dropped.
 pub fn shorten(outline: Outline, previous: Labels, labels: Labels) -> Labels? {

@@ -364,6 +364,10 @@ internal fn Outline.has_own_name(self, level: Int) -> Bool {
   @nouns.count(other => share_a_name(@nouns[level], other)) == 1
 }
 
+internal fn Outline.are_namesakes(self, level: Int, other: Int) -> Bool {
+  share_a_name(@nouns[level], @nouns[other])
+}
+
 // The deepest level that goes by the name of `level`, or of a level above it.
 internal fn Outline.deepest_namesake(self, level: Int) -> Int {
   outer = @nouns[..=level]

@@ -1,6 +1,6 @@
 // Puts the chosen parts and ranges into words.
 
-import ./citing { Labels, are_rows, cite, is_here, shorten }
+import ./citing { Labels, are_rows, cite, has_rival, is_here, shorten }
 import ./meaning { link_to, links_for, matches_link }
 import ./outline { Outline, Part, is_within }
 import ./phrase { Link, Phrase, Piece, Role, cited, cited_link }
@@ -116,16 +116,17 @@ fn write_exception(
     return phrase
   }
 
-  // From here on `part` stands in for the place. The reader may be elsewhere, so nothing is "this".
-  groups = make_groups(outline, part, lost)
-  has_semicolons = needs_semicolons(outline, part, groups, :unsaid)
+  // The reader may not be at `from`, so nothing is called "this". With none, citations are in full.
+  from: Size? = if lost.any(span => has_rival(outline, part, span.first)) { none } else { part }
+  groups = make_groups(outline, from, lost)
+  has_semicolons = needs_semicolons(outline, from, groups, :unsaid)
   for at, group in groups {
     if at > 0 {
       phrase.add_words(separator(at, groups.size, has_semicolons, style))
     }
 
     write_items(edit phrase, outline, group, style)
-    write_containers(edit phrase, outline, part, group, :unsaid)
+    write_containers(edit phrase, outline, from, group, :unsaid)
   }
 
   phrase

@@ -1,7 +1,7 @@
 // Leaving parts out with "other than".
 
 import secref { Link, Outline, Piece, Role, Style }
-import ./samples { charter, ids, level, sketch, standard }
+import ./samples { charter, ids, level, nested_rules, sketch, standard }
 
 fn act() -> Outline {
   sketch(secref.statute_levels, """
@@ -133,4 +133,21 @@ test "the style applies inside an exception, and its capital only at the start" 
     == "Section 3 (other than subsections (a)(1), (b) and (d))"
   expect say(act(), "3", "3/c 3/d", "3/a", Style { ..british, shortest_range: 2 })
     == "This section (other than subsections (c) to (d))"
+}
+
+test "a part that would be taken for one of the first level is cited in full" {
+  expect say(nested_rules(), "2/A/a", "2/A/a/1", "2/A/b")
+    == "item (a) (other than part A(a)(1) of rule (2))"
+
+  outline = sketch(nested_rules().levels, "1 2 2/A 2/A/a 2/A/a/3 2/A/b")
+  expect say(outline, "2/A/a", "2/A/a/3", "2/A/b") == "item (a) (other than rule (3))"
+}
+
+// Cited from the point, both would be "rule (a).1.2".
+test "so are a part's child and a part around it that would be cited alike" {
+  (rule, dotted) = (level("rule", :parenthesized), level("rule", :dotted))
+  levels = [level("part", :continuous), rule, level("point", :dotted), rule, dotted, dotted]
+  outline = sketch(levels, "A A/a A/a/1 A/a/1//2 A/a/1/a A/a/1/a/1 A/a/1/a/1/2")
+  expect say(outline, "A/a/1", "A/a/1//2") == "part A(a).1 (other than part A(a).1.2)"
+  expect say(outline, "A/a/1", "A/a/1/a/1/2") == "part A(a).1 (other than part A(a).1(a).1.2)"
 }
