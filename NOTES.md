@@ -72,6 +72,9 @@
   rule (2))", where "rule (1)" is another rule.
 - "This" always means the reader's own place. A left-out part is "this subsection", or the like, only if
   it holds the reader, is alone in its parentheses, and has a name that no other level shares.
+- Groups in an exception are set apart as those of a phrase are, going by each "of" that's printed. They
+  also have a semicolon if an "of" could be taken for an earlier group's, which was understood: "title A
+  (other than section 1; and section 2 of article I)".
 - The style's range word, shortest range and serial comma apply inside the parentheses too.
 
 ### Decided by the owner

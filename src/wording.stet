@@ -1,6 +1,6 @@
 // Puts the chosen parts and ranges into words.
 
-import ./citing { Labels, are_rows, cite, has_rival, is_here, shorten }
+import ./citing { Labels, are_rows, cite, has_rival, is_here, last_citation, shorten }
 import ./meaning { link_to, links_for, matches_link }
 import ./outline { Outline, Part, is_within }
 import ./phrase { Link, Phrase, Piece, Role, cited, cited_link }
@@ -119,7 +119,9 @@ fn write_exception(
   // The reader may not be at `from`, so nothing is called "this". With none, citations are in full.
   from: Size? = if lost.any(span => has_rival(outline, part, span.first)) { none } else { part }
   groups = make_groups(outline, from, lost)
-  has_semicolons = needs_semicolons(outline, from, groups, :unsaid)
+  has_semicolons =
+    needs_semicolons(outline, from, groups, :unsaid) or could_reach_back(outline, from, groups)
+
   for at, group in groups {
     if at > 0 {
       phrase.add_words(separator(at, groups.size, has_semicolons, style))
@@ -195,6 +197,24 @@ fn could_regroup(outline: Outline, place: Size?, groups: [Group], of_this: OfThi
     }
 
     follows_labels = true
+  }
+
+  false
+}
+
+// Whether an "of" in an exception could be taken for an earlier group's, which was left unsaid. In
+// "section 1 and section 2 of article I", the first section would seem to be the article's too.
+fn could_reach_back(outline: Outline, from: Size?, groups: [Group]) -> Bool {
+  // The deepest level that could be meant by a noun whose container was left unsaid.
+  var deepest = 0
+  for group in groups {
+    part = named_part(group.latest)
+    last = last_citation(outline, from, part)
+    outermost = named_part(last.labels)
+    if outermost != part and outline.parts[outermost].level < deepest { return true }
+    if last.container is not none {
+      deepest = max(deepest, outline.deepest_namesake(outline.parts[last.labels[0]].level))
+    }
   }
 
   false

@@ -151,3 +151,13 @@ test "so are a part's child and a part around it that would be cited alike" {
   expect say(outline, "A/a/1", "A/a/1//2") == "part A(a).1 (other than part A(a).1.2)"
   expect say(outline, "A/a/1", "A/a/1/a/1/2") == "part A(a).1 (other than part A(a).1(a).1.2)"
 }
+
+test "an of can't reach back to a group whose container is understood" {
+  outline = sketch(charter().levels, "A A//1 A/I A/I/1 A/I/2 A/II A/II/1")
+  expect say(outline, "A", "A//1 A/I/2")
+    == "title A (other than section 1; and section 2 of article I)"
+  expect say(outline, "A", "A/I A/II/1")
+    == "title A (other than article I and section 1 of article II)"
+  expect say(outline, "A", "A/I/1 A/II/1")
+    == "title A (other than section 1 of article I and section 1 of article II)"
+}
