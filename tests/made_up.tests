@@ -15,7 +15,8 @@ const plain_labels: List<Text> = ["1", "2", "3", "3A", "1.1", "a", "b", "i", "v"
 pub const odd_labels: List<Text> = [
   "1 bis", "1 a", "a 1", "A B 1", "band 1", "1 top", "TO", "α", "1 and 2", "1 Through 3", "a of 1",
   "this 1", "1 to", "and", "of", "this", "through", "to", "rule", "items", "item 1", "1 Clause a",
-  "order 1", "ruler 1", "", " 1", "1 ", "1, 2", "1;", "1(a)", "a)", "1\t2",
+  "order 1", "ruler 1", "", " 1", "1 ", "1, 2", "1;", "1(a)", "a)", "1\t2", "other", "than",
+  "other than 1",
 ]
 
 const odd_names: List<Text> = [
@@ -27,6 +28,25 @@ const odd_names: List<Text> = [
 type Draft { document: Document, refusals: List<OutlineError> = [] }
 
 pub fn make_document(edit rng: Rng) -> Document { make_draft(edit rng).document }
+
+// Its parts are deep and have few labels between them, so one that's left out has many look-alikes.
+pub fn make_dense_document(edit rng: Rng) -> Document {
+  var draft = Draft { document: Document { levels: [], parts: [] } }
+  for name in ["part", "clause", "item", "point", "note"] {
+    numbering = make_numbering(edit rng)
+    draft.offer_level(level(if rng.chance(0.5) { "rule" } else { name }, numbering))
+  }
+
+  var depth = 0
+  for row in 0..40 {
+    label = pick(edit rng, ["1", "2", "3", "a", "b"])
+    draft.offer_part(Part { id: "p{row}", level: depth, label, has_own_text: rng.chance(0.6) })
+    depth += pick(edit rng, [-3, -2, -1, 0, 0, 0, 1, 1, 1, 1, 2])
+    depth = depth.clamp(0, draft.document.levels.size - 1)
+  }
+
+  draft.document
+}
 
 fn make_draft(edit rng: Rng) -> Draft {
   var draft = Draft { document: Document { levels: [], parts: [] } }
@@ -60,8 +80,12 @@ fn make_draft(edit rng: Rng) -> Draft {
   draft
 }
 
+fn make_numbering(edit rng: Rng) -> Numbering {
+  if rng.chance(0.4) { :parenthesized } else { pick(edit rng, Numbering.all) }
+}
+
 fn make_level(edit rng: Rng, name: Str) -> Level {
-  numbering = if rng.chance(0.4) { Numbering.parenthesized } else { pick(edit rng, Numbering.all) }
+  numbering = make_numbering(edit rng)
   match rng.below(20) {
     0..=3 => level("rule", numbering)
     4 => level("Rule", numbering)

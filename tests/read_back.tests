@@ -1,8 +1,8 @@
 // Writes phrases for made-up outlines, and checks what the reader makes of them.
 
 import random { Rng }
-import secref { Outline, Part, Style }
-import ./made_up { make_document, pick }
+import secref { Outline, Part, Role, Style }
+import ./made_up { make_dense_document, make_document, pick }
 import ./reader { Document, read_phrase }
 import ./samples { charter, nested_rules }
 
@@ -12,6 +12,11 @@ fn content(document: Document, parts: [Int]) -> List<Int> {
     document.lineage(part).any(outer => parts.has(outer))
       and (document.parts[part].has_own_text or document.children(part).is_empty())
   })
+}
+
+fn content_less(document: Document, parts: [Int], left_out: [Int]) -> List<Int> {
+  removed = content(document, left_out)
+  content(document, parts).filter(part => not removed.has(part))
 }
 
 // The parts whose content is all wanted, when their parent's isn't.
@@ -37,14 +42,86 @@ fn run_sizes(document: Document, parts: [Int]) -> List<Int> {
   sizes
 }
 
-// Makes one request of a document, checks the phrase and returns its text.
-fn check_request(edit rng: Rng, document: Document) -> Text {
+// The role of each label that it takes to name `parts`.
+fn roles(document: Document, parts: [Int], style: Style) -> List<Role> {
+  run_sizes(document, parts).flat_map(size => {
+    if size >= style.shortest_range {
+      [Role.range_start, Role.range_end]
+    } else {
+      List.filled(size, Role.single)
+    }
+  })
+}
+
+// What should be named, going by the rules in NOTES.md. A part with an exception is a key of it.
+data Naming { parts: List<Int> = [], exceptions: Map<Int, List<Int>> = Map() }
+
+fn model(document: Document, targets: [Int], left_out: [Int], style: Style) -> Naming {
+  removed = content(document, left_out)
+  var naming = Naming {}
+  for part in largest_parts(document, content(document, targets)) {
+    lost = content(document, [part]).filter(inner => removed.has(inner))
+    left = content(document, [part]).filter(inner => not removed.has(inner))
+    (exception, rest) = (largest_parts(document, lost), largest_parts(document, left))
+    if content(document, rest) == left
+        and roles(document, rest, style).size <= 1 + roles(document, exception, style).size {
+      naming.parts.extend(rest)
+    } else {
+      naming.parts.push(part)
+      naming.exceptions[part] = exception
+    }
+  }
+
+  naming
+}
+
+// The role of each label but the containers', and whether it's left out.
+fn Naming.roles(self, document: Document, style: Style) -> List<(Role, Bool)> {
+  var all = List<(Role, Bool)>(), whole = List<Int>()
+  for part in @parts {
+    if @exceptions.get(part) is some(lost) {
+      all.append(roles(document, replace(edit whole, []), style).map(role => (role, false)))
+      all.push((:single, false))
+      all.append(roles(document, lost, style).map(role => (role, true)))
+    } else {
+      whole.push(part)
+    }
+  }
+
+  all + roles(document, whole, style).map(role => (role, false))
+}
+
+// Chooses parts to leave out, and adds some parts around them to the targets.
+fn choose_left_out(edit rng: Rng, document: Document, edit targets: List<Int>) -> List<Int> {
+  share = pick(edit rng, [0.05, 0.2, 0.5])
+  var left_out: List<Int> = [rng.below(document.parts.size)]
+  for part in document.all() {
+    if rng.chance(if document.parent(part) is none { 0.05 } else { share }) { left_out.push(part) }
+  }
+
+  for part in left_out {
+    if rng.chance(0.5) { targets.push(pick(edit rng, document.lineage(part))) }
+  }
+
+  rng.shuffle(edit left_out)
+  left_out
+}
+
+// Makes one request of a document, checks the phrase and returns its text, which is empty if
+// nothing was left.
+fn check_request(edit rng: Rng, document: Document, leaves_out: Bool = false) -> Text {
   share = pick(edit rng, [0.05, 0.3, 0.7])
   var targets: List<Int> = [rng.below(document.parts.size)]
   for part in document.all() {
     if rng.chance(if document.children(part).is_empty() { share } else { 0.05 }) {
       targets.push(part)
     }
+  }
+
+  left_out: List<Int> = if leaves_out {
+    choose_left_out(edit rng, document, edit targets)
+  } else {
+    []
   }
 
   rng.shuffle(edit targets)
@@ -59,13 +136,25 @@ fn check_request(edit rng: Rng, document: Document) -> Text {
   outline = Outline.new(document.levels, document.parts)
   place_id: Str? = if place is some(part) { document.parts[part].id } else { none }
   ids = targets.map(part => document.parts[part].id)
-  phrase = secref.phrase(outline, ids, place_id, style)
+  lost_ids = left_out.map(part => document.parts[part].id)
+  wanted = content_less(document, targets, left_out)
+  if wanted.is_empty() {
+    expect secref.phrase(outline, ids, place_id, style, lost_ids) fails :nothing_left
+    return ""
+  }
+
+  phrase = secref.phrase(outline, ids, place_id, style, lost_ids)
   reading = read_phrase(document, place, phrase.text(), style)
 
   // It covers exactly what was asked for, and each link goes where the reader went.
-  wanted = content(document, targets)
-  expect content(document, reading.parts) == wanted
+  expect content_less(document, reading.parts, reading.exceptions.values().join([])) == wanted
   expect phrase.pieces.filter_map(piece => piece.link) == reading.links
+
+  // An exception is inside its own part, and leaves some of it.
+  for whole, lost in reading.exceptions {
+    expect lost.all(part => document.lineage(part)[1..].has(whole))
+    expect not content_less(document, [whole], lost).is_empty()
+  }
 
   // Without a place, it reads the same from anywhere.
   if place is none {
@@ -73,17 +162,16 @@ fn check_request(edit rng: Rng, document: Document) -> Text {
   }
 
   // A capital changes the first letter, and nothing else.
-  opening = secref.phrase(outline, ids, place_id, Style { ..style, starts_sentence: true })
+  opening =
+    secref.phrase(outline, ids, place_id, Style { ..style, starts_sentence: true }, lost_ids)
   expect opening.text() == phrase.text()[..1].upper_ascii() + phrase.text()[1..]
   expect opening.pieces.map(piece => piece.link) == phrase.pieces.map(piece => piece.link)
 
   // It's collapsed, in order, and has a range for each long run and for nothing else.
-  expect reading.parts == largest_parts(document, wanted)
-  runs = run_sizes(document, reading.parts)
-  expect reading.links.count(link => link.role == :range_start)
-    == runs.count(size => size >= style.shortest_range)
-  expect reading.links.count(link => link.role == :single)
-    == runs.filter(size => size < style.shortest_range).sum()
+  naming = model(document, targets, left_out, style)
+  expect reading.parts == naming.parts and reading.exceptions == naming.exceptions
+  cited = reading.links.filter(link => link.role != :container)
+  expect cited.map(link => (link.role, link.is_left_out)) == naming.roles(document, style)
 
   phrase.text()
 }
@@ -104,6 +192,28 @@ test "the made-up requests reach every kind of wording" {
   for wording in [
     " through ", ") to (", ") and (", ")(", " of this ", " of part ", " and this ", "; ", " bis",
   ] {
+    expect phrases.count(phrase => phrase.contains(wording)) >= 5
+  }
+}
+
+test "a phrase with parts left out is read back as exactly what's left" (seed: Int) {
+  var rng = random.new(seed)
+  for document in [make_document(edit rng), make_dense_document(edit rng)] {
+    for _ in 0..4 { _ = check_request(edit rng, document, leaves_out: true) }
+  }
+}
+
+test "the made-up requests reach every kind of exception" {
+  var rng = random.new(1), phrases = List<Text>()
+  for _ in 0..100 {
+    document = make_dense_document(edit rng)
+    for _ in 0..6 {
+      phrases.push(check_request(edit rng, document, leaves_out: true))
+    }
+  }
+
+  expect phrases.count(phrase => phrase.is_empty()) >= 5
+  for wording in [" (other than this ", ")) of ", ")), ", ")) and ", ")); "] {
     expect phrases.count(phrase => phrase.contains(wording)) >= 5
   }
 }
