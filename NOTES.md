@@ -4,6 +4,9 @@
 - **Does a part whose name two levels share supply a prefix inside its exception?** Taken as no, just as
   it supplies none as a place: "clause 4.1 (other than clause 4.1(b))". "Item (b)" would be shorter, but
   the same rule would give "rule (1) (other than rule (2))".
+- **May an outline that used to be accepted be refused, if a level's name spells an exception?** Taken as
+  yes, since rules 8 and 11 clash there. With levels "Part" and "Part (other than Part 1)", the phrase
+  "this Part (other than Part 1)" has two meanings.
 
 ## Rules that must always hold
 1. Read from where it stands, my phrase covers exactly the targets' content less what I left out, and so
@@ -19,7 +22,8 @@
 9. An outline is refused only for a fault that it has.
 10. An exception names only parts inside the part that it follows, leaves some of that part, and can't be
     read as belonging to another.
-11. If I leave nothing out, I get the same phrase and links as before parts could be left out.
+11. If I leave nothing out, I get the same phrase and links as before parts could be left out. Rule 8
+    comes first, though, for a level's name that spells an exception.
 
 ## Other rules that a user would notice
 - Parts are named in the order of the document. Neighbors share a noun, which is plural for two or
@@ -51,6 +55,8 @@
 - A level's name can't begin with "this" or another name, and then have "and", "of", "through", "to", a
   comma or a semicolon, as "Part 1 of Schedule" does. An "of" straight after the other name is safe, so
   "Schedule" and "Schedule of Fees" can both be levels.
+- Nor can such a name go on with an exception, as "Part (other than Part 1)" does. "Other" and "than"
+  aren't among the words of a phrase, so a label can have them.
 - Labels and names are printed as they're given, but are checked and compared by how they look. So
   invisible characters, the kind and number of spaces, and how an accent was typed don't count, and nor
   does space around a name. "3¹" and "31" are different labels.

@@ -166,16 +166,26 @@ const joints: List<Text> = [" and ", " of ", " through ", " to ", ", ", "; "]
 
 // With a level called "part 1 of schedule", "part 1 of schedule 2" could be read in two ways.
 fn passes_for_citation(noun: Str, nouns: [Nouns]) -> Bool {
-  goes_on_from(noun, "this") or nouns.any(pair => pair.any(other => goes_on_from(noun, other)))
+  any_opening(nouns, start => goes_on_from(noun, start, nouns))
 }
 
-// Whether `noun` begins with the words `start`, and then has a joint. "Schedule of fees" is safe,
-// since an "of" only ever follows a label.
-fn goes_on_from(noun: Str, start: Str) -> Bool {
+// Whether `holds` is true of any of the words that a phrase or an exception can begin with.
+fn any_opening(nouns: [Nouns], holds: fn(Str) -> Bool) -> Bool {
+  holds("this") or nouns.any(pair => pair.any(noun => holds(noun)))
+}
+
+// Whether `noun` begins with the words `start`, and then has a joint or an exception. "Schedule of
+// fees" is safe, since an "of" only ever follows a label.
+fn goes_on_from(noun: Str, start: Str, nouns: [Nouns]) -> Bool {
   rest = "{noun.strip_prefix(start) else return false} "
   rest[0] is ' ' | ',' | ';'
     and not rest.starts_with(" of ")
-    and joints.any(joint => rest.contains(joint))
+    and (joints.any(joint => rest.contains(joint)) or has_exception(rest, nouns))
+}
+
+fn has_exception(words: Str, nouns: [Nouns]) -> Bool {
+  words.contains(" (other than ")
+    and any_opening(nouns, opening => words.contains(" (other than {opening} "))
 }
 
 const phrase_marks = ascii_set("(),;")

@@ -20,8 +20,17 @@ pub const odd_labels: List<Text> = [
 ]
 
 const odd_names: List<Text> = [
-  "part 9 of rule", "Rule 9, item", "item; rule", "this and that", "rule of law", "party to it",
-  "(a) rule", "1.1, item", "rule 2(b)",
+  "part 9 of rule",
+  "Rule 9, item",
+  "item; rule",
+  "this and that",
+  "rule of law",
+  "party to it",
+  "(a) rule",
+  "1.1, item",
+  "rule 2(b)",
+  "rule (other than this item)",
+  "rule (other than part 1)",
 ]
 
 // `refusals` has the package's reason for each level or part that was left out.

@@ -2,7 +2,7 @@
 
 import random
 import secref { Level, Numbering, Outline, Phrase }
-import ./made_up { make_document, pick }
+import ./made_up { make_dense_document, make_document, pick }
 import ./reader { Document, read_phrase }
 import ./samples { level, part }
 
@@ -14,6 +14,22 @@ fn schedules(name: Str) -> List<Level> {
 test "a name can't spell out a citation, and then go on with the phrase" {
   name = each("Part 1 of Schedule", "Schedule 1, Part", "Parts 1 to", "this Part and Schedule")
   expect Outline.new(schedules(name), []) fails :bad_name(2)
+}
+
+// With the first, "this Part (other than Part 1)" could be that level's part, or an exception.
+test "nor can it go on with an exception" {
+  name = each("Part (other than Part 1)", "Schedule 1 (Other Than this Part)")
+  expect Outline.new(schedules(name), []) fails :bad_name(2)
+}
+
+test "a name or a label may have the words other than, if it can't pass for an exception" {
+  name = each(
+    "Part (other than a repealed one)",
+    "Fee (other than Schedule fees)",
+    "Part other than Part",
+  )
+  label = each("other", "than", "Other Provisions", "other than 2")
+  expect Outline.new(schedules(name), [part("x", 0, "1"), part("y", 1, label)]).parts.size == 2
 }
 
 test "other names may have the words of a phrase, or another level's name" {
@@ -42,7 +58,7 @@ fn excerpts(levels: [Level], phrase: Phrase) -> List<Text> {
   for piece in phrase.pieces {
     if piece.link is not none { starts.push(words.size) }
     for word in piece.text.words() {
-      if word is "," | ";" {
+      if word is "," | ";" | ")" | ")," | ");" {
         words[words.size - 1].add(word)
         continue
       }
@@ -67,15 +83,35 @@ test "no name that's accepted gives a phrase a second reading" (seed: Int) {
   var rng = random.new(seed)
   document = make_document(edit rng)
   targets = List.filled_by(1 + rng.below(3), _ => pick(edit rng, document.parts).id)
-  place = rng.below(document.parts.size)
+  check_excerpts(document, targets, [], rng.below(document.parts.size))
+}
+
+test "nor does one give an exception a second reading" (seed: Int) {
+  var rng = random.new(seed)
+  document = make_dense_document(edit rng)
+  lost = rng.below(document.parts.size)
+  whole = pick(edit rng, document.lineage(lost))
+  targets: List<Text> = [document.parts[whole].id, pick(edit rng, document.parts).id]
+  place = if rng.chance(0.5) { whole } else { rng.below(document.parts.size) }
+  check_excerpts(document, targets, [document.parts[lost].id], place) catch secref.PhraseError(e) {
+    expect e == :nothing_left
+  }
+}
+
+fn check_excerpts(document: Document, targets: [Text], left_out: [Text], place: Int) {
   place_id = document.parts[place].id
-  phrase = secref.phrase(Outline.new(document.levels, document.parts), targets, place_id)
+  phrase = secref.phrase(
+    Outline.new(document.levels, document.parts),
+    targets,
+    place_id,
+    left_out: left_out,
+  )
   reading = read_phrase(document, place, phrase.text())
 
   for name in excerpts(document.levels, phrase) {
     levels = document.levels + [Level { name, plural: name, numbering: :continuous }]
     outline = Outline.new(levels, document.parts) catch _ { continue }
-    again = secref.phrase(outline, targets, place_id).text()
+    again = secref.phrase(outline, targets, place_id, left_out: left_out).text()
     expect read_phrase(Document { ..document, levels }, place, again) == reading
   }
 }

@@ -28,15 +28,21 @@ pub fn level_faults(levels: [Level]) -> List<OutlineError> {
 
 fn nouns(levels: [Level]) -> List<Text> { levels.flat_map(level => [level.name, level.plural]) }
 
-// Whether the first words of `noun` are "this" or a noun, and a later one joins up a phrase.
+// Whether the first words of `noun` are "this" or a noun, and a later one joins up a phrase or
+// begins an exception.
 fn spells_citation(noun: Str, all_nouns: [Text]) -> Bool {
   spaced = noun.lower_ascii().replace(",", " ,").replace(";", " ;")
   words = spaced.words().list()
   for size in 1..words.size {
     start = words[..size].join(" ")
+    rest = " {words[size..].join(" ")} "
+    has_exception =
+      (["this"] + all_nouns).any(other => rest.contains(" (other than {other.lower_ascii()} "))
+
     if (start == "this" or all_nouns.any(other => other.equals_no_case_ascii(start)))
         and words[size] != "of"
-        and words[size..].any(word => word is "and" | "of" | "through" | "to" | "," | ";") {
+        and (has_exception
+          or words[size..].any(word => word is "and" | "of" | "through" | "to" | "," | ";")) {
       return true
     }
   }
