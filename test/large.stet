@@ -47,10 +47,43 @@ fn cite_many_groups() {
   verify(text.ends_with("; and article {article_count}"), text)
 }
 
+// What's left of a heading is worked out for each phrase, and mustn't take a step for each child.
+fn cite_wide_heading() {
+  count = 200_000
+  var parts: List<Part> = [Part { id: "all", level: 0, label: "1", has_own_text: false }]
+  for number in 1..=count {
+    parts.push(Part { id: "{number}", level: 1, label: "{number}" })
+  }
+
+  outline = Outline.new(secref.statute_levels, parts)
+  for number in 3..=count - 2 {
+    text = secref.phrase(outline, ["all"], left_out: ["{number}"]).text()
+    verify(text == "section 1 (other than subsection ({number}))", text)
+  }
+
+  most = secref.phrase(outline, ["all"], left_out: ["{count}"]).text()
+  verify(most == "sections 1(1) through ({count - 1})", most)
+
+  even = List.filled_by(count / 2 - 1, half => "{2 * half + 2}")
+  long = secref.phrase(outline, ["all"], left_out: even)
+  verify(long.pieces.count(piece => piece.link?.is_left_out == true) == even.size, long.text())
+}
+
+// Every section has an exception.
+fn cite_many_exceptions(outline: Outline) {
+  sections = outline.parts.filter(part => part.level == 0).map(part => part.id)
+  text = secref.phrase(outline, sections, left_out: sections.map(id => "{id}b3")).text()
+  verify(text.starts_with("sections 1 (other than subsection (b)(3)), 2 (other than "), text)
+  verify(text.ends_with(", and {section_count} (other than subsection (b)(3))"), text)
+}
+
 fn main() {
   cite_many_groups()
+  cite_wide_heading()
 
   outline = code()
+  cite_many_exceptions(outline)
+
   paragraphs = outline.parts.filter(part => part.level == 2).reversed()
 
   whole = secref.phrase(outline, paragraphs.map(part => part.id)).text()
