@@ -3,8 +3,10 @@
 
 pub module
 
+import ./src/exception_links
 import ./src/meaning {
-  has_whole_ranges, is_asked_for, is_linked, is_outermost, matches_link, names_each_once,
+  follow_their_parts, has_whole_ranges, is_asked_for, is_linked, is_needed, is_outermost, is_wanted,
+  matches_link, names_each_once,
 }
 import ./src/outline as outlines
 import ./src/phrase as phrases
@@ -60,28 +62,51 @@ pub fn phrase(
   style: Style = Style {},
   left_out: [Text] = [],
 ) -> Phrase fails PhraseError {
-  spec are_known =
-    targets.all(id => has_id(outline, id)) and (if place is some(id) { has_id(outline, id) })
-  claim succeeds == (not targets.is_empty() and are_known)
+  spec rows = outline.parts
+  spec are_known = targets.all(id => has_id(outline, id))
+    and left_out.all(id => has_id(outline, id))
+    and (if place is some(id) { has_id(outline, id) })
+  spec is_any_left = any row in 0..rows.size { is_wanted(outline, targets, left_out, row) }
+  claim succeeds == (not targets.is_empty() and are_known and is_any_left)
 
   claim terminates
   claim never panics
 
-  // The links cover all that was asked for, and nothing else that says anything.
+  // The links, less those that are left out, cover all that's wanted and no other content.
   claim if succeeds {
-    every row in 0..outline.parts.size {
-      if outlines.says_something(outline.parts, row) {
-        is_linked(outline, phrases.cited(result.pieces), row) == is_asked_for(outline, targets, row)
+    every row in 0..rows.size {
+      if outlines.says_something(rows, row) {
+        (is_linked(outline, named(result), row) and not is_linked(outline, excepted(result), row))
+          == is_wanted(outline, targets, left_out, row)
       }
     }
   }
 
-  claim if succeeds { has_whole_ranges(outline, phrases.cited(result.pieces)) }
-
-  // Nothing is named twice, and no part is named if one around it could have been.
-  claim if succeeds { names_each_once(outline, phrases.cited(result.pieces)) }
+  // An exception takes out only what the caller left out.
   claim if succeeds {
-    every link in phrases.cited(result.pieces) { is_outermost(outline, targets, link) }
+    every row in 0..rows.size {
+      if outlines.says_something(rows, row) and is_linked(outline, excepted(result), row) {
+        is_asked_for(outline, targets, row) and is_asked_for(outline, left_out, row)
+      }
+    }
+  }
+
+  claim if succeeds { follow_their_parts(outline, phrases.cited(result.pieces)) }
+  claim if succeeds {
+    has_whole_ranges(outline, named(result)) and has_whole_ranges(outline, excepted(result))
+  }
+
+  // Nothing is named twice, or with nothing left of it, or if a part around it could have been.
+  claim if succeeds {
+    names_each_once(outline, named(result)) and names_each_once(outline, excepted(result))
+  }
+
+  claim if succeeds {
+    every link in named(result) { is_needed(outline, targets, left_out, link) }
+  }
+
+  claim if succeeds {
+    every link in excepted(result) { is_outermost(outline, left_out, link) }
   }
 
   // Each label is that of the part that it links to, and "this" is only said of one that holds the
@@ -101,13 +126,19 @@ pub fn phrase(
   parts = targets.map(id => find(outline, id))
   position = place.map(id => find(outline, id))
   lost = left_out.map(id => find(outline, id))
+  prove every row in 0..rows.size {
+    selection.is_under(rows, parts, row) == is_asked_for(outline, targets, row)
+  }
+
   chosen = selection.select(outline, parts, lost, style.shortest_range)
   if chosen.spans.is_empty() { fail :nothing_left }
 
   spec spans = chosen.spans
+  proof selection.only_targets_are_covered(rows, parts, lost, spans)
   proof meaning.links_cover_spans(outline, spans)
   proof meaning.links_follow_spans(outline, spans)
-  proof meaning.links_are_outermost(outline, targets, parts, spans)
+  proof meaning.links_are_needed(outline, targets, left_out, parts, lost, spans)
+  proof exception_links.links_match_selection(outline, left_out, lost, chosen)
   wording.write(outline, position, chosen, style)
 }
 
@@ -118,3 +149,7 @@ fn find(outline: Outline, id: Str) -> Size fails PhraseError {
 spec fn has_id(outline: Outline, id: Str) -> Bool {
   any part in outline.parts { part.id == id }
 }
+
+spec fn named(phrase: Phrase) -> [Link] { meaning.named(phrases.cited(phrase.pieces)) }
+
+spec fn excepted(phrase: Phrase) -> [Link] { meaning.excepted(phrases.cited(phrase.pieces)) }

@@ -65,8 +65,12 @@ pub fn cite(outline: Outline, place: Size?, part: Size) -> Citation {
 // The last citation in a reference to `part`, which is its own unless it needs an "of". If this has
 // a container, that's one that holds the place.
 pub fn last_citation(outline: Outline, place: Size?, part: Size) -> Citation {
+  claim if part < outline.parts.size { are_rows(outline, result.labels) }
+
   var citation = cite(outline, place, part)
   while citation.container is some(container) and not is_here(outline, place, container) {
+    decreases if citation.container is some(row) { row + 1 } else { 0 }
+
     citation = cite(outline, place, container)
   }
 
@@ -89,6 +93,8 @@ pub fn has_rival(outline: Outline, whole: Size, part: Size) -> Bool {
 
   var next: Size? = whole
   while next is some(outer) {
+    decreases if next is some(row) { row + 1 } else { 0 }
+
     if outer != head
         and outline.are_namesakes(level, outline.parts[outer].level)
         and outline.seen_label(outer) == label {

@@ -2,7 +2,7 @@
 
 import ./outline { Outline, Part, is_within, says_something }
 import ./phrase { Link, Piece }
-import ./selection { Span, are_in_order, is_collapsed, is_covered, is_past, is_under }
+import ./selection { Span, are_in_order, is_collapsed, is_covered, is_nameable, is_past, is_under }
 
 // The row that has an id, or else -1, which has nothing within it.
 pub spec fn row_of(outline: Outline, id: Str) -> Int { outline.find(id) else -1 }
@@ -11,6 +11,19 @@ pub spec fn row_of(outline: Outline, id: Str) -> Int { outline.find(id) else -1 
 pub spec fn is_asked_for(outline: Outline, targets: [Text], row: Int) -> Bool {
   any id in targets { is_within(outline.parts, row, row_of(outline, id)) }
 }
+
+// Whether a row is content of the targets that isn't left out.
+pub spec fn is_wanted(outline: Outline, targets: [Text], left_out: [Text], row: Int) -> Bool {
+  says_something(outline.parts, row)
+    and is_asked_for(outline, targets, row)
+    and not is_asked_for(outline, left_out, row)
+}
+
+// The links outside any exception.
+pub spec fn named(links: [Link]) -> [Link] { links.filter(link => not link.is_left_out) }
+
+// The links inside the exceptions.
+pub spec fn excepted(links: [Link]) -> [Link] { links.filter(link => link.is_left_out) }
 
 // Whether a row is within a linked part, or lies between the two ends of a range.
 pub spec fn is_linked(outline: Outline, links: [Link], row: Int) -> Bool {
@@ -47,6 +60,40 @@ pub spec fn names_each_once(outline: Outline, links: [Link]) -> Bool {
   every at in 1..links.size {
     is_past(outline.parts, row_of(outline, links[at].id), row_of(outline, links[at - 1].id))
   }
+}
+
+// Whether each left-out part is inside the last part that was named before it, and that's a single
+// part and not the end of a range.
+pub spec fn follow_their_parts(outline: Outline, links: [Link]) -> Bool {
+  every at, link in links {
+    if link.is_left_out {
+      named(links[..at]).last() is some(whole) and is_taken_from(outline, link, whole)
+    }
+  }
+}
+
+pub spec fn is_taken_from(outline: Outline, link: Link, whole: Link) -> Bool {
+  whole.role == :single
+    and row_of(outline, whole.id) < row_of(outline, link.id)
+    and is_within(outline.parts, row_of(outline, link.id), row_of(outline, whole.id))
+}
+
+// Whether some of a linked part is wanted, and each part around it has content that isn't.
+pub spec fn is_needed(outline: Outline, targets: [Text], left_out: [Text], link: Link) -> Bool {
+  parts = outline.parts
+  part = row_of(outline, link.id)
+  (any row in 0..parts.size {
+    is_within(parts, row, part) and is_wanted(outline, targets, left_out, row)
+  })
+    and every outer in 0..part {
+      if is_within(parts, part, outer) {
+        any row in 0..parts.size {
+          is_within(parts, row, outer)
+            and says_something(parts, row)
+            and not is_wanted(outline, targets, left_out, row)
+        }
+      }
+    }
 }
 
 // Whether each part around a linked one has some content that wasn't asked for.
@@ -147,5 +194,32 @@ pub proof fn links_are_outermost(outline: Outline, targets: [Text], found: [Size
   links_follow_spans(outline, spans)
   prove every link in links_for(parts, spans) {
     is_collapsed(parts, found, row_of(outline, link.id))
+  }
+}
+
+pub proof fn links_are_needed(
+  outline: Outline,
+  targets: [Text],
+  left_out: [Text],
+  found: [Size],
+  lost: [Size],
+  spans: [Span],
+) {
+  spec parts = outline.parts
+
+  require are_in_order(parts, spans), every span in spans { span.is_of_siblings(parts) }
+  require every row in 0..parts.size {
+    selection.is_meant(parts, found, lost, row) == is_wanted(outline, targets, left_out, row)
+  }
+
+  require every span in spans {
+    is_nameable(parts, found, lost, span.first) and is_nameable(parts, found, lost, span.last)
+  }
+
+  claim every link in links_for(parts, spans) { is_needed(outline, targets, left_out, link) }
+
+  links_follow_spans(outline, spans)
+  prove every link in links_for(parts, spans) {
+    is_nameable(parts, found, lost, row_of(outline, link.id))
   }
 }

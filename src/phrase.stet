@@ -30,7 +30,8 @@ pub Phrase is Shown {
   fn text(self) -> Text { @pieces.map(piece => piece.text).join("") }
 }
 
-// The links to the parts that are meant, in order, without those that only say where they are.
+// The links to the parts that are named or left out, in order, without those that only say where
+// they are.
 pub spec fn cited(pieces: [Piece]) -> [Link] {
   last = pieces.last() else return []
   cited(pieces[..pieces.size - 1]) + if last.link is some(link) { cited_link(link) } else { [] }
@@ -38,6 +39,11 @@ pub spec fn cited(pieces: [Piece]) -> [Link] {
 
 pub spec fn cited_link(link: Link) -> [Link] {
   if link.role == :container { [] } else { [link] }
+}
+
+// The same links, as an exception has them.
+pub spec fn as_left_out(links: [Link]) -> [Link] {
+  links.map(link => Link { ..link, is_left_out: true })
 }
 
 internal fn Phrase.add_words(edit self, words: Str) {
@@ -61,8 +67,18 @@ internal fn Phrase.add_label(edit self, text: Str, take link: Link) {
 
 // Adds the words that say which parts are left out of the one that was just named.
 internal fn Phrase.add_exception(edit self, lost: Phrase) {
+  claim cited(@pieces) == cited(old @pieces) + as_left_out(cited(lost.pieces))
+  claim every piece in @pieces {
+    piece.link is none or (old @pieces).has(piece) or is_copy(piece, lost.pieces)
+  }
+
   @add_words(" (other than ")
-  for piece in lost.pieces {
+  for at, piece in lost.pieces {
+    invariant cited(@pieces) == cited(old @pieces) + as_left_out(cited(lost.pieces[..at]))
+    invariant every added in @pieces {
+      added.link is none or (old @pieces).has(added) or is_copy(added, lost.pieces)
+    }
+
     if piece.link is some(link) {
       @add_label(piece.text, Link { ..link, is_left_out: link.role != :container })
     } else {
@@ -71,6 +87,13 @@ internal fn Phrase.add_exception(edit self, lost: Phrase) {
   }
 
   @add_words(")")
+}
+
+// Whether one of `pieces` has the same text as `piece`, and links to the same part.
+pub spec fn is_copy(piece: Piece, pieces: [Piece]) -> Bool {
+  any other in pieces {
+    other.text == piece.text and other.link?.id == piece.link?.id
+  }
 }
 
 internal fn Phrase.capitalize(edit self) {

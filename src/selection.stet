@@ -1,6 +1,8 @@
 // Decides which parts a phrase names. Nothing here looks at a label, so the answer follows the
 // actual outline, whatever its numbering seems to say.
 
+part selection_lemmas
+
 import ./outline { Outline, Part, is_within, says_something }
 import ./remainder
 
@@ -44,6 +46,12 @@ pub spec fn are_in_order(parts: [Part], spans: [Span]) -> Bool {
   every at in 1..spans.size { is_past(parts, spans[at].first, spans[at - 1].last) }
 }
 
+pub spec fn are_disjoint(parts: [Part], named: [Size]) -> Bool {
+  (every part in named { part < parts.size }) and every later in 0..named.size {
+    every earlier in 0..later { is_past(parts, named[later], named[earlier]) }
+  }
+}
+
 // Whether a part has some content that wasn't asked for.
 pub spec fn has_more(parts: [Part], targets: [Size], part: Int) -> Bool {
   any row in 0..parts.size {
@@ -58,6 +66,71 @@ pub spec fn is_collapsed(parts: [Part], targets: [Size], part: Int) -> Bool {
   }
 }
 
+// Whether a row is content of the targets that isn't left out.
+pub spec fn is_meant(parts: [Part], targets: [Size], left_out: [Size], row: Int) -> Bool {
+  says_something(parts, row)
+    and is_under(parts, targets, row)
+    and not is_under(parts, left_out, row)
+}
+
+// Whether some of a part is meant, and each part around it has content that isn't.
+pub spec fn is_nameable(parts: [Part], targets: [Size], left_out: [Size], part: Int) -> Bool {
+  (any row in 0..parts.size {
+    is_within(parts, row, part) and is_meant(parts, targets, left_out, row)
+  })
+    and every outer in 0..part {
+      if is_within(parts, part, outer) {
+        any row in 0..parts.size {
+          is_within(parts, row, outer)
+            and says_something(parts, row)
+            and not is_meant(parts, targets, left_out, row)
+        }
+      }
+    }
+}
+
+// Whether a span covers only the targets' content, and has ends that are fit to be named.
+pub spec fn is_well_chosen(parts: [Part], targets: [Size], left_out: [Size], span: Span) -> Bool {
+  span.is_of_siblings(parts)
+    and is_nameable(parts, targets, left_out, span.first)
+    and is_nameable(parts, targets, left_out, span.last)
+    and every row in 0..parts.size {
+      if says_something(parts, row) and span.covers(parts, row) { is_under(parts, targets, row) }
+    }
+}
+
+// Whether a span loses nothing.
+pub spec fn Span.is_whole(self, parts: [Part], left_out: [Size]) -> Bool {
+  every row in 0..parts.size {
+    if says_something(parts, row) and @covers(parts, row) { not is_under(parts, left_out, row) }
+  }
+}
+
+// Whether each span that loses something is a part by itself, with an exception.
+pub spec fn Selection.has_each_exception(self, parts: [Part], left_out: [Size]) -> Bool {
+  every span in @spans {
+    span.is_whole(parts, left_out) or (span.first == span.last and @exceptions.has(span.first))
+  }
+}
+
+// Whether `spans` are inside `part`, collapsed and in order, and cover just what it loses.
+pub spec fn is_exception(parts: [Part], left_out: [Size], part: Int, spans: [Span]) -> Bool {
+  are_in_order(parts, spans)
+    and (every span in spans {
+      span.is_of_siblings(parts)
+        and part < span.first
+        and is_within(parts, span.last, part)
+        and is_collapsed(parts, left_out, span.first)
+        and is_collapsed(parts, left_out, span.last)
+    })
+    and every row in 0..parts.size {
+      if says_something(parts, row) {
+        is_covered(parts, spans, row)
+          == (is_within(parts, row, part) and is_under(parts, left_out, row))
+      }
+    }
+}
+
 // Returns what a phrase has to name to cover the targets, less the parts that are left out. A run
 // of at least `shortest_range` siblings is one span.
 pub fn select(
@@ -68,20 +141,18 @@ pub fn select(
 ) -> Selection {
   spec parts = outline.parts
 
-  // With nothing left out, all that was asked for is covered, and nothing else that says anything.
+  proved require every part in targets + left_out { part < parts.size }
+  claim never panics
+
+  // All that's meant is covered.
   claim every row in 0..parts.size {
-    if left_out.is_empty() and says_something(parts, row) {
-      is_covered(parts, result.spans, row) == is_under(parts, targets, row)
-    }
+    if is_meant(parts, targets, left_out, row) { is_covered(parts, result.spans, row) }
   }
 
-  claim every span in result.spans { span.is_of_siblings(parts) }
   claim are_in_order(parts, result.spans)
-  claim every span in result.spans {
-    if left_out.is_empty() {
-      is_collapsed(parts, targets, span.first) and is_collapsed(parts, targets, span.last)
-    }
-  }
+  claim every span in result.spans { is_well_chosen(parts, targets, left_out, span) }
+  claim result.has_each_exception(parts, left_out)
+  claim every part, spans in result.exceptions { is_exception(parts, left_out, part, spans) }
 
   asked = collapse(outline, targets)
   lost = collapse(outline, left_out)
@@ -89,10 +160,35 @@ pub fn select(
   // The parts from `start` on have lost nothing, and are waiting to be made into ranges.
   var selection = Selection {}, start = 0
   for at, part in asked {
+    invariant start <= at and every i in start..at { is_intact(parts, left_out, asked[i]) }
+    invariant every row in 0..parts.size {
+      if is_meant(parts, targets, left_out, row) and is_under(parts, asked[..start], row) {
+        is_covered(parts, selection.spans, row)
+      }
+    }
+
+    invariant are_in_order(parts, selection.spans)
+    invariant if selection.spans.last() is some(span) {
+      start > 0
+        and span.last < parts.size
+        and outline.end(span.last) <= outline.end(asked[start - 1])
+    }
+
+    invariant every span in selection.spans { is_well_chosen(parts, targets, left_out, span) }
+    invariant selection.has_each_exception(parts, left_out)
+    invariant every key, spans in selection.exceptions { is_exception(parts, left_out, key, spans) }
+
     losses = overlapping(outline, lost, part)
     if losses.is_empty() { continue }
 
-    selection.spans.append(find_ranges(outline, asked[start..at], shortest_range))
+    ranges = find_ranges(outline, asked[start..at], shortest_range)
+    proof intact_parts_are_well_chosen(outline, targets, left_out, asked[start..at], ranges)
+    proof stay_in_order(outline, selection.spans, ranges, asked[start])
+    selection.spans.append(ranges)
+    prove if selection.spans.last() is some(span) {
+      span.last < parts.size and outline.end(span.last) <= part
+    }
+
     start = at + 1
 
     // The losses are collapsed, so if they're all of a part's content, one of them holds it.
@@ -101,22 +197,38 @@ pub fn select(
     exception = find_ranges(outline, losses, shortest_range)
     if remainder.find(outline, part, losses, shortest_range) is some(rest)
         and label_count(rest) <= 1 + label_count(exception) {
+      proof remainder_is_well_chosen(outline, targets, left_out, part, losses, rest)
+      proof stay_in_order(outline, selection.spans, rest, part)
       selection.spans.extend(rest)
     } else {
+      proof exception_is_well_chosen(outline, targets, left_out, part, losses, exception)
+      proof stay_in_order(outline, selection.spans, [Span { first: part, last: part }], part)
       selection.spans.push(Span { first: part, last: part })
       selection.exceptions[part] = exception
     }
   }
 
-  selection.spans.append(find_ranges(outline, asked[start..], shortest_range))
+  ranges = find_ranges(outline, asked[start..], shortest_range)
+  proof intact_parts_are_well_chosen(outline, targets, left_out, asked[start..], ranges)
+  selection.spans.append(ranges)
   selection
 }
 
 fn label_count(spans: [Span]) -> Int { spans.size + spans.count(span => span.first != span.last) }
 
-// Returns those of `parts` that hold `part` or are inside it. They have to be in order, with none
-// inside another.
+// Returns those of `parts` that hold `part` or are inside it.
 fn overlapping(outline: Outline, parts: [Size], part: Size) -> [Size] {
+  spec rows = outline.parts
+  proved require part < rows.size and are_disjoint(rows, parts)
+  claim are_disjoint(rows, result)
+  claim every other in result {
+    parts.has(other) and (is_within(rows, other, part) or is_within(rows, part, other))
+  }
+
+  claim every row in 0..rows.size {
+    if is_within(rows, row, part) { is_under(rows, result, row) == is_under(rows, parts, row) }
+  }
+
   start = parts.partition_point(other => outline.end(other) <= part)
   end = parts.partition_point(other => other < outline.end(part))
   parts[start..end]
@@ -181,18 +293,17 @@ fn is_next_sibling(outline: Outline, part: Size, next: Size) -> Bool {
 // Returns the fewest parts that hold exactly the targets' content, in the order of the document.
 fn collapse(outline: Outline, targets: [Size]) -> List<Size> {
   spec rows = outline.parts
-  claim every part in result { part < rows.size }
   claim every row in 0..rows.size {
     if says_something(rows, row) { is_under(rows, result, row) == is_under(rows, targets, row) }
   }
 
-  claim every at in 1..result.size { is_past(rows, result[at], result[at - 1]) }
+  claim are_disjoint(rows, result)
   claim every part in result { is_collapsed(rows, targets, part) }
 
   var parts = List<Size>()
   stretches = find_stretches(outline, targets)
   for index, stretch in stretches {
-    invariant every i in 1..parts.size { is_past(rows, parts[i], parts[i - 1]) }
+    invariant are_disjoint(rows, parts)
     invariant if parts.last() is some(last) {
       index > 0 and last < rows.size and outline.end(last) <= stretches[index - 1].end
     }

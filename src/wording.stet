@@ -1,6 +1,7 @@
 // Puts the chosen parts and ranges into words.
 
 import ./citing { Labels, are_rows, cite, has_rival, is_here, last_citation, shorten }
+import ./exception_links { with_left_out }
 import ./meaning { link_to, links_for, matches_link }
 import ./outline { Outline, Part, is_within }
 import ./phrase { Link, Phrase, Piece, Role, cited, cited_link }
@@ -58,16 +59,33 @@ spec fn all_match(outline: Outline, place: Size?, pieces: [Piece]) -> Bool {
   every piece in pieces { matches_link(outline, place else -1, piece) }
 }
 
+// Whether each exception's spans are rows of the outline that come after its part.
+spec fn are_inside(outline: Outline, exceptions: Map<Size, List<Span>>) -> Bool {
+  every part, lost in exceptions {
+    every span in lost { part < span.first <= span.last < outline.parts.size }
+  }
+}
+
 // What's done about "of this section", for a container that holds the place.
 type OfThis = said | said_if_needed | unsaid
 
 // `place` is the part that the phrase will stand in.
 pub fn write(outline: Outline, place: Size?, selection: Selection, style: Style) -> Phrase {
+  proved require every span in selection.spans { span.first <= span.last < outline.parts.size }
+  proved require are_inside(outline, selection.exceptions)
+  claim cited(result.pieces)
+    == with_left_out(outline, selection.exceptions, links_for(outline.parts, selection.spans))
+
   claim every at, piece in result.pieces {
     (at == 0 and style.starts_sentence) or matches_link(outline, place else -1, piece)
   }
 
   var phrase = write_spans(outline, place, selection.spans, style)
+  proof exception_links.no_exceptions_add_nothing(
+    outline,
+    selection.exceptions,
+    cited(phrase.pieces),
+  )
   if not selection.exceptions.is_empty() {
     phrase = with_exceptions(outline, place, phrase, selection.exceptions, style)
   }
@@ -84,8 +102,15 @@ fn with_exceptions(
   exceptions: Map<Size, List<Span>>,
   style: Style,
 ) -> Phrase {
+  proved require are_inside(outline, exceptions) and all_match(outline, place, plain.pieces)
+  claim cited(result.pieces) == with_left_out(outline, exceptions, cited(plain.pieces))
+  claim all_match(outline, place, result.pieces)
+
   var phrase = Phrase {}
-  for piece in plain.pieces {
+  for at, piece in plain.pieces {
+    invariant cited(phrase.pieces) == with_left_out(outline, exceptions, cited(plain.pieces[..at]))
+    invariant all_match(outline, place, phrase.pieces)
+
     link = piece.link else {
       phrase.add_words(piece.text)
       continue
@@ -95,7 +120,9 @@ fn with_exceptions(
     if link.role == :single
         and outline.find(link.id) is some(part)
         and exceptions.get(part) is some(lost) {
-      phrase.add_exception(write_exception(outline, place, part, lost, style))
+      exception = write_exception(outline, place, part, lost, style)
+      proof exception_links.copies_match(outline, place else -1, exception.pieces)
+      phrase.add_exception(exception)
     }
   }
 
@@ -110,6 +137,11 @@ fn write_exception(
   lost: [Span],
   style: Style,
 ) -> Phrase {
+  proved require every span in lost { part < span.first <= span.last < outline.parts.size }
+  claim never panics
+  claim cited(result.pieces) == links_for(outline.parts, lost)
+  claim all_match(outline, place, result.pieces)
+
   var phrase = Phrase {}
   if lost is [span] and span.first == span.last and is_here(outline, place, span.first) {
     write_this(edit phrase, outline, span.first, :single)
@@ -123,6 +155,9 @@ fn write_exception(
     needs_semicolons(outline, from, groups, :unsaid) or could_reach_back(outline, from, groups)
 
   for at, group in groups {
+    invariant cited(phrase.pieces) == group_links(outline.parts, groups[..at])
+    invariant all_match(outline, place, phrase.pieces)
+
     if at > 0 {
       phrase.add_words(separator(at, groups.size, has_semicolons, style))
     }
@@ -136,6 +171,7 @@ fn write_exception(
 
 fn write_spans(outline: Outline, place: Size?, spans: [Span], style: Style) -> Phrase {
   proved require every span in spans { span.first <= span.last < outline.parts.size }
+  claim never panics
   claim cited(result.pieces) == links_for(outline.parts, spans)
   claim all_match(outline, place, result.pieces)
 
@@ -332,10 +368,20 @@ fn write_containers(
   of_this: OfThis,
 ) {
   claim cited(phrase.pieces) == cited(old phrase.pieces)
-  claim if all_match(outline, place, old phrase.pieces) { all_match(outline, place, phrase.pieces) }
+
+  // If nothing is called "this", it doesn't matter where the reader really is.
+  claim every reader: Size? {
+    if (reader == place or of_this == :unsaid) and all_match(outline, reader, old phrase.pieces) {
+      all_match(outline, reader, phrase.pieces)
+    }
+  }
 
   var next = group.container, level = group.level
   while next is some(container) {
+    invariant every reader: Size? {
+      if all_match(outline, reader, old phrase.pieces) { all_match(outline, reader, phrase.pieces) }
+    }
+
     decreases if next is some(row) { row + 1 } else { 0 }
 
     if is_here(outline, place, container) {
