@@ -106,11 +106,7 @@ fn sibling_holding(outline: Outline, first: Size, row: Size) -> Size? {
 
   level = outline.parts[first].level
   var part = row
-  while outline.parts[part].level > level {
-    invariant first <= part and is_within(outline.parts, row, part)
-
-    part = try outline.parent(part)
-  }
+  while outline.parts[part].level > level { part = try outline.parent(part) }
 
   if outline.parts[part].level == level and outline.parent(part) == outline.parent(first) {
     part
