@@ -4,9 +4,12 @@
 - **Does a part whose name two levels share supply a prefix inside its exception?** Taken as no, just as
   it supplies none as a place: "clause 4.1 (other than clause 4.1(b))". "Item (b)" would be shorter, but
   the same rule would give "rule (1) (other than rule (2))".
-- **May an outline that used to be accepted be refused, if a level's name spells an exception?** Taken as
-  yes, since rules 8 and 11 clash there. With levels "Part" and "Part (other than Part 1)", the phrase
-  "this Part (other than Part 1)" has two meanings.
+- **May an outline that used to be accepted be refused, if a level's name spells an exception?** Taken
+  as yes, since rules 8 and 11 clash there. With levels "Part" and "Part (other than Part 1)", the
+  phrase "this Part (other than Part 1)" has two meanings.
+- **Could a person take an exception at the end of a list for the whole list's?** "Sections 3 and 4
+  (other than subsection (b))" takes out only 4(b). It's left so, since the rest of a phrase has to
+  read as if its exceptions weren't there.
 
 ## Rules that must always hold
 1. Read from where it stands, my phrase covers exactly the targets' content less what I left out, and so
@@ -39,7 +42,8 @@
   3(v)". If no prefix is enough, the noun is repeated.
 - "Of this section" is left off only if the phrase has just one list of labels, and what's said to be in
   the section is of the level just below it.
-- The reader's own part is "this section" when it stands alone, and keeps its label in a list or a range.
+- The reader's own part is "this section" when it stands alone, and keeps its label in a list or a
+  range.
 - A name that two levels share is never used with "this", and never implies a container. Only a dotted
   or parenthesized level may repeat an earlier level's name, in any case of letters.
 - Three or more groups, each with its noun, are set apart by commas, or by semicolons if any is a list.
@@ -50,8 +54,9 @@
   Neither a label nor a name can hold a control character, a line separator or a direction mark.
 - The words of a phrase are "and", "of", "this", "through", "to", and the first and last word of each
   level's name and plural. A label of several words can't include one, in any case of letters. Nor can
-  a label spell one exactly as it's printed, with its parentheses or with the labels that it's joined to.
-  So "and" and "article 2" are refused, and "Schedule TO", "item (to)" and "rule 1.to" can be cited.
+  a label spell one exactly as it's printed, with its parentheses or with the labels that it's joined
+  to. So "and" and "article 2" are refused, and "Schedule TO", "item (to)" and "rule 1.to" can be
+  cited.
 - A level's name can't begin with "this" or another name, and then have "and", "of", "through", "to", a
   comma or a semicolon, as "Part 1 of Schedule" does. An "of" straight after the other name is safe, so
   "Schedule" and "Schedule of Fees" can both be levels.
@@ -89,7 +94,8 @@
 - The caller says which parts have text. Unless it says otherwise, a parent has text of its own.
 - The phrase is in English and in the order of the document, so "section 1 of article I; and article II"
   keeps its semicolon.
-- Ranges go by the rows. If 3A is printed after section 4, then "sections 2 through 4" doesn't take it in.
+- Ranges go by the rows. If 3A is printed after section 4, then "sections 2 through 4" doesn't take it
+  in.
 - A label that a person might take for something else is accepted, such as "3–5", "3 or 4", "3（a）" with
   full-width parentheses, or a Cyrillic "А" beside a Latin "A".
 - A label with parentheses, such as "1.401(k)-1", is refused.

@@ -27,6 +27,9 @@ fn main() {
 
   nearby = secref.phrase(outline, ["annual", "parental"], place: "unpaid")
   Console.print(nearby.text())  // subsections (a) and (c)
+
+  most = secref.phrase(outline, ["leave"], left_out: ["sick"])
+  Console.print(most.text())  // section 3 (other than subsection (b))
 }
 ```
 
@@ -55,11 +58,14 @@ would be cited alike, a label is "and", "3 and 4" or "section 2", or one level i
 another "part 1 of schedule". Labels and names are compared by how they look, so a no-break space or an
 invisible character doesn't make one different.
 
+**A label can't hold a parenthesis,** a comma or a semicolon. So the tax regulation "1.401(k)-1" can't be
+a section's label.
+
 ## The phrase
-`secref.phrase(outline, targets, place, style)` takes the ids of the targets, in any order. Each means
-a part and all that's inside it. `place` is the id of the part that the phrase will stand in, and
-without one the phrase reads the same from anywhere. It fails with a `PhraseError` if there are no
-targets or an id is unknown.
+`secref.phrase(outline, targets, place, style, left_out)` takes the ids of the targets, in any order.
+Each means a part and all that's inside it. `place` is the id of the part that the phrase will stand
+in, and without one the phrase reads the same from anywhere. It fails with a `PhraseError` if there are
+no targets, an id is unknown, or nothing is left.
 
 | Targets | Place | Phrase |
 |-|-|-|
@@ -84,17 +90,41 @@ such as "this section", has a `link` with the part's `id` and a `role`: `:single
 | `always_says_this` | `false` | "subsection (b) of this section", even by itself |
 | `starts_sentence` | `false` | "Sections 1 and 3" |
 
+## Leaving parts out
+`left_out` has the ids of parts to take out of the targets, each with all that's inside it, in any order.
+Leaving out always wins, and a part that shares no content with a target changes nothing. To cite a
+lead-in alone, leave out all of its part's children.
+
+| Targets | Left out | Place | Phrase |
+|-|-|-|-|
+| 3 | 3(b) | | section 3 (other than subsection (b)) |
+| 3 | 3(b) | 3(b) | this section (other than this subsection) |
+| 3 | 3(a) to 3(d) | | section 3 (other than subsections (a) through (d)) |
+| 1 to 7, with 3A | 3(c) | | sections 1, 2, 3 (other than subsection (c)), and 3A through 7 |
+| 1 to 7, with 3A | 3A | | sections 1 through 3 and 4 through 7 |
+| 5, only a heading over (a) to (f) | 5(f) | | sections 5(a) through (e) |
+
+As in the last one, what's left is named instead if that needs no exception and takes no more labels. A
+part that's named without an exception always means all of its content.
+
+The link of a left-out part has `is_left_out: true`, and its `role` says whether it's a single part or a
+range's start or end. A container is never marked as left out, even inside the parentheses.
+
 ## What's proved and what's tested
 **Proved** of `secref.phrase`, for every outline, request and style:
-- Its links, leaving aside those to containers, cover all of the targets' content and no other content.
-  So a range never sweeps in a part that wasn't asked for, and a parent is linked only if all that it
-  says is meant.
+- Its links, less those marked as left out, cover all of the targets' content that wasn't left out, and
+  no other content. Links to containers don't count, here or in the next three points. So a range never
+  sweeps in a part that wasn't asked for, and a part with no exception means all that it says.
+- A left-out link covers only content of the targets that was left out. It's inside the last part that
+  was named before it, which is a single part and not an end of a range. Some of every named part is
+  wanted.
 - A range's start is followed by its end, which is a later sibling at the same level.
-- Those links are in the order of the document, and none is inside another. No part is linked if one
-  around it could have been.
+- The named parts are in the order of the document, and none is inside another. So are the left-out
+  ones. No part is named if all of one around it is wanted, or is in an exception if all of one around it
+  is left out.
 - Each linked piece ends with that part's own label, or else is "this section", or the like, for a part
   that holds the place. That leaves out the first piece of a phrase that starts a sentence.
-- A request is refused exactly when it has no targets or has an unknown id.
+- A request is refused exactly when it has no targets, has an unknown id or has no content left.
 
 **Proved** of every call of `Outline.new` and `secref.phrase`: it ends, and doesn't panic. That leaves
 out running out of memory.
@@ -109,17 +139,20 @@ out running out of memory.
 reads the text. So these are only tested:
 - The nouns, the punctuation, the printed prefixes, and which containers are named and linked.
 - That a dropped prefix can be put back in just one way, and that a phrase groups in just one way.
+- The words "other than" and their parentheses, and the choice between an exception and what's left.
 - That a run is written as a range just when it's long enough.
-- Which outlines are refused.
+- Which outlines are refused, and which error a refused request gets.
 - That labels and names that look the same are treated the same.
 
 Besides worked examples, the tests make up outlines, with labels of several words and labels and names
 that clash. A plain model says which to refuse, and `Outline.new` has to agree at each row. A separate
 reader then parses each phrase from its stated place, with all of its punctuation. It has to find
-exactly the targets' content, one way to group the words, and one meaning for each label, the same one
-as the link. That reader follows the conventions in NOTES.md, so it can't show that every person
-would. Other tests respell an outline so that it looks the same, and name levels after excerpts of its
-phrases.
+exactly the wanted content, one way to group the words, and one meaning for each label, the same one as
+the link. That reader follows the conventions in NOTES.md, so it can't show that every person would. A
+second model says which parts, ranges and exceptions it should find. Other tests respell an outline so
+that it looks the same, and name levels after excerpts of its phrases.
 
-Speed is only tested, by a script with an outline of 500,000 parts, and a phrase of 100,000 groups. A
-phrase's cost grows with its targets and the number of levels, and not with the number of parts.
+Speed is only tested, by a script with an outline of 500,000 parts, a phrase of 100,000 groups, one of
+20,000 exceptions, and a heading over 200,000 parts. A phrase's cost grows with its targets, the parts
+left out and the number of levels, and not with the number of parts. But leaving a part out of a heading
+adds a binary search of its rows, and up to `shortest_range` steps for each run of its children.

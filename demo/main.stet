@@ -38,5 +38,6 @@ fn main() {
 
   older: List<Text> = ["purpose", "scope", "leave", "notice", "appeals"]
   Console.print("All but the new 3A: {secref.phrase(outline, older)}")
+  Console.print("All leave but sick leave: {secref.phrase(outline, ["leave"], left_out: ["sick"])}")
   Console.print("With links: {markdown(secref.phrase(outline, paid + ["appeals"]))}")
 }
