@@ -1,15 +1,7 @@
 # Notes
 
 ## Open questions about the spec
-- **Does a part whose name two levels share supply a prefix inside its exception?** Taken as no, just as
-  it supplies none as a place: "clause 4.1 (other than clause 4.1(b))". "Item (b)" would be shorter, but
-  the same rule would give "rule (1) (other than rule (2))".
-- **May an outline that used to be accepted be refused, if a level's name spells an exception?** Taken
-  as yes, since rules 8 and 11 clash there. With levels "Part" and "Part (other than Part 1)", the
-  phrase "this Part (other than Part 1)" has two meanings.
-- **Could a person take an exception at the end of a list for the whole list's?** "Sections 3 and 4
-  (other than subsection (b))" takes out only 4(b). It's left so, since the rest of a phrase has to
-  read as if its exceptions weren't there.
+None.
 
 ## Rules that must always hold
 1. Read from where it stands, my phrase covers exactly the targets' content less what I left out, and so
@@ -27,10 +19,12 @@
     read as belonging to another.
 11. If I leave nothing out, I get the same phrase and links as before parts could be left out. Rule 8
     comes first, though, for a level's name that spells an exception.
+12. A phrase with "or" links the same parts, in the same order and roles, as the phrase with "and".
+13. If I don't ask for "or", every answer is the same as before there was an "or".
 
 ## Other rules that a user would notice
-- Parts are named in the order of the document. Neighbors share a noun, which is plural for two or
-  more parts, as in "sections 3(a) and (c)".
+- Parts are named in the order of the document. Neighbors share a noun, which with "and" is plural for
+  two or more parts, as in "sections 3(a) and (c)".
 - Order comes from the rows, and never from the labels. With no sections 3 and 4, the sections 1, 2
   and 5 are "1 through 5".
 - A range joins siblings of one level, so it stops at the end of an article, even if the sections'
@@ -88,6 +82,13 @@
   (other than section 1; and section 2 of article I)".
 - The style's range word, shortest range and serial comma apply inside the parentheses too.
 
+### Joining with "or"
+- "Or" takes the place of each "and" that joins labels or groups. Commas and semicolons stay where they
+  are with "and", and so does the serial comma.
+- A noun is singular unless its own list has a range: "section 3 or 6", but "sections 1 or 4 through 6".
+  A range in another group, or in an exception, doesn't count.
+- An exception keeps "and" and its plural nouns, since every part that it names is left out.
+
 ### Decided by the owner
 - A target is a part with all that's inside it. A lead-in alone is asked for by leaving out all of the
   part's children.
@@ -99,3 +100,9 @@
 - A label that a person might take for something else is accepted, such as "3–5", "3 or 4", "3（a）" with
   full-width parentheses, or a Cyrillic "А" beside a Latin "A".
 - A label with parentheses, such as "1.401(k)-1", is refused.
+- A part whose name two levels share supplies no prefix inside its exception: "clause 4.1 (other than
+  clause 4.1(b))".
+- A level's name that spells an exception is refused, though it was accepted before parts could be left
+  out.
+- An exception at the end of a list belongs to the last part alone, and its wording stays. "Sections 3
+  and 4 (other than subsection (b))" takes out only 4(b).
