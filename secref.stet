@@ -25,6 +25,7 @@ pub type Phrase = phrases.Phrase
 pub type Piece = phrases.Piece
 pub type Role = phrases.Role
 
+pub type Conjunction = styles.Conjunction
 pub type RangeSize = styles.RangeSize
 pub type RangeWord = styles.RangeWord
 pub type Style = styles.Style

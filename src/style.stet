@@ -1,5 +1,7 @@
 // The choices on which house styles differ. None of them changes what a phrase covers.
 
+pub type Conjunction = and | or
+
 pub type RangeWord = through | to
 
 pub type RangeSize = Int where it >= 2
@@ -14,4 +16,6 @@ pub data Style {
   always_says_this: Bool = false,
   // Begins the phrase with a capital.
   starts_sentence: Bool = false,
+  // "Sections 3 and 6", or else "section 3 or 6", which means any one of them.
+  conjunction: Conjunction = :and,
 }

@@ -6,7 +6,7 @@ import ./meaning { link_to, links_for, matches_link }
 import ./outline { Outline, Part, is_within }
 import ./phrase { Link, Phrase, Piece, Role, cited, cited_link }
 import ./selection { Selection, Span }
-import ./style { Style }
+import ./style { Conjunction, Style }
 
 // The items that share a noun and a container, as in "sections 1 and 3 through 5 of article II".
 type Group {
@@ -32,7 +32,16 @@ spec fn Group.fits(self, outline: Outline) -> Bool {
     }
 }
 
-fn Group.is_plural(self) -> Bool { @items.size > 1 or @items.any(item => item.last is not none) }
+fn Group.has_range(self) -> Bool { @items.any(item => item.last is not none) }
+
+fn Group.names_several(self) -> Bool { @items.size > 1 or @has_range() }
+
+fn Group.is_plural(self, conjunction: Conjunction) -> Bool {
+  match conjunction {
+    :and => @names_several()
+    :or => @has_range()
+  }
+}
 
 // The labels that are printed for one part, or for the two ends of a range.
 type Item { first: Labels, last: Labels? }
@@ -106,6 +115,9 @@ fn with_exceptions(
   claim cited(result.pieces) == with_left_out(outline, exceptions, cited(plain.pieces))
   claim all_match(outline, place, result.pieces)
 
+  // Every part that an exception names is left out, and not just one of them.
+  exception_style = Style { ..style, conjunction: :and }
+
   var phrase = Phrase {}
   for at, piece in plain.pieces {
     invariant cited(phrase.pieces) == with_left_out(outline, exceptions, cited(plain.pieces[..at]))
@@ -120,7 +132,7 @@ fn with_exceptions(
     if link.role == :single
         and outline.find(link.id) is some(part)
         and exceptions.get(part) is some(lost) {
-      exception = write_exception(outline, place, part, lost, style)
+      exception = write_exception(outline, place, part, lost, exception_style)
       proof exception_links.copies_match(outline, place else -1, exception.pieces)
       phrase.add_exception(exception)
     }
@@ -208,7 +220,7 @@ fn just_here(outline: Outline, place: Size?, group: Group) -> Size? {
   }
 
   part = named_part(group.latest)
-  if not group.is_plural() and is_here(outline, place, part) { part } else { none }
+  if not group.names_several() and is_here(outline, place, part) { part } else { none }
 }
 
 fn needs_semicolons(outline: Outline, place: Size?, groups: [Group], of_this: OfThis) -> Bool {
@@ -301,12 +313,20 @@ fn make_groups(outline: Outline, place: Size?, spans: [Span]) -> List<Group> {
 
 // What comes before the entry at `at`, in a list of `count`.
 fn separator(at: Int, count: Int, has_semicolons: Bool, style: Style) -> Str {
-  is_last = at == count - 1
-  if has_semicolons {
-    return if is_last { "; and " } else { "; " }
+  if at < count - 1 {
+    return if has_semicolons { "; " } else { ", " }
   }
 
-  if not is_last { ", " } else if count > 2 and style.has_serial_comma { ", and " } else { " and " }
+  last_separator(style.conjunction, has_semicolons, count > 2 and style.has_serial_comma)
+}
+
+table last_separator(conjunction: Conjunction, has_semicolon: Bool, has_comma: Bool) -> Str {
+  :and | true  | _     => "; and "
+  :and | false | true  => ", and "
+  :and | false | false => " and "
+  :or  | true  | _     => "; or "
+  :or  | false | true  => ", or "
+  :or  | false | false => " or "
 }
 
 fn write_group(
@@ -336,7 +356,7 @@ fn write_items(edit phrase: Phrase, outline: Outline, group: Group, style: Style
   }
 
   level = outline.levels[group.level]
-  phrase.add_words("{if group.is_plural() { level.plural } else { level.name }} ")
+  phrase.add_words("{if group.is_plural(style.conjunction) { level.plural } else { level.name }} ")
 
   for at, item in group.items {
     invariant cited(phrase.pieces)

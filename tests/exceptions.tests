@@ -1,13 +1,7 @@
 // Leaving parts out with "other than".
 
 import secref { Link, Outline, Piece, Role, Style }
-import ./samples { charter, ids, level, nested_rules, sketch, standard }
-
-fn act() -> Outline {
-  sketch(secref.statute_levels, """
-    1 2 3 3/a 3/a/1 3/a/2 3/a/3 3/b 3/c 3/d 3A 4 4/a 4/b 5: 5/a 5/b 5/c 5/d 5/e 5/f 6 7
-    """)
-}
+import ./samples { act, charter, ids, level, nested_rules, sketch, standard }
 
 fn say(
   outline: Outline,
