@@ -23,8 +23,12 @@ data Term { joint: Text, noun: Text?, label: Text?, exception: List<Term> = [] }
 
 const joints: List<Text> = [", ", " and ", ", and ", "; ", "; and ", " of ", " through ", " to "]
 
+// Only a style that asks for them has these, and never inside an exception.
+const or_joints: List<Text> = [" or ", ", or ", "; or "]
+
 pub fn parse(vocabulary: Vocabulary, text: Str, style: Style) -> List<Group> {
-  ways = splits(vocabulary, "", text)
+  allowed = if style.conjunction == :or { joints + or_joints } else { joints }
+  ways = splits(vocabulary, allowed, "", text)
   if ways.size != 1 {
     fail BadGrammar { text, why: "it splits in {ways.size} ways" }
   }
@@ -34,13 +38,14 @@ pub fn parse(vocabulary: Vocabulary, text: Str, style: Style) -> List<Group> {
 
 // `terms` are those of the whole of `text`, or of one of its exceptions.
 fn check_terms(vocabulary: Vocabulary, text: Str, terms: [Term], style: Style) -> List<Group> {
+  inside = Style { ..style, conjunction: :and }
   for term in terms {
-    if not term.exception.is_empty() { _ = check_terms(vocabulary, text, term.exception, style) }
+    if not term.exception.is_empty() { _ = check_terms(vocabulary, text, term.exception, inside) }
   }
 
   groups = group_terms(terms, style) else fail BadGrammar { text, why: "a term is out of place" }
   if not is_punctuated(terms, groups, style) { fail BadGrammar { text, why: "its punctuation" } }
-  if not groups.all(group => group.mentions.all(mention => agrees(vocabulary, mention))) {
+  if not groups.all(group => group.mentions.all(mention => agrees(vocabulary, mention, style))) {
     fail BadGrammar { text, why: "a noun is of the wrong number" }
   }
 
@@ -48,13 +53,13 @@ fn check_terms(vocabulary: Vocabulary, text: Str, terms: [Term], style: Style) -
 }
 
 // Every list of terms that spells `text`, which comes after `joint`.
-fn splits(vocabulary: Vocabulary, joint: Str, text: Str) -> List<List<Term>> {
+fn splits(vocabulary: Vocabulary, allowed: [Text], joint: Str, text: Str) -> List<List<Term>> {
   var ways = List<List<Term>>()
   for (term, size) in first_terms(vocabulary, joint, text) {
     if size == text.size { ways.push([term]) }
-    for next in joints {
+    for next in allowed {
       rest = text[size..].strip_prefix(next) else continue
-      for later in splits(vocabulary, next, rest) { ways.push([term] + later) }
+      for later in splits(vocabulary, allowed, next, rest) { ways.push([term] + later) }
     }
   }
 
@@ -89,7 +94,7 @@ fn with_exceptions(vocabulary: Vocabulary, term: Term, size: Int, text: Str) -> 
   var terms = List<(Term, Int)>()
   for close in 0..rest.size {
     if rest[close] != ')' { continue }
-    for exception in splits(vocabulary, "", rest[..close]) {
+    for exception in splits(vocabulary, joints, "", rest[..close]) {
       terms.push((Term { ..term, exception }, text.size - rest.size + close + 1))
     }
   }
@@ -146,7 +151,7 @@ fn is_punctuated(terms: [Term], groups: [Group], style: Style) -> Bool {
   between_groups = groups[1..].map(group => group.joint)
   may_use_commas = groups.size <= 2 or groups.all(group => group.mentions[0].items.size <= 1)
   are_groups_listed = (may_use_commas and is_comma_list(between_groups, style))
-    or is_list(between_groups, "; ", "; and ")
+    or is_list(between_groups, "; ", "; {style.conjunction.name} ")
 
   are_groups_listed and terms.split_where(term => term.noun is not none).all(labels => {
     is_comma_list(labels.map(term => term.joint).filter(joint => not is_range_word(joint)), style)
@@ -154,11 +159,8 @@ fn is_punctuated(terms: [Term], groups: [Group], style: Style) -> Bool {
 }
 
 fn is_comma_list(between: [Text], style: Style) -> Bool {
-  is_list(
-    between,
-    ", ",
-    if between.size > 1 and style.has_serial_comma { ", and " } else { " and " },
-  )
+  comma = if between.size > 1 and style.has_serial_comma { "," } else { "" }
+  is_list(between, ", ", "{comma} {style.conjunction.name} ")
 }
 
 fn is_list(between: [Text], inner: Str, last: Str) -> Bool {
@@ -166,13 +168,14 @@ fn is_list(between: [Text], inner: Str, last: Str) -> Bool {
     or (between[between.size - 1] == last and between[..between.size - 1].all(it => it == inner))
 }
 
-fn agrees(vocabulary: Vocabulary, mention: Mention) -> Bool {
-  is_plural = mention.items.size > 1 or mention.items.any(item => item.last is not none)
+fn agrees(vocabulary: Vocabulary, mention: Mention, style: Style) -> Bool {
+  is_plural = (mention.items.size > 1 and style.conjunction == :and)
+    or mention.items.any(item => item.last is not none)
   vocabulary.levels.any(level => mention.noun == if is_plural { level.plural } else { level.name })
 }
 
-fn parse_with(labels: [Text], text: Str) -> List<Group> {
-  parse(Vocabulary { levels: secref.statute_levels, labels: Set.of(labels) }, text, Style {})
+fn parse_with(labels: [Text], text: Str, style: Style = Style {}) -> List<Group> {
+  parse(Vocabulary { levels: secref.statute_levels, labels: Set.of(labels) }, text, style)
 }
 
 test "a phrase is taken apart into its groups" {
@@ -211,6 +214,20 @@ test "a wrong mark, word or number is noticed" {
   )
 
   expect parse_with(["1", "2", "3"], text) fails BadGrammar { .. }
+}
+
+test "a wrong word or number is noticed in a phrase with or" {
+  text = each(
+    "sections 1 or 2",
+    "section 1 and 2",
+    "section 1, 2 or 3",
+    "section 1 or 2 through 3",
+    "section 1; and clause 2",
+    "section 1 (other than clause 2 or 3)",
+    "section 1 (other than clause 2 and 3)",
+  )
+
+  expect parse_with(["1", "2", "3"], text, Style { conjunction: :or }) fails BadGrammar { .. }
 }
 
 test "a label that could be taken for more of the phrase is noticed" {

@@ -1,7 +1,7 @@
 // Writes phrases for made-up outlines, and checks what the reader makes of them.
 
 import random { Rng }
-import secref { Outline, Part, Role, Style }
+import secref { Conjunction, Outline, Part, Piece, Role, Style }
 import ./made_up { make_dense_document, make_document, pick }
 import ./reader { Document, read_phrase }
 import ./samples { charter, nested_rules }
@@ -107,9 +107,20 @@ fn choose_left_out(edit rng: Rng, document: Document, edit targets: List<Int>) -
   left_out
 }
 
+// A piece without any nouns or joining words.
+fn skeleton(piece: Piece) -> Piece {
+  if piece.link is not none { return piece }
+  Piece { text: piece.text.char_list().filter(c => c is ',' | ';').map(c => "{c}").join("") }
+}
+
 // Makes one request of a document, checks the phrase and returns its text, which is empty if
 // nothing was left.
-fn check_request(edit rng: Rng, document: Document, leaves_out: Bool = false) -> Text {
+fn check_request(
+  edit rng: Rng,
+  document: Document,
+  leaves_out: Bool = false,
+  conjunction: Conjunction = :and,
+) -> Text {
   share = pick(edit rng, [0.05, 0.3, 0.7])
   var targets: List<Int> = [rng.below(document.parts.size)]
   for part in document.all() {
@@ -131,6 +142,7 @@ fn check_request(edit rng: Rng, document: Document, leaves_out: Bool = false) ->
     shortest_range: 2 + rng.below(3),
     has_serial_comma: rng.chance(0.5),
     always_says_this: rng.chance(0.2),
+    conjunction,
   }
 
   outline = Outline.new(document.levels, document.parts)
@@ -166,6 +178,12 @@ fn check_request(edit rng: Rng, document: Document, leaves_out: Bool = false) ->
     secref.phrase(outline, ids, place_id, Style { ..style, starts_sentence: true }, lost_ids)
   expect opening.text() == phrase.text()[..1].upper_ascii() + phrase.text()[1..]
   expect opening.pieces.map(piece => piece.link) == phrase.pieces.map(piece => piece.link)
+
+  // An "or" changes no label or link, and no comma or semicolon.
+  if conjunction == :or {
+    plain = secref.phrase(outline, ids, place_id, Style { ..style, conjunction: :and }, lost_ids)
+    expect phrase.pieces.map(skeleton) == plain.pieces.map(skeleton)
+  }
 
   // It's collapsed, in order, and has a range for each long run and for nothing else.
   naming = model(document, targets, left_out, style)
@@ -214,6 +232,27 @@ test "the made-up requests reach every kind of exception" {
 
   expect phrases.count(phrase => phrase.is_empty()) >= 5
   for wording in [" (other than this ", ")) of ", ")), ", ")) and ", ")); "] {
+    expect phrases.count(phrase => phrase.contains(wording)) >= 5
+  }
+}
+
+test "a phrase with or is read back, and has the links of the one with and" (seed: Int) {
+  var rng = random.new(seed)
+  for document in [make_document(edit rng), make_dense_document(edit rng)] {
+    for leaves_out in [false, true] { _ = check_request(edit rng, document, leaves_out, :or) }
+  }
+}
+
+test "the made-up requests reach every kind of or" {
+  var rng = random.new(1), phrases = List<Text>()
+  for _ in 0..100 {
+    document = make_dense_document(edit rng)
+    for _ in 0..6 {
+      phrases.push(check_request(edit rng, document, rng.chance(0.5), :or))
+    }
+  }
+
+  for wording in [") or (", ", or ", "; or ", " or this ", ")) or ", " and ", " through "] {
     expect phrases.count(phrase => phrase.contains(wording)) >= 5
   }
 }
