@@ -1,7 +1,10 @@
 # Notes
 
 ## Open questions about the spec
-None.
+- **May a request for "or" be refused, if a label or a name has an "or" of its own?** Taken as yes. With
+  sections 3, 4 and "3 or 4", the phrase for 3 and 4 would be that of the third, against rule 8. Rule 13
+  keeps the outline from being refused, so just the phrases that clash are. "3 or 4" by itself is still
+  cited in every style, as the owner decided.
 
 ## Rules that must always hold
 1. Read from where it stands, my phrase covers exactly the targets' content less what I left out, and so
@@ -19,7 +22,8 @@ None.
     read as belonging to another.
 11. If I leave nothing out, I get the same phrase and links as before parts could be left out. Rule 8
     comes first, though, for a level's name that spells an exception.
-12. A phrase with "or" links the same parts, in the same order and roles, as the phrase with "and".
+12. A phrase with "or" links the same parts, in the same order and roles, as the phrase with "and". Rule 8
+    comes first, though, so one whose "or" could be misread is refused.
 13. If I don't ask for "or", every answer is the same as before there was an "or".
 
 ## Other rules that a user would notice
@@ -88,6 +92,12 @@ None.
 - A noun is singular unless its own list has a range: "section 3 or 6", but "sections 1 or 4 through 6".
   A range in another group, or in an exception, doesn't count.
 - An exception keeps "and" and its plural nouns, since every part that it names is left out.
+- A phrase that's joined by "or" is refused if it prints the label "or", or has an "or" with the same
+  words on either side as one in a label, at any level and in any case of letters. So where "3 or 4" is
+  a label, "section 3 or 4" and "section 1 or 3 or 4" are refused, and "section 3 or 5" isn't. If the
+  label begins or ends with its "or", one side is enough.
+- The same goes for an "or" in a level's name that begins with "this" or another name, and doesn't go on
+  with "of". So "Part 1 or Schedule" counts beside "Part", and "Term or Condition" by itself doesn't.
 
 ### Decided by the owner
 - A target is a part with all that's inside it. A lead-in alone is asked for by leaving out all of the

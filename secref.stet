@@ -40,7 +40,8 @@ pub const statute_levels: List<Level> = [
   Level { name: "subclause", plural: "subclauses", numbering: :parenthesized },
 ]
 
-pub type PhraseError = no_targets | unknown_part(Text) | nothing_left
+// `ambiguous_or` holds a label or a name, such as "3 or 4", that has an "or" of its own.
+pub type PhraseError = no_targets | unknown_part(Text) | nothing_left | ambiguous_or(Text)
 
 pub PhraseError is Shown {
   fn text(self) -> Text {
@@ -48,6 +49,8 @@ pub PhraseError is Shown {
       :no_targets => "a phrase needs at least one target"
       :unknown_part(id) => "no part has the id \"{id}\""
       :nothing_left => "all of the targets' content is left out"
+      :ambiguous_or(term) =>
+        "an \"or\" that joins parts couldn't be told from the one in \"{term}\""
     }
   }
 }
@@ -68,7 +71,9 @@ pub fn phrase(
     and left_out.all(id => has_id(outline, id))
     and (if place is some(id) { has_id(outline, id) })
   spec is_any_left = any row in 0..rows.size { is_wanted(outline, targets, left_out, row) }
-  claim succeeds == (not targets.is_empty() and are_known and is_any_left)
+  claim (succeeds or fails :ambiguous_or(_))
+    == (not targets.is_empty() and are_known and is_any_left)
+  claim if fails :ambiguous_or(_) { style.conjunction == :or }
 
   claim terminates
   claim never panics
@@ -140,7 +145,16 @@ pub fn phrase(
   proof meaning.links_follow_spans(outline, spans)
   proof meaning.links_are_needed(outline, targets, left_out, parts, lost, spans)
   proof exception_links.links_match_selection(outline, left_out, lost, chosen)
-  wording.write(outline, position, chosen, style)
+  written = wording.write(outline, position, chosen, style)
+
+  // With one part or range there's nothing to join, and the phrase is the same as with "and".
+  if style.conjunction == :or
+      and chosen.spans.size > 1
+      and outlines.find_or_term(outline, written) is some(term) {
+    fail :ambiguous_or(term)
+  }
+
+  written
 }
 
 fn find(outline: Outline, id: Str) -> Size fails PhraseError {

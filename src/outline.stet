@@ -2,6 +2,8 @@
 
 import unicode
 import ./appearance
+import ./or_terms { OrTerms }
+import ./phrase { Phrase }
 
 // How the parts of one level are cited.
 pub type Numbering =
@@ -75,6 +77,7 @@ pub type Outline {
   positions: Map<Text, Size>,
   // Each part's parent, and how its printed label looks.
   labels_in_use: Set<(Size?, Text)> = Set(),
+  or_terms: OrTerms = OrTerms(),
 }
   claim @nouns.size == @levels.size
   claim every part in @parts { 0 <= part.level < @levels.size }
@@ -136,7 +139,8 @@ pub fn Outline.new(take levels: List<Level>, take parts: List<Part>) -> Outline 
   parents = find_parents(parts)
   ends = find_ends(parts)
   var outline = Outline { levels, parts, nouns, parents, ends, positions }
-  outline.check_citations(reserved)
+  for citation in outline.check_citations(reserved) { outline.or_terms.add(citation.labels) }
+  for noun in extended_nouns(outline.nouns) { outline.or_terms.add(noun) }
   for at in 0..outline.parts.size {
     outline.labels_in_use.add((outline.parent(at), outline.seen_label(at)))
   }
@@ -181,6 +185,17 @@ fn goes_on_from(noun: Str, start: Str, nouns: [Nouns]) -> Bool {
   rest[0] is ' ' | ',' | ';'
     and not rest.starts_with(" of ")
     and (joints.any(joint => rest.contains(joint)) or has_exception(rest, nouns))
+}
+
+// The nouns that go on from another, or from "this". With one called "part 1 or schedule", "part 1
+// or schedule 2" could be read in two ways, but "term or condition 2" can't unless there are terms.
+fn extended_nouns(nouns: [Nouns]) -> List<Text> {
+  nouns.flat_map(pair => [pair[0], pair[1]]).filter(noun => {
+    any_opening(
+      nouns,
+      start => noun.starts_with("{start} ") and not noun.starts_with("{start} of "),
+    )
+  })
 }
 
 fn has_exception(words: Str, nouns: [Nouns]) -> Bool {
@@ -231,8 +246,8 @@ fn spell_reserved_word(labels: Str, reserved: [Text]) -> Bool {
 type Citation { container: Size?, level: Int, labels: Text }
 
 // Comparing siblings' labels wouldn't be enough, since a label "3.1" is cited like a dotted "1" in
-// "3".
-fn Outline.check_citations(self, reserved: [Text]) fails OutlineError {
+// "3". Returns each part's citation.
+fn Outline.check_citations(self, reserved: [Text]) -> List<Citation> fails OutlineError {
   var citations = List<Citation>(), cited = Map<Citation, Size>()
   for at, part in @parts {
     invariant citations.size == at and every _, earlier in cited { earlier < at }
@@ -254,6 +269,8 @@ fn Outline.check_citations(self, reserved: [Text]) fails OutlineError {
     cited[citation] = at
     citations.push(citation)
   }
+
+  citations
 }
 
 fn find_parents(parts: [Part]) -> List<Size?> {
@@ -361,6 +378,9 @@ internal fn Outline.seen_label(self, part: Size) -> Text { appearance.of(@printe
 internal fn Outline.has_sibling_labeled(self, part: Size, label: Str) -> Bool {
   @labels_in_use.has((@parent(part), label))
 }
+
+// Returns a label or a name that one of the phrase's "or"s could be taken to belong to.
+pub fn find_or_term(outline: Outline, phrase: Phrase) -> Text? { outline.or_terms.find_in(phrase) }
 
 // Whether `inner` is `outer` or is somewhere inside it.
 internal fn Outline.holds(self, outer: Size, inner: Size) -> Bool {
