@@ -1,7 +1,7 @@
 // A level's name may have several words, but mustn't be mistaken for more of the phrase.
 
-import random
-import secref { Level, Numbering, Outline, Phrase }
+import random { Rng }
+import secref { Level, Numbering, Outline, Phrase, Style }
 import ./made_up { make_dense_document, make_document, pick }
 import ./reader { Document, read_phrase }
 import ./samples { level, part }
@@ -114,4 +114,71 @@ fn check_excerpts(document: Document, targets: [Text], left_out: [Text], place: 
     again = secref.phrase(outline, targets, place_id, left_out: left_out).text()
     expect read_phrase(Document { ..document, levels }, place, again) == reading
   }
+}
+
+const either = Style { conjunction: :or }
+
+// Cites some parts with "or". Then it makes a name or a label of each excerpt of the phrase, and
+// cites them again, with and without the new part. Returns how many of the requests were refused.
+fn check_excerpts_with_or(edit rng: Rng) -> Int {
+  document = if rng.chance(0.5) { make_document(edit rng) } else { make_dense_document(edit rng) }
+  targets = List.filled_by(2 + rng.below(2), _ => pick(edit rng, document.parts).id)
+  place = rng.below(document.parts.size)
+  outline = Outline.new(document.levels, document.parts)
+  phrase = secref.phrase(outline, targets, document.parts[place].id, either)
+
+  var refused = 0
+  for excerpt in excerpts(document.levels, phrase) {
+    if not excerpt.words().has("or") { continue }
+
+    new_level = Level { name: excerpt, plural: excerpt, numbering: :continuous }
+    named = Document {
+      levels: document.levels + [new_level],
+      parts: document.parts + [part("new", document.levels.size, "9")],
+    }
+
+    // A label may stand for just the end of the first word, which the labels above it begin.
+    label = if rng.chance(0.5) { excerpt } else { excerpt.cut('.').1 else excerpt }
+    labeled = Document {
+      ..document,
+      parts: document.parts + [part("new", rng.below(document.levels.size), label)],
+    }
+
+    for changed in [named, labeled] {
+      for ids in [targets, targets + ["new"]] {
+        if is_refused_or_read_back(changed, ids, place) { refused += 1 }
+      }
+    }
+  }
+
+  refused
+}
+
+// Returns true if the phrase is refused. If it's written, it has to have just one reading.
+fn is_refused_or_read_back(document: Document, targets: [Text], place: Int) -> Bool {
+  outline = Outline.new(document.levels, document.parts) catch _ { return false }
+  place_id = document.parts[place].id
+  plain = secref.phrase(outline, targets, place_id)
+  phrase = secref.phrase(outline, targets, place_id, either) catch :ambiguous_or(_) { return true }
+
+  // A phrase with nothing to join is the one that any style has.
+  style = if phrase == plain { Style {} } else { either }
+  expect read_phrase(document, place, phrase.text(), style).links
+    == plain.pieces.filter_map(piece => piece.link)
+
+  false
+}
+
+test "no name or label gives a phrase with or a second reading" (seed: Int) {
+  var rng = random.new(seed)
+  _ = check_excerpts_with_or(edit rng)
+}
+
+test "the made-up names and labels do clash with an or" {
+  var rng = random.new(1), clashes = 0
+  for _ in 0..40 {
+    if check_excerpts_with_or(edit rng) > 0 { clashes += 1 }
+  }
+
+  expect clashes >= 5
 }
