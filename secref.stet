@@ -115,6 +115,11 @@ pub fn phrase(
     every link in excepted(result) { is_outermost(outline, left_out, link) }
   }
 
+  // The links depend on no choice of style but the shortest range.
+  claim if succeeds {
+    phrases.cited(result.pieces) == links_of(outline, targets, left_out, style.shortest_range)
+  }
+
   // Each label is that of the part that it links to, and "this" is only said of one that holds the
   // reader. A capital changes the first piece's text.
   claim if succeeds {
@@ -135,6 +140,8 @@ pub fn phrase(
   prove every row in 0..rows.size {
     selection.is_under(rows, parts, row) == is_asked_for(outline, targets, row)
   }
+
+  prove parts == rows_of(outline, targets) and lost == rows_of(outline, left_out)
 
   chosen = selection.select(outline, parts, lost, style.shortest_range)
   if chosen.spans.is_empty() { fail :nothing_left }
@@ -163,6 +170,24 @@ fn find(outline: Outline, id: Str) -> Size fails PhraseError {
 
 spec fn has_id(outline: Outline, id: Str) -> Bool {
   any part in outline.parts { part.id == id }
+}
+
+// It's only used for ids that are known.
+spec fn rows_of(outline: Outline, ids: [Text]) -> [Size] { ids.map(id => outline.find(id) else 0) }
+
+spec fn links_of(
+  outline: Outline,
+  targets: [Text],
+  left_out: [Text],
+  shortest_range: Int,
+) -> [Link] {
+  chosen =
+    selection.select(outline, rows_of(outline, targets), rows_of(outline, left_out), shortest_range)
+  exception_links.with_left_out(
+    outline,
+    chosen.exceptions,
+    meaning.links_for(outline.parts, chosen.spans),
+  )
 }
 
 spec fn named(phrase: Phrase) -> [Link] { meaning.named(phrases.cited(phrase.pieces)) }
