@@ -1,7 +1,7 @@
 // Cites a code of half a million parts, both all at once and a few parts at a time. Work that grew
 // with the square of the outline, or with the outline for each small phrase, would never finish.
 
-import secref { Level, Outline, Part }
+import secref { Level, Outline, Part, Style }
 
 const section_count = 20_000
 const letters: List<Text> = ["a", "b", "c", "d"]
@@ -77,9 +77,31 @@ fn cite_many_exceptions(outline: Outline) {
   verify(text.ends_with(", and {section_count} (other than subsection (b)(3))"), text)
 }
 
+// Every other label has an "or", and the phrase mustn't be searched once for each of them.
+fn cite_many_alternatives() {
+  count = 200_000
+  var parts = List<Part>(), targets = List<Text>()
+  for number in 1..=count {
+    parts.push(Part { id: "{number}", level: 0, label: "{number}" })
+    parts.push(Part { id: "{number}x", level: 0, label: "{number} or {number}A" })
+    targets.push("{number}")
+  }
+
+  outline = Outline.new(secref.statute_levels, parts)
+  either = Style { conjunction: :or }
+  text = secref.phrase(outline, targets, style: either).text()
+  verify(text.starts_with("section 1, 2, ") and text.ends_with(", or {count}"), text)
+
+  for number in 2..=count {
+    pair = secref.phrase(outline, ["1", "{number}"], style: either).text()
+    verify(pair == "section 1 or {number}", pair)
+  }
+}
+
 fn main() {
   cite_many_groups()
   cite_wide_heading()
+  cite_many_alternatives()
 
   outline = code()
   cite_many_exceptions(outline)
