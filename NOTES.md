@@ -22,8 +22,8 @@
     read as belonging to another.
 11. If I leave nothing out, I get the same phrase and links as before parts could be left out. Rule 8
     comes first, though, for a level's name that spells an exception.
-12. A phrase with "or" links the same parts, in the same order and roles, as the phrase with "and". Rule 8
-    comes first, though, so one whose "or" could be misread is refused.
+12. A phrase with "or" links the same parts, in the same order and roles, as the phrase with "and". Rule
+    8 comes first, though, so one whose "or" could be misread is refused.
 13. If I don't ask for "or", every answer is the same as before there was an "or".
 
 ## Other rules that a user would notice
@@ -51,10 +51,10 @@
 - A label can't be blank, have space at either end, or hold a parenthesis, a comma or a semicolon.
   Neither a label nor a name can hold a control character, a line separator or a direction mark.
 - The words of a phrase are "and", "of", "this", "through", "to", and the first and last word of each
-  level's name and plural. A label of several words can't include one, in any case of letters. Nor can
-  a label spell one exactly as it's printed, with its parentheses or with the labels that it's joined
-  to. So "and" and "article 2" are refused, and "Schedule TO", "item (to)" and "rule 1.to" can be
-  cited.
+  level's name and plural. ("Or" isn't among them, and has its own rules below.) A label of several
+  words can't include one, in any case of letters. Nor can a label spell one exactly as it's printed,
+  with its parentheses or with the labels that it's joined to. So "and" and "article 2" are refused, and
+  "Schedule TO", "item (to)" and "rule 1.to" can be cited.
 - A level's name can't begin with "this" or another name, and then have "and", "of", "through", "to", a
   comma or a semicolon, as "Part 1 of Schedule" does. An "of" straight after the other name is safe, so
   "Schedule" and "Schedule of Fees" can both be levels.

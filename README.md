@@ -6,7 +6,7 @@ the context supplies, and ties each printed label to its part so that you can li
 Add it with `stet add DIR legal/secref`, where DIR is this folder.
 
 ```stet
-import legal/secref { Outline, Part }
+import legal/secref { Outline, Part, Style }
 
 fn main() {
   outline = Outline.new(secref.statute_levels, [
@@ -30,6 +30,9 @@ fn main() {
 
   most = secref.phrase(outline, ["leave"], left_out: ["sick"])
   Console.print(most.text())  // section 3 (other than subsection (b))
+
+  either = secref.phrase(outline, ["annual", "parental"], style: Style { conjunction: :or })
+  Console.print(either.text())  // section 3(a) or (c)
 }
 ```
 
@@ -65,7 +68,7 @@ a section's label.
 `secref.phrase(outline, targets, place, style, left_out)` takes the ids of the targets, in any order.
 Each means a part and all that's inside it. `place` is the id of the part that the phrase will stand
 in, and without one the phrase reads the same from anywhere. It fails with a `PhraseError` if there are
-no targets, an id is unknown, or nothing is left.
+no targets, an id is unknown, or nothing is left, or if an "or" could be misread (see below).
 
 | Targets | Place | Phrase |
 |-|-|-|
@@ -89,6 +92,24 @@ such as "this section", has a `link` with the part's `id` and a `role`: `:single
 | `has_serial_comma` | `true` | "1, 3 and 5" |
 | `always_says_this` | `false` | "subsection (b) of this section", even by itself |
 | `starts_sentence` | `false` | "Sections 1 and 3" |
+| `conjunction` | `:and` | `:or`, as in "section 1 or 3" |
+
+## Joining with "or"
+For a reference that means any one of its parts, use `Style { conjunction: :or }`. "Or" then joins the
+labels and the groups, and a noun is singular unless its own list has a range. An exception keeps "and",
+since every part in it is left out. The links, commas and semicolons are the same as with "and".
+
+| Targets | Left out | Place | Phrase |
+|-|-|-|-|
+| 3(a) and 3(c) | | 3(d) | subsection (a) or (c) |
+| 1, 3 and 6 | | | section 1, 3, or 6 |
+| 1, 4, 5 and 6 | | | sections 1 or 4 through 6 |
+| 3(a) and 6 | | 3(d) | subsection (a) of this section; or section 6 |
+| 3 and 6 | 3(b) and 3(d) | | section 3 (other than subsections (b) and (d)) or 6 |
+
+An outline may have a label such as "3 or 4", or a level called "Part 1 or Schedule" beside "Part". A
+phrase that's joined by "or" then fails with `ambiguous_or` if it would print or spell those words, as
+the one for sections 3 and 4 would. The outline's other phrases are written as usual.
 
 ## Leaving parts out
 `left_out` has the ids of parts to take out of the targets, each with all that's inside it, in any order.
@@ -124,7 +145,10 @@ range's start or end. A container is never marked as left out, even inside the p
   is left out.
 - Each linked piece ends with that part's own label, or else is "this section", or the like, for a part
   that holds the place. That leaves out the first piece of a phrase that starts a sentence.
-- A request is refused exactly when it has no targets, has an unknown id or has no content left.
+- A request is refused if it has no targets, has an unknown id or has no content left. The only other
+  refusal is `ambiguous_or`, which a style with "and" never gets.
+- A phrase with "or" has the same links as the one with "and", in the same order and roles. That leaves
+  out the links to containers.
 
 **Proved** of every call of `Outline.new` and `secref.phrase`: it ends, and doesn't panic. That leaves
 out running out of memory.
@@ -140,6 +164,8 @@ reads the text. So these are only tested:
 - The nouns, the punctuation, the printed prefixes, and which containers are named and linked.
 - That a dropped prefix can be put back in just one way, and that a phrase groups in just one way.
 - The words "other than" and their parentheses, and the choice between an exception and what's left.
+- Where "or" is written, that it keeps the links to containers, and which requests for it are written
+  and which get `ambiguous_or`.
 - That a run is written as a range just when it's long enough.
 - Which outlines are refused, and which error a refused request gets.
 - That labels and names that look the same are treated the same.
@@ -150,9 +176,10 @@ reader then parses each phrase from its stated place, with all of its punctuatio
 exactly the wanted content, one way to group the words, and one meaning for each label, the same one as
 the link. That reader follows the conventions in NOTES.md, so it can't show that every person would. A
 second model says which parts, ranges and exceptions it should find. Other tests respell an outline so
-that it looks the same, and name levels after excerpts of its phrases.
+that it looks the same, and name levels and parts after excerpts of its phrases.
 
 Speed is only tested, by a script with an outline of 500,000 parts, a phrase of 100,000 groups, one of
-20,000 exceptions, and a heading over 200,000 parts. A phrase's cost grows with its targets, the parts
-left out and the number of levels, and not with the number of parts. But leaving a part out of a heading
-adds a binary search of its rows, and up to `shortest_range` steps for each run of its children.
+20,000 exceptions, one of 200,000 parts joined by "or", and a heading over 200,000 parts. A phrase's
+cost grows with its targets, the parts left out and the number of levels, and not with the number of
+parts. But leaving a part out of a heading adds a binary search of its rows, and up to `shortest_range`
+steps for each run of its children.
