@@ -132,40 +132,46 @@ The link of a left-out part has `is_left_out: true`, and its `role` says whether
 range's start or end. A container is never marked as left out, even inside the parentheses.
 
 ## What's proved and what's tested
+The proofs are about a phrase's links, and don't say how a person reads its words. They don't cover
+links to containers, except for the point on labels. Here, *content* is a part's own text, going by your
+`has_own_text`, and a part with no children always has some. It's *wanted* if it's in a target and wasn't
+left out. A range covers the rows from its start through its end, whatever their labels.
+
 **Proved** of `secref.phrase`, for every outline, request and style:
-- Its links, less those marked as left out, cover all of the targets' content that wasn't left out, and
-  no other content. Links to containers don't count, here or in the next three points. So a range never
-  sweeps in a part that wasn't asked for, and a part with no exception means all that it says.
-- A left-out link covers only content of the targets that was left out. It's inside the last part that
-  was named before it, which is a single part and not an end of a range. Some of every named part is
-  wanted.
+- The named parts and ranges, less their exceptions, cover all of the wanted content and no other. So a
+  range never sweeps in a part that wasn't asked for, and a part with no exception is wanted in full.
+- An exception covers only content of the targets that you left out. It's inside the part that it
+  follows, and leaves some of that part. It never follows an end of a range.
 - A range's start is followed by its end, which is a later sibling at the same level.
-- The named parts are in the order of the document, and none is inside another. So are the left-out
-  ones. No part is named if all of one around it is wanted, or is in an exception if all of one around it
-  is left out.
-- Each linked piece ends with that part's own label, or else is "this section", or the like, for a part
-  that holds the place. That leaves out the first piece of a phrase that starts a sentence.
-- A request is refused if it has no targets, has an unknown id or has no content left. The only other
-  refusal is `ambiguous_or`, which a style with "and" never gets.
-- A phrase with "or" has the same links as the one with "and", in the same order and roles. That leaves
-  out the links to containers.
+- The named parts are in the order of the document, and none is inside another. The same goes for the
+  parts in exceptions.
+- Complete groups are collapsed. No part is named if all of a part around it is wanted, and none is in an
+  exception if all of a part around it is left out.
+- Each linked piece ends with its part's own label, or else is "this section", or the like, for a part
+  that holds the place. With `starts_sentence`, that isn't proved of the first piece.
+- A request is refused if it has no targets, an unknown id or no wanted content. With "and", every other
+  request gets a phrase. With "or", it gets a phrase or `ambiguous_or`.
+- If a phrase with "or" is written, it has the same links as the one with "and", in the same order and
+  roles.
 
-**Proved** of every call of `Outline.new` and `secref.phrase`: it ends, and doesn't panic. That leaves
-out running out of memory.
+**Proved** of every call of `Outline.new` and `secref.phrase`: it ends, and doesn't panic, unless memory
+runs out.
 
-**Proved** of the steps on the way:
-- An outline keeps the caller's rows, and an id finds the part that has it. The parents that the wording
-  uses, and the nesting that the selection uses, both follow from the rows' levels, and agree.
-- A citation's labels lead down to its part with none missed out. A prefix is left off only if it names
-  a part that holds the place, or is the start of the citation that it's shortened against.
+**Proved** of the steps on the way, and not of the finished words:
+- An outline keeps your rows, and an id finds the part that has it. Which part is inside which follows
+  from the rows' levels, both for choosing the parts and for wording them.
+- The labels chosen for a part, as in "3(a)(1)", lead down to it with none missed out.
+- A prefix, such as the "3" of "3(a)", is dropped only if the place is in that part, or if it's shared
+  with the citation that it's shortened against. Inside an exception, the part that it follows counts as
+  the place.
 
-**Only tested.** The proofs stop at the links and the ends of the labels, and don't say how a person
-reads the text. So these are only tested:
-- The nouns, the punctuation, the printed prefixes, and which containers are named and linked.
+**Only tested:**
+- The nouns, the joining words, the punctuation, the printed prefixes, and which containers are named and
+  linked.
 - That a dropped prefix can be put back in just one way, and that a phrase groups in just one way.
 - The words "other than" and their parentheses, and the choice between an exception and what's left.
-- Where "or" is written, that it keeps the links to containers, and which requests for it are written
-  and which get `ambiguous_or`.
+- Which requests for "or" get a phrase and which get `ambiguous_or`, and that "or" keeps the links to
+  containers.
 - That a run is written as a range just when it's long enough.
 - Which outlines are refused, and which error a refused request gets.
 - That labels and names that look the same are treated the same.
