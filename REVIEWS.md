@@ -37,3 +37,46 @@ These look deliberate, but could hurt a user. The worst is first.
      `bad_name`.
    - With levels "Heading 1" and "Heading 2", a part labeled "1" or "2" gets `bad_label`.
    - A schedule labeled "Terms of Use" gets `bad_label`.
+
+## 2027-01-09, second review, at 884dc87: no bug found
+Tried through separate callers, where the first review didn't look:
+- 489,700 requests on 4,897 made-up outlines of up to seven levels, 74,000 of them with an exception.
+  - Rules 11 and 13: the words, pieces, links and errors were those of the package before "other than"
+    (cb552ef) and before "or" (7410168).
+  - The parts, ranges and exceptions were those of a new model, written from the tickets with sets alone.
+  - The answer stayed the same when the same content was asked for by other ids, shuffled and repeated,
+    with unrelated parts left out.
+  - Each container's link held the part before it, and neither "or" nor a capital changed any link.
+- 20,000 more outlines. The 483 that were refused were just those with two parts cited alike.
+- Phrases read by eye, in schemes like the US Code, federal regulations, an EU regulation, a standard and
+  a contract with schedules.
+- Capitals on accented and non-Latin names, empty outlines, levels out of range, and 5,000 phrases from
+  tasks that share an outline.
+- Times for 400 levels, 33,000 groups in one exception, 100,000 repeats of an id, a label of 300 KB, and
+  the largest `shortest_range` under a heading over 100,000 parts. No run took half a second.
+
+### For the owner to decide
+The first review's four questions are still open. These are new, and the worst is first.
+
+1. **Should a label keep its prefix if the part before it has a child with that label?** As in federal
+   regulations, section 1 has paragraphs (h), (i) and (j), and (h)(1) has (i) and (ii). From (j):
+   - (h)(1) and (i) are "paragraphs (h)(1) and (i) of this section".
+   - Leaving out (h)(1)(ii) makes that "paragraphs (h)(1) (other than paragraph (h)(1)(ii)) and (i) of this
+     section".
+
+   A reader could take "(i)" for (h)(1)(i), and miss paragraph (i), though the link is right. Only knowing
+   that nothing is named twice rules that out. It strains rules 4 and 5 of NOTES.md. `statute_levels`
+   does it too, in "sections 3(h)(1)(A) and (i)", though it writes "sections 3(h)(1)(A)(i) and 3(i)".
+2. **Should a part be able to come after a container without being in it?** Chapter II is only a heading
+   over Articles 3 and 4, and a closing Article 5 is in no chapter. Given as rows, Article 5 falls into
+   Chapter II, as README.md says it will. Articles 3, 4 and 5 are then "Chapter II", or "this Chapter"
+   from Article 5, and a reader loses Article 5. A row can't say that a chapter has ended, and README.md
+   doesn't name this limit.
+3. **Should the package be usable under `must not panic`?** Its own claims that it never panics are
+   proved, and `stet prove deps` passes in a caller. But a caller that says `must not panic` is told that
+   `Outline.new` and `secref.phrase` may panic, at 3 and 19 places, and that a release would reject it.
+   A caller's `claim never panics` around `secref.phrase` isn't proved either. No panic was seen, and this
+   may be a limit of the toolchain.
+4. **Should NOTES.md say that an "or" in a label counts "at any level"?** With sections 1, 3 and 4, and a
+   dotted or parenthesized "3 or 4" in section 1, "section 3 or 4" is written, though NOTES.md says that
+   it's refused. It has no second reading, so the note seems to be what's wrong.
