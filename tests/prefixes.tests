@@ -1,5 +1,5 @@
-import secref { Link, Outline, Piece }
-import ./samples { ids, level, sketch, standard, statute }
+import secref { Link, Outline, Piece, Style }
+import ./samples { code, ids, level, sketch, standard, statute }
 
 fn say(outline: Outline, targets: Str) -> Text { secref.phrase(outline, ids(targets)).text() }
 
@@ -52,4 +52,44 @@ test "a label keeps its prefix only if it looks like a deeper one" {
 
   levels = [level("rule", :continuous), level("item", :parenthesized), level("point", :dotted)]
   expect say(sketch(levels, "4 4/a 4/a/b 4/c"), "4/a/b 4/c") == "rules 4(a).b and (c)"
+}
+
+test "a label can't be taken for a child of the part before it" {
+  targets = ids("3/h/1/A 3/i")
+  expect secref.phrase(code(), targets).text() == "sections 3(h)(1)(A) and 3(i)"
+  expect secref.phrase(code(), targets, style: Style { conjunction: :or }).text()
+    == "section 3(h)(1)(A) or 3(i)"
+  expect secref.phrase(code(), targets, left_out: ["3/h/1/A/ii"]).text()
+    == "sections 3(h)(1)(A) (other than clause (ii)) and 3(i)"
+}
+
+test "a label stays short if the part before it has no such child" {
+  expect say(code(), "3/h/1/B 3/i") == "sections 3(h)(1)(B) and (i)"
+  expect say(code(), "3/h/1/A 3/j") == "sections 3(h)(1)(A) and (j)"
+  expect say(code(), "3/h/1 3/i") == "sections 3(h)(1) and (i)"
+}
+
+test "the noun is repeated if all that's left of a label could be a child's" {
+  expect secref.phrase(code(), ids("3/h/1/A 3/i"), "3/j").text()
+    == "subsection (h)(1)(A) of this section and subsection (i) of this section"
+  expect secref.phrase(code(), ["3"], left_out: ids("3/h/1/A 3/i")).text()
+    == "section 3 (other than subsection (h)(1)(A) and subsection (i))"
+}
+
+test "a prefix is kept up to a label that no child has" {
+  targets = "3/a/1 3/a/2"
+  expect say(sketch(secref.statute_levels, "3 3/a 3/a/1 3/a/1/2 3/a/2"), targets)
+    == "sections 3(a)(1) and (a)(2)"
+  expect say(sketch(secref.statute_levels, "3 3/a 3/a/1 3/a/1/2 3/a/1/a 3/a/2"), targets)
+    == "sections 3(a)(1) and 3(a)(2)"
+}
+
+test "a range's end can't be taken for a child of its start, nor the next label for one of its end" {
+  outline = sketch(secref.statute_levels, "3 3/e 3/f 3/g 3/g/i 3/h 3/i")
+  expect say(outline, "3/g 3/h 3/i") == "sections 3(g) through 3(i)"
+  expect say(outline, "3/e 3/f 3/g 3/i") == "sections 3(e) through (g) and 3(i)"
+  expect say(outline, "3/f 3/g 3/h 3/i") == "sections 3(f) through (i)"
+
+  // Here there's no prefix to keep, and a range has only one noun.
+  expect secref.phrase(outline, ids("3/g 3/h 3/i"), "3/e").text() == "subsections (g) through (i)"
 }

@@ -33,6 +33,15 @@ pub fn act() -> Outline {
     """)
 }
 
+// Its labels come back at other depths, as in 2(1) and 2(a)(1), or 3(h)(1)(A)(i) and 3(i).
+pub fn code() -> Outline {
+  sketch(secref.statute_levels, """
+    2 2//1 2//2 2//3 2/a 2/a/1 2/a/2
+    3 3/g 3/h 3/h/1 3/h/1/A 3/h/1/A/i 3/h/1/A/ii 3/h/1/B 3/h/2 3/i 3/j
+    4
+    """)
+}
+
 // Its sections are numbered through the whole document.
 pub fn contract() -> Outline {
   levels = [
