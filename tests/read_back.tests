@@ -266,6 +266,8 @@ test "the reader notices a label with two meanings, or none" {
 
   expect read_phrase(document, none, "sections 3(h)(ii) and 3(i)").parts == [3, 4]
   expect read_phrase(document, none, "sections 3(h)(ii) and (i)") fails reader.Misread { .. }
+  expect read_phrase(document, none, "sections 3(h) and (i)") fails reader.Misread { .. }
+  expect read_phrase(document, none, "sections 3(h) through (i)") fails reader.Misread { .. }
   expect read_phrase(document, none, "subsection (h)") fails reader.Misread { .. }
 }
 

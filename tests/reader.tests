@@ -76,6 +76,12 @@ fn Document.follow(self, heads: [Int], text: Str) -> List<Int> {
   found
 }
 
+// After "3(a)", a label in parentheses may seem to carry on into that part.
+fn Document.continuations(self, previous: Int?, text: Str) -> List<Int> {
+  if previous is none or not text.starts_with("(") { return [] }
+  @children(previous).filter(child => text.starts_with(@printed(child)))
+}
+
 pub data Misread { word: Text, meanings: List<Int> }
 
 fn only(meanings: [Int], word: Str) -> Int {
@@ -184,11 +190,16 @@ fn Reader.read_group(self, group: Group, edit reading: Reading) -> Meaning {
   var named = List<Int>(), containers = List<Int>(), previous: Int? = none
   heads = @read_heads(group.mentions, edit containers)
   for item in mention.items {
-    first = only(@meanings(heads, previous, item.first), item.first)
+    continued = @document.continuations(previous, item.first)
+    first = only(@meanings(heads, previous, item.first) + continued, item.first)
     previous = first
     if item.last is some(text) {
       later = @document.children(@document.parent(first)).filter(part => part >= first)
-      last = only(@meanings(heads, first, text).filter(part => later.has(part)), text)
+      ends = @meanings(heads, first, text).filter(part => later.has(part))
+
+      // A range has just one noun, so an end with all of its labels is as plain as it can be.
+      is_short = not @document.follow(heads, text).any(part => ends.has(part))
+      last = only(if is_short { ends + @document.continuations(first, text) } else { ends }, text)
       previous = last
       named.append(later.filter(part => part <= last))
       reading.links.extend([@link(first, :range_start), @link(last, :range_end)])
