@@ -21,10 +21,11 @@
 10. An exception names only parts inside the part that it follows, leaves some of that part, and can't be
     read as belonging to another.
 11. If I leave nothing out, I get the same phrase and links as before parts could be left out. Rule 8
-    comes first, though, for a level's name that spells an exception.
+    comes first, though, for a level's name that spells an exception. So do rules 4 and 5.
 12. A phrase with "or" links the same parts, in the same order and roles, as the phrase with "and". Rule
     8 comes first, though, so one whose "or" could be misread is refused.
-13. If I don't ask for "or", every answer is the same as before there was an "or".
+13. If I don't ask for "or", every answer is the same as before there was an "or". Rules 4 and 5 come
+    first, though.
 
 ## Other rules that a user would notice
 - Parts are named in the order of the document. Neighbors share a noun, which with "and" is plural for
@@ -37,7 +38,9 @@
 - A heading with one child is named in place of that child.
 - Only a label in parentheses is printed without its prefix. It keeps more of the prefix if another
   part could be meant, or if it looks like a deeper label of the part before it: "3(u)(1)(A)(iv) and
-  3(v)". If no prefix is enough, the noun is repeated.
+  3(v)". So it does if it would begin with a label that a child of the part before it has: "3(h)(1)(A)
+  and 3(i)", where (A) has a clause (i). If no prefix is enough, the noun is repeated.
+- A range's end keeps its prefix in the same way, but never repeats the noun.
 - "Of this section" is left off only if the phrase has just one list of labels, and what's said to be in
   the section is of the level just below it.
 - The reader's own part is "this section" when it stands alone, and keeps its label in a list or a

@@ -89,7 +89,7 @@ pub fn has_rival(outline: Outline, whole: Size, part: Size) -> Bool {
   // A reader might look at the first level, directly in `whole`, or at a part that holds it.
   label = outline.seen_label(head)
   if outline.are_namesakes(level, 0) and outline.has_sibling_labeled(0, label) { return true }
-  if container != whole and outline.has_sibling_labeled(whole + 1, label) { return true }
+  if container != whole and outline.has_child_labeled(whole, label) { return true }
 
   var next: Size? = whole
   while next is some(outer) {
@@ -137,7 +137,10 @@ fn reads_in_place(outline: Outline, previous: Labels, at: Size, part: Size) -> B
   if outline.numbering(part) != :parenthesized { return at == 0 }
   if outline.parts[previous[at]].level != outline.parts[part].level { return false }
 
+  // After "3(h)(1)(A)", "(i)" would be a clause of (A) if it has one.
   label = outline.seen_label(part)
+  if outline.has_child_labeled(previous[previous.size - 1], label) { return false }
+
   for index, other in previous {
     if index == at { continue }
 

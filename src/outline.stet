@@ -379,6 +379,11 @@ internal fn Outline.has_sibling_labeled(self, part: Size, label: Str) -> Bool {
   @labels_in_use.has((@parent(part), label))
 }
 
+// Whether a part that's directly in `part` has `label` as its `seen_label`.
+internal fn Outline.has_child_labeled(self, part: Size, label: Str) -> Bool {
+  @labels_in_use.has((part, label))
+}
+
 // Returns a label or a name that one of the phrase's "or"s could be taken to belong to.
 pub fn find_or_term(outline: Outline, phrase: Phrase) -> Text? { outline.or_terms.find_in(phrase) }
 
