@@ -1,7 +1,7 @@
 // Leaving parts out with "other than".
 
 import secref { Link, Outline, Piece, Role, Style }
-import ./samples { act, charter, ids, level, nested_rules, sketch, standard }
+import ./samples { act, charter, code, ids, level, nested_rules, sketch, standard }
 
 fn say(
   outline: Outline,
@@ -154,4 +154,39 @@ test "an of can't reach back to a group whose container is understood" {
     == "title A (other than article I and section 1 of article II)"
   expect say(outline, "A", "A/I/1 A/II/1")
     == "title A (other than section 1 of article I and section 1 of article II)"
+}
+
+test "a part is cited in full if a deeper one has its level and label" {
+  expect say(code(), "2", "2//1", each("2/a/2", "2//3")) == "this section (other than section 2(1))"
+  expect say(code(), "2", "2//1") == "section 2 (other than section 2(1))"
+  expect say(code(), "2", "2//1 2//3") == "section 2 (other than sections 2(1) and (3))"
+
+  outline = sketch(charter().levels[..3], "A A//1 A/I A/I/1 A/I/2")
+  expect say(outline, "A", "A//1", "A/I/2") == "this title (other than section 1 of title A)"
+  expect say(outline, "A", "A/I/1", "A/I/2") == "this title (other than section 1 of article I)"
+}
+
+test "a part stays short if it's the reader's own, or no deeper part is like it" {
+  expect say(code(), "2", "2//1", "2//1") == "this section (other than this paragraph)"
+  expect say(code(), "2", "2//3") == "section 2 (other than paragraph (3))"
+  expect say(code(), "2", "2/a/1") == "section 2 (other than subsection (a)(1))"
+
+  // One (1) is of another level, and the other is in another section.
+  outline = sketch(secref.statute_levels, "2 2//1 2/a 2/a//1 3 3/a 3/a/1")
+  expect say(outline, "2", "2//1") == "section 2 (other than paragraph (1))"
+}
+
+test "one such part puts all of its exception in full, and a range goes by its start" {
+  outline = sketch(secref.statute_levels, "2 2//1 2//2 2//3 2//3/A 2//4 2//5 2/a 2/a/3 2/b 3 3/a")
+  expect say(outline, "2 3", "2//1 2//3/A 2/b 3/a")
+    == "sections 2 (other than sections 2(1), (3)(A), and 2(b)) and 3 (other than subsection (a))"
+  expect say(outline, "2", "2//3 2//4 2//5") == "section 2 (other than sections 2(3) through (5))"
+  expect say(outline, "2", "2//1 2//2 2//3") == "section 2 (other than paragraphs (1) through (3))"
+}
+
+test "a container is cited in full too, if a deeper part has its level and label" {
+  levels = [level("code", :continuous), level("book", :restarting)] + charter().levels[1..]
+  outline = sketch(levels, "A A//I A//I/1 A/1 A/1/I A/1/I/1 A/1/II")
+  expect say(outline, "A", "A//I/1", "A/1/II")
+    == "this code (other than section 1 of article I of code A)"
 }
