@@ -4,7 +4,7 @@ import random { Rng }
 import secref { Conjunction, Outline, Part, Piece, Role, Style }
 import ./made_up { make_dense_document, make_document, pick }
 import ./reader { Document, read_phrase }
-import ./samples { charter, nested_rules }
+import ./samples { charter, code, nested_rules }
 
 // The parts that are, or are inside, one of `parts`, and that say something themselves.
 fn content(document: Document, parts: [Int]) -> List<Int> {
@@ -312,4 +312,14 @@ test "the reader looks for an exception's parts from the part that it follows" {
     outline.find("A/I/1"),
     "title A (other than section 2)",
   ) fails reader.Misread { .. }
+}
+
+test "the reader notices an exception that could mean a deeper part" {
+  outline = code()
+  document = Document { levels: outline.levels, parts: outline.parts }
+  expect read_phrase(document, none, "section 2 (other than paragraph (3))").exceptions[0] == [3]
+  expect read_phrase(document, none, "section 2 (other than paragraph (1))") fails reader.Misread {
+    meanings: [1, 5],
+    ..,
+  }
 }

@@ -223,7 +223,10 @@ fn Reader.read_heads(self, mentions: [Mention], edit containers: List<Int>) -> L
     heads = @document.all()
       .filter(part => @document.is_called(part, noun) and @needs_no_container(part, noun))
 
-    return if @whole is none { heads } else { @heads_in_exception(heads, mentions[0].items[0]) }
+    whole = @whole else return heads
+    understood = @heads_in_exception(heads, mentions[0].items[0])
+    for item in mentions[0].items { @document.check_alone_in(whole, understood, item.first) }
+    return understood
   }
 
   var outer = List<Int>()
@@ -246,6 +249,21 @@ fn Reader.heads_in_exception(self, heads: [Int], first: Item) -> List<Int> {
 
   leading = heads.filter(head => not @document.follow([head], first.first).is_empty())
   heads.filter(head => leading.any(other => @document.parent(other) == @document.parent(head)))
+}
+
+// A reader who is deep in `whole` takes "paragraph (1)" for the nearest one. So if `text` begins
+// with a child of `whole`, no other part in there can have that child's level and label.
+fn Document.check_alone_in(self, whole: Int, heads: [Int], text: Str) {
+  for head in heads {
+    if @parent(head) != whole or @follow([head], text).is_empty() { continue }
+    alike = @all().filter(part => {
+      @parts[part].level == @parts[head].level
+        and @printed(part) == @printed(head)
+        and @lineage(part).has(whole)
+    })
+
+    _ = only(alike, text)
+  }
 }
 
 fn Document.is_cited_alone(self, part: Int) -> Bool {
