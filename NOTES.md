@@ -82,11 +82,15 @@
 - But an exception's parts are cited in full if a shared name and a label would also fit a part of the
   first level, or one that's around the part or directly in it: "item (a) (other than part A(a)(1) of
   rule (2))", where "rule (1)" is another rule.
+- They're also all cited in full, wherever the reader is, if one's citation would begin with a child of the
+  part that they follow, and a deeper part in there has that child's level and label: "section 2 (other than
+  section 2(1))", where there's a 2(a)(1). A citation after "of" counts too, and a range goes by its start.
 - "This" always means the reader's own place. A left-out part is "this subsection", or the like, only if
-  it holds the reader, is alone in its parentheses, and has a name that no other level shares.
+  it holds the reader, is alone in its parentheses, and has a name that no other level shares. Then it's
+  never cited in full.
 - Groups in an exception are set apart as those of a phrase are, going by each "of" that's printed. They
   also have a semicolon if an "of" could be taken for an earlier group's, which was understood: "title A
-  (other than section 1; and section 2 of article I)".
+  (other than section 3; and section 2 of article I)".
 - The style's range word, shortest range and serial comma apply inside the parentheses too.
 
 ### Joining with "or"

@@ -78,8 +78,25 @@ pub fn last_citation(outline: Outline, place: Size?, part: Size) -> Citation {
 }
 
 // Whether `part` could be taken for another in the exception of `whole`, which has no "of this" to
-// tell them apart. In "item (a) (other than rule (1))", the rule could be one of the first level.
+// tell them apart.
 pub fn has_rival(outline: Outline, whole: Size, part: Size) -> Bool {
+  has_deeper_rival(outline, whole, part) or has_namesake_rival(outline, whole, part)
+}
+
+// In "section 2 (other than paragraph (1))", the paragraph could be 2(a)(1) as well as 2(1).
+fn has_deeper_rival(outline: Outline, whole: Size, part: Size) -> Bool {
+  var citation = cite(outline, whole, part)
+  while citation.container is some(container) and container > whole {
+    decreases if citation.container is some(row) { row + 1 } else { 0 }
+
+    citation = cite(outline, whole, container)
+  }
+
+  citation.container == whole and outline.is_echoed(citation.labels[0])
+}
+
+// In "item (a) (other than rule (1))", the rule could be one of the first level.
+fn has_namesake_rival(outline: Outline, whole: Size, part: Size) -> Bool {
   citation = last_citation(outline, whole, part)
   container = citation.container else return false
   head = citation.labels[0]

@@ -77,6 +77,8 @@ pub type Outline {
   positions: Map<Text, Size>,
   // Each part's parent, and how its printed label looks.
   labels_in_use: Set<(Size?, Text)> = Set(),
+  // The parts whose level and label come back deeper in their parent, as 2(1)'s do in 2(a)(1).
+  echoed: Set<Size> = Set(),
   or_terms: OrTerms = OrTerms(),
 }
   claim @nouns.size == @levels.size
@@ -145,6 +147,7 @@ pub fn Outline.new(take levels: List<Level>, take parts: List<Part>) -> Outline 
     outline.labels_in_use.add((outline.parent(at), outline.seen_label(at)))
   }
 
+  outline.echoed = outline.find_echoed()
   outline
 }
 
@@ -273,6 +276,27 @@ fn Outline.check_citations(self, reserved: [Text]) -> List<Citation> fails Outli
   citations
 }
 
+// Only a part that skips a level can be echoed, and the echo is in a later sibling.
+fn Outline.find_echoed(self) -> Set<Size> {
+  var echoed = Set<Size>(), last_to_skip = Map<(Int, Text), Size>()
+  for at, part in @parts {
+    parent = @parent(at) else continue
+    skips_level = @parts[parent].level + 1 < part.level
+    if not skips_level and last_to_skip.is_empty() { continue }
+
+    key = (part.level, @seen_label(at))
+    if last_to_skip.get(key) is some(earlier)
+        and @parent(earlier) is some(outer)
+        and @holds(outer, at) {
+      echoed.add(earlier)
+    }
+
+    if skips_level { last_to_skip[key] = at }
+  }
+
+  echoed
+}
+
 fn find_parents(parts: [Part]) -> List<Size?> {
   claim result.size == parts.size
   claim every part, parent in result { is_parent(parts, part, parent) }
@@ -383,6 +407,9 @@ internal fn Outline.has_sibling_labeled(self, part: Size, label: Str) -> Bool {
 internal fn Outline.has_child_labeled(self, part: Size, label: Str) -> Bool {
   @labels_in_use.has((part, label))
 }
+
+// Whether a deeper part in this one's parent has its level and label.
+internal fn Outline.is_echoed(self, part: Size) -> Bool { @echoed.has(part) }
 
 // Returns a label or a name that one of the phrase's "or"s could be taken to belong to.
 pub fn find_or_term(outline: Outline, phrase: Phrase) -> Text? { outline.or_terms.find_in(phrase) }

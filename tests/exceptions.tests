@@ -147,9 +147,11 @@ test "so are a part's child and a part around it that would be cited alike" {
 }
 
 test "an of can't reach back to a group whose container is understood" {
-  outline = sketch(charter().levels, "A A//1 A/I A/I/1 A/I/2 A/II A/II/1")
+  outline = sketch(charter().levels, "A A//1 A//3 A/I A/I/1 A/I/2 A/II A/II/1")
+  expect say(outline, "A", "A//3 A/I/2")
+    == "title A (other than section 3; and section 2 of article I)"
   expect say(outline, "A", "A//1 A/I/2")
-    == "title A (other than section 1; and section 2 of article I)"
+    == "title A (other than section 1 of title A and section 2 of article I of title A)"
   expect say(outline, "A", "A/I A/II/1")
     == "title A (other than article I and section 1 of article II)"
   expect say(outline, "A", "A/I/1 A/II/1")

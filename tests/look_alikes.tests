@@ -36,6 +36,13 @@ test "a prefix is kept if the label looks like one of a deeper series" {
     == "sections 3(1)(1) and 3(\u{200b}2)"
 }
 
+test "a child or a deeper part is a rival if its label looks the same" {
+  outline = sketch(secref.statute_levels, "3 3//1 3/h 3/h/1\u{200b} 3/h/2 3/h/2/\u{ad}i 3/i")
+  expect secref.phrase(outline, ids("3/h/2 3/i")).text() == "sections 3(h)(2) and 3(i)"
+  expect secref.phrase(outline, ["3"], left_out: ["3//1"]).text()
+    == "section 3 (other than section 3(1))"
+}
+
 test "a capital goes on the first letter that can be seen" {
   before = each(" ", "\u{feff}")
   outline = sketch([level("{before}rule", :continuous)], "1")
