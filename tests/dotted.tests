@@ -1,0 +1,112 @@
+// A citation such as "2.1" takes the noun of its last dotted level.
+
+import secref { Level, Link, Outline, Piece, Style }
+import ./samples { ids, level, part, sketch }
+
+fn say(
+  outline: Outline,
+  targets: Str,
+  place: Str? = none,
+  left_out: Str = "",
+  style: Style = Style {},
+) -> Text {
+  secref.phrase(outline, ids(targets), place, style, ids(left_out)).text()
+}
+
+fn agreement(first: Str = "Article", second: Str = "Section") -> Outline {
+  levels = [level(first, :continuous), level(second, :dotted), level("subsection", :parenthesized)]
+  sketch(levels, "1 1/1 1/2 2 2/1 2/1/a 2/1/b 2/2 2/3 2/4 3 3/1")
+}
+
+test "a dotted part is called by its own level's name" {
+  expect secref.phrase(agreement(), ["2/1"]).pieces
+    == [Piece { text: "Section " }, Piece { text: "2.1", link: Link { id: "2/1", role: :single } }]
+  expect say(agreement(), "2/1/a", "2/2") == "Section 2.1(a)"
+  expect say(agreement(), "1/2 2/1/a 2/3") == "Sections 1.2, 2.1(a), and 2.3"
+  expect say(agreement(), "2", left_out: "2/1") == "Article 2 (other than Section 2.1)"
+}
+
+test "neighbors share a noun only if it's the same for both" {
+  expect say(agreement(), "2/1 2/2 2/3 3") == "Sections 2.1 through 2.3 and Article 3"
+  expect say(agreement(), "1 2/1") == "Article 1 and Section 2.1"
+  expect say(agreement(), "1 2/1", style: Style { conjunction: :or }) == "Article 1 or Section 2.1"
+}
+
+test "levels that share a name go by the first one's spelling" {
+  expect say(agreement("clause", each("clause", "Clause")), "1 2/1") == "clauses 1 and 2.1"
+  expect say(agreement("clause", "Clause"), "2/1") == "clause 2.1"
+}
+
+fn manual(third: Str) -> Outline {
+  levels = [
+    level("Article", :continuous),
+    level("Section", :dotted),
+    level(third, :dotted),
+    level("item", :parenthesized),
+    level("point", :dotted),
+    level("note", :restarting),
+  ]
+
+  sketch(levels, "1 1/1 1/2 1/2/1 1/2/1/a 1/2/1/a/1 1/2/1/a/1/1 1/2/2 1/2/2///1 2 2///a 2///a/1")
+}
+
+test "the noun is that of the last dotted level before any parenthesis" {
+  outline = manual("Clause")
+  expect say(outline, "1/1 1/2/1") == "Section 1.1 and Clause 1.2.1"
+  expect say(outline, "1/2/1/a/1") == "Clause 1.2.1(a).1"
+  expect say(outline, "2///a/1") == "Article 2(a).1"
+  expect say(outline, "1/2/1/a/1", "1/2/1") == "item (a).1"
+  expect say(manual("Section"), "1/1 1/2/1") == "Sections 1.1 and 1.2.1"
+}
+
+test "a container takes that noun too" {
+  expect say(manual("Clause"), "1/2/2///1") == "note 1 of Clause 1.2.2"
+  expect say(manual("Clause"), "1/2/1/a/1/1") == "note 1 of Clause 1.2.1(a).1"
+}
+
+fn deed_levels(sections: Str) -> List<Level> {
+  [level("Schedule", :continuous), level("Article", :continuous), level(sections, :dotted)]
+}
+
+test "parts are cited alike only if their nouns are alike" {
+  expect Outline.new(deed_levels("Section"), [
+    part("article", 1, "1"),
+    part("x", 2, "1"),
+    part("schedule", 0, "1"),
+    part("y", 2, "1"),
+  ]) fails :cited_alike("x", "y")
+
+  parts = [part("article", 1, "1"), part("x", 2, "1"), part("y", 0, "1.1"), part("z", 1, "1.1")]
+  expect Outline.new(deed_levels("schedule"), parts) fails :cited_alike("x", "y")
+  expect Outline.new(deed_levels("article"), parts) fails :cited_alike("x", "z")
+  expect say(Outline.new(deed_levels("Section"), parts), "x z") == "Section 1.1 and Article 1.1"
+}
+
+test "neighbors share a noun even if their first labels are of different levels" {
+  expect say(sketch(deed_levels("Section"), "/1 /1/1 A A//1"), "/1/1 A//1")
+    == "Sections 1.1 and A.1"
+}
+
+fn titles(parts: Str) -> Outline {
+  levels = [
+    level("Title", :continuous),
+    level("Chapter", :restarting),
+    level("Article", :restarting),
+    level("Section", :dotted),
+  ]
+
+  sketch(levels, parts)
+}
+
+test "the container is that of the first label, and is left off as it would be for that" {
+  outline = titles("A A/1 A/1/1 A/1/1/1 A/1/1/2 A/1/2 A/2")
+  expect say(outline, "A/1/1/1") == "Section 1.1 of Chapter 1 of Title A"
+  expect say(outline, "A/1/1/1", "A/1/1/2") == "Section 1.1"
+  expect say(outline, "A/1/1/1 A/1/2", "A/1/2") == "Section 1.1 and this Article"
+  expect say(outline, "A/1", "A/2", left_out: "A/1/1/1") == "Chapter 1 (other than Section 1.1)"
+}
+
+test "a part that holds sections can't be taken for a second container" {
+  expect say(titles("A A/1 A/1//1 A/2"), "A/1//1 A/2")
+    == "Section 1.1 of Title A; and Chapter 2 of Title A"
+}
