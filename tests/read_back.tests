@@ -4,7 +4,7 @@ import random { Rng }
 import secref { Conjunction, Outline, Part, Piece, Role, Style }
 import ./made_up { make_dense_document, make_document, pick }
 import ./reader { Document, read_phrase }
-import ./samples { charter, code, nested_rules }
+import ./samples { charter, code, level, nested_rules, sketch }
 
 // The parts that are, or are inside, one of `parts`, and that say something themselves.
 fn content(document: Document, parts: [Int]) -> List<Int> {
@@ -322,4 +322,12 @@ test "the reader notices an exception that could mean a deeper part" {
     meanings: [1, 5],
     ..,
   }
+}
+
+test "the reader notices a noun that isn't the part's own" {
+  levels = [level("Article", :continuous), level("Section", :dotted), level("item", :parenthesized)]
+  document = Document { levels, parts: sketch(levels, "1 2 2/1 2/1/a").parts }
+  expect read_phrase(document, none, "Article 1 and Section 2.1(a)").parts == [0, 3]
+  text = each("Article 2.1", "Articles 1 and 2.1", "Section 2", "item 2.1(a)")
+  expect read_phrase(document, none, text) fails reader.Misread { .. }
 }

@@ -33,6 +33,26 @@ fn goes_by(level: Level, noun: Str) -> Bool {
 
 fn Document.is_called(self, part: Int, noun: Str) -> Bool { goes_by(@level(part), noun) }
 
+// The level whose name `part` goes by, in a citation that begins with the label of `head`.
+pub fn Document.cited_level(self, head: Int, part: Int) -> Level {
+  path = @lineage(part).filter(outer => outer >= head).reversed()
+  number = path[..path.find_where(step => @level(step).numbering == :parenthesized) else path.size]
+  last = @level(number.last() else head)
+  if share_a_name(last, @level(head)) { @level(head) } else { last }
+}
+
+pub fn share_a_name(a: Level, b: Level) -> Bool { goes_by(a, b.name) or goes_by(a, b.plural) }
+
+// Whether the part's label could come straight after `noun`. "Section 2.1" begins with an
+// article's.
+fn Document.could_lead(self, part: Int, noun: Str) -> Bool {
+  if @level(part).numbering == :parenthesized {
+    @is_called(part, noun)
+  } else {
+    not @is_attached(part)
+  }
+}
+
 pub fn Document.is_attached(self, part: Int) -> Bool {
   @level(part).numbering is :dotted | :parenthesized and @parent(part) is not none
 }
@@ -74,6 +94,13 @@ fn Document.follow(self, heads: [Int], text: Str) -> List<Int> {
   }
 
   found
+}
+
+// Those of them that go by `noun`.
+fn Document.find(self, heads: [Int], noun: Str, text: Str) -> List<Int> {
+  heads.flat_map(
+    head => @follow([head], text).filter(part => goes_by(@cited_level(head, part), noun))
+  )
 }
 
 // After "3(a)", a label in parentheses may seem to carry on into that part.
@@ -143,11 +170,11 @@ fn Reader.check_backward(self, group: Group, meaning: Meaning, later: Meaning) {
 fn Reader.check_no_rival(self, mention: Mention, containers: [Int], meant: [Int]) {
   item = mention.items.first() else return
   heads = @document.all().filter(part => {
-    @document.is_called(part, mention.noun)
+    @document.could_lead(part, mention.noun)
       and @document.lineage(part)[1..].any(outer => containers.has(outer))
   })
 
-  for rival in @document.follow(heads, item.first) {
+  for rival in @document.find(heads, mention.noun, item.first) {
     if not meant.has(rival) {
       fail Misgrouped { noun: mention.noun, label: item.first, rival }
     }
@@ -191,11 +218,11 @@ fn Reader.read_group(self, group: Group, edit reading: Reading) -> Meaning {
   heads = @read_heads(group.mentions, edit containers)
   for item in mention.items {
     continued = @document.continuations(previous, item.first)
-    first = only(@meanings(heads, previous, item.first) + continued, item.first)
+    first = only(@meanings(heads, mention.noun, previous, item.first) + continued, item.first)
     previous = first
     if item.last is some(text) {
       later = @document.children(@document.parent(first)).filter(part => part >= first)
-      ends = @meanings(heads, first, text).filter(part => later.has(part))
+      ends = @meanings(heads, mention.noun, first, text).filter(part => later.has(part))
 
       // A range has just one noun, so an end with all of its labels is as plain as it can be.
       is_short = not @document.follow(heads, text).any(part => ends.has(part))
@@ -221,41 +248,45 @@ fn Reader.read_heads(self, mentions: [Mention], edit containers: List<Int>) -> L
   noun = mentions[0].noun
   if mentions.size == 1 {
     heads = @document.all()
-      .filter(part => @document.is_called(part, noun) and @needs_no_container(part, noun))
+      .filter(part => @document.could_lead(part, noun) and @needs_no_container(part, noun))
 
     whole = @whole else return heads
-    understood = @heads_in_exception(heads, mentions[0].items[0])
-    for item in mentions[0].items { @document.check_alone_in(whole, understood, item.first) }
+    understood = @heads_in_exception(heads, noun, mentions[0].items[0])
+    for item in mentions[0].items {
+      @document.check_alone_in(whole, understood, noun, item.first)
+    }
+
     return understood
   }
 
   var outer = List<Int>()
   container = if mentions[1].items.first() is some(item) {
-    only(@document.follow(@read_heads(mentions[1..], edit outer), item.first), item.first)
+    heads = @read_heads(mentions[1..], edit outer)
+    only(@document.find(heads, mentions[1].noun, item.first), item.first)
   } else {
     @read_this(mentions[1].noun)
   }
 
   containers.push(container)
   containers.append(outer)
-  @document.children(container).filter(part => @document.is_called(part, noun))
+  @document.children(container).filter(part => @document.could_lead(part, noun))
 }
 
 // A citation that's complete as it stands means what it would anywhere. If the first isn't, the
 // whole list has the same container as its first part.
-fn Reader.heads_in_exception(self, heads: [Int], first: Item) -> List<Int> {
+fn Reader.heads_in_exception(self, heads: [Int], noun: Str, first: Item) -> List<Int> {
   complete = heads.filter(head => @document.is_cited_alone(head))
-  if not @document.follow(complete, first.first).is_empty() { return complete }
+  if not @document.find(complete, noun, first.first).is_empty() { return complete }
 
-  leading = heads.filter(head => not @document.follow([head], first.first).is_empty())
+  leading = heads.filter(head => not @document.find([head], noun, first.first).is_empty())
   heads.filter(head => leading.any(other => @document.parent(other) == @document.parent(head)))
 }
 
 // A reader who is deep in `whole` takes "paragraph (1)" for the nearest one. So if `text` begins
 // with a child of `whole`, no other part in there can have that child's level and label.
-fn Document.check_alone_in(self, whole: Int, heads: [Int], text: Str) {
+fn Document.check_alone_in(self, whole: Int, heads: [Int], noun: Str, text: Str) {
   for head in heads {
-    if @parent(head) != whole or @follow([head], text).is_empty() { continue }
+    if @parent(head) != whole or @find([head], noun, text).is_empty() { continue }
     alike = @all().filter(part => {
       @parts[part].level == @parts[head].level
         and @printed(part) == @printed(head)
@@ -293,12 +324,20 @@ fn Reader.needs_no_container(self, part: Int, noun: Str) -> Bool {
 }
 
 // A label in parentheses might take the place of any label of the part before it.
-fn Reader.meanings(self, heads: [Int], previous: Int?, text: Str) -> List<Int> {
-  var meanings = @document.follow(heads, text)
+fn Reader.meanings(self, heads: [Int], noun: Str, previous: Int?, text: Str) -> List<Int> {
+  var meanings = @document.find(heads, noun, text)
   if previous is some(before) and text.starts_with("(") {
-    for part in @document.lineage(before) {
-      if heads.has(part) { break }
+    lineage = @document.lineage(before)
+    top = lineage.find_where(part => heads.has(part)) else fail Misread { word: text, meanings }
+    for part in lineage[..top] {
       meanings.append(@document.follow(@document.children(@document.parent(part)), text))
+    }
+
+    // In "Section 2.1 and (a)", the last would be Article 2(a).
+    if meanings is [part]
+        and @document.lineage(part).has(lineage[top])
+        and not goes_by(@document.cited_level(lineage[top], part), noun) {
+      return []
     }
   }
 

@@ -2,7 +2,7 @@
 // with the package.
 
 import secref { Level, OutlineError }
-import ./reader { Document }
+import ./reader { Document, share_a_name }
 
 // Every reason to refuse a document's last level, if the others are sound.
 pub fn level_faults(levels: [Level]) -> List<OutlineError> {
@@ -65,9 +65,10 @@ pub fn part_faults(document: Document) -> List<OutlineError> {
     faults.push(:needs_parent(part.id))
   }
 
-  cited = citation(document, at)
+  (noun, words) = citation(document, at)
   for other in 0..at {
-    if citation(document, other) == cited {
+    (other_noun, other_words) = citation(document, other)
+    if other_words == words and share_a_name(other_noun, noun) {
       faults.push(:cited_alike(document.parts[other].id, part.id))
     }
   }
@@ -100,15 +101,18 @@ fn is_bad_label(document: Document, part: Int) -> Bool {
     and reserved.any(word => " {label} ".lower_ascii().contains(" {word.lower_ascii()} "))
 }
 
-// A part's whole citation, such as "section 3(a) of article II".
-fn citation(document: Document, part: Int) -> Text {
-  var words = List<Text>(), labels = ""
-  for outer in document.lineage(part) {
-    labels = document.printed(outer) + labels
-    if document.is_attached(outer) { continue }
-    words.push("{document.level(outer).name} {replace(edit labels, "")}")
-    if document.level(outer).numbering == :continuous { break }
+// A part's whole citation, as the level that it's called by and the rest: "3(a) of article II".
+fn citation(document: Document, part: Int) -> (Level, Text) {
+  var head = part, labels = document.printed(part)
+  while document.is_attached(head) and document.parent(head) is some(parent) {
+    head = parent
+    labels = document.printed(head) + labels
   }
 
-  words.join(" of ")
+  if document.level(head).numbering != :continuous and document.parent(head) is some(container) {
+    (noun, words) = citation(document, container)
+    labels.add(" of {noun.name} {words}")
+  }
+
+  (document.cited_level(head, part), labels)
 }
