@@ -21,15 +21,22 @@
 10. An exception names only parts inside the part that it follows, leaves some of that part, and can't be
     read as belonging to another.
 11. If I leave nothing out, I get the same phrase and links as before parts could be left out. Rule 8
-    comes first, though, for a level's name that spells an exception. So do rules 4 and 5.
+    comes first, though, for a level's name that spells an exception.
 12. A phrase with "or" links the same parts, in the same order and roles, as the phrase with "and". Rule
     8 comes first, though, so one whose "or" could be misread is refused.
-13. If I don't ask for "or", every answer is the same as before there was an "or". Rules 4 and 5 come
-    first, though.
+13. If I don't ask for "or", every answer is the same as before there was an "or".
+
+Three of the rules below come before rules 11 and 13, in every style: on a label that a child of the part
+before it has, on an exception's part that has a deeper part's level and label, and on a dotted noun.
 
 ## Other rules that a user would notice
 - Parts are named in the order of the document. Neighbors share a noun, which with "and" is plural for
   two or more parts, as in "sections 3(a) and (c)".
+- A citation that begins with a bare label and goes on with dotted ones has the noun of the last dotted
+  level before any parenthesis, after "of" too: "Section 2.1(a)", in Article 2. If that level shares a
+  name with the first label's, the first's spelling is used.
+- Neighbors share a noun only if it's the same for both: "Article 1 and Section 2.1", but "Sections 2.1
+  and A.1", in Article 2 and Schedule A. Parts are cited alike only if their nouns share a name.
 - Order comes from the rows, and never from the labels. With no sections 3 and 4, the sections 1, 2
   and 5 are "1 through 5".
 - A range joins siblings of one level, so it stops at the end of an article, even if the sections'
@@ -42,7 +49,8 @@
   and 3(i)", where (A) has a clause (i). If no prefix is enough, the noun is repeated.
 - A range's end keeps its prefix in the same way, but never repeats the noun.
 - "Of this section" is left off only if the phrase has just one list of labels, and what's said to be in
-  the section is of the level just below it.
+  the section is of the level just below it. That goes by the first label, so "Section 2.1" is of
+  Article 2's level.
 - The reader's own part is "this section" when it stands alone, and keeps its label in a list or a
   range.
 - A name that two levels share is never used with "this", and never implies a container. Only a dotted

@@ -15,6 +15,22 @@ pub spec fn are_rows(outline: Outline, labels: [Size]) -> Bool {
 // (a), and the container is the article.
 pub data Citation { labels: Labels, container: Size? }
 
+pub fn Citation.noun_level(self, outline: Outline) -> Int {
+  claim 0 <= result < outline.levels.size
+
+  outline.noun_level(@labels[0], @labels[@labels.size - 1])
+}
+
+// "Paragraph (2)" by itself is read as "of this subsection", the level just above. So a paragraph
+// that's directly in a section has to say so. "Section 2.1" goes by the level of Article 2.
+pub fn Citation.implies_container(self, outline: Outline) -> Bool {
+  level = outline.parts[@labels[0]].level
+  @container is some(container)
+    and outline.parts[container].level == level - 1
+    and outline.has_own_name(level)
+    and outline.has_own_name(@noun_level(outline))
+}
+
 // Whether "this section", or the like, means `part` to someone who is reading at `place`. It
 // doesn't if two levels are called sections.
 pub fn is_here(outline: Outline, place: Size?, part: Size) -> Bool {

@@ -246,34 +246,57 @@ fn spell_reserved_word(labels: Str, reserved: [Text]) -> Bool {
 
 // All that a reader is told of a part that's cited in full. For "section 3(a) of article II",
 // that's the position of the article, the level of sections, and "3(a)".
-type Citation { container: Size?, level: Int, labels: Text }
+type Citation { container: Size?, noun_level: Int, labels: Text }
 
 // Comparing siblings' labels wouldn't be enough, since a label "3.1" is cited like a dotted "1" in
 // "3". Returns each part's citation.
 fn Outline.check_citations(self, reserved: [Text]) -> List<Citation> fails OutlineError {
+  namesakes = @namesakes()
   var citations = List<Citation>(), cited = Map<Citation, Size>()
   for at, part in @parts {
     invariant citations.size == at and every _, earlier in cited { earlier < at }
 
     label = @seen_label(at)
     citation = if part.level == 0 or @numbering(at) == :continuous {
-      Citation { container: none, level: part.level, labels: label }
+      Citation { container: none, noun_level: part.level, labels: label }
     } else {
       parent = @parent(at) else fail :needs_parent(part.id)
       if @numbering(at).is_attached() {
-        Citation { ..citations[parent], labels: citations[parent].labels + label }
+        Citation {
+          container: citations[parent].container,
+          noun_level: @noun_level(@head(at), at),
+          labels: citations[parent].labels + label,
+        }
       } else {
-        Citation { container: parent, level: part.level, labels: label }
+        Citation { container: parent, noun_level: part.level, labels: label }
       }
     }
 
     if spell_reserved_word(citation.labels, reserved) { fail :bad_label(part.id) }
-    if cited.get(citation) is some(earlier) { fail :cited_alike(@parts[earlier].id, part.id) }
+    for noun_level in namesakes[citation.noun_level] {
+      if cited.get(Citation { ..citation, noun_level }) is some(earlier) {
+        fail :cited_alike(@parts[earlier].id, part.id)
+      }
+    }
+
     cited[citation] = at
     citations.push(citation)
   }
 
   citations
+}
+
+// For each level, the levels that share a name with it, itself among them.
+fn Outline.namesakes(self) -> List<List<Int>> {
+  all = List.filled_by(@levels.size, level => level)
+  all.map(level => all.filter(other => @are_namesakes(level, other)))
+}
+
+// The part whose label comes first when `part` is cited in full.
+fn Outline.head(self, part: Size) -> Size {
+  var head = part
+  while @numbering(head).is_attached() and @parent(head) is some(parent) { head = parent }
+  head
 }
 
 // Only a part that skips a level can be echoed, and the echo is in a later sibling.
@@ -397,6 +420,39 @@ internal fn Outline.printed_label(self, part: Size) -> Text {
 }
 
 internal fn Outline.seen_label(self, part: Size) -> Text { appearance.of(@printed_label(part)) }
+
+// The last part before any parenthesis in a citation that runs from `head` to `part`, as the 1 is
+// in "2.1(a)". It's `head` if that's in parentheses itself.
+fn Outline.last_bare_part(self, head: Size, part: Size) -> Size {
+  if @numbering(head) == :parenthesized { return head }
+
+  var last = part, inner = part
+  while inner > head and @parent(inner) is some(parent) {
+    if @numbering(inner) == :parenthesized { last = parent }
+    inner = parent
+  }
+
+  last
+}
+
+// The level whose name comes before a citation that runs from `head` to `part`. In "Section
+// 2.1(a)", the head is Article 2.
+internal fn Outline.noun_level(self, head: Size, part: Size) -> Int {
+  claim 0 <= result < @levels.size
+
+  first = @parts[head].level
+  last = @parts[@last_bare_part(head, part)].level
+  if last == first or @are_namesakes(first, last) { first } else { last }
+}
+
+// Whether citations with these two levels' nouns can be in one list. A label in parentheses is read
+// as one of the same level as the label before it.
+internal fn Outline.can_share_noun(self, level: Int, other: Int) -> Bool {
+  level == other
+    or (@nouns[level] == @nouns[other]
+      and @levels[level].numbering != :parenthesized
+      and @levels[other].numbering != :parenthesized)
+}
 
 // Whether a part or one of its siblings has `label` as its `seen_label`.
 internal fn Outline.has_sibling_labeled(self, part: Size, label: Str) -> Bool {

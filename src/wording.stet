@@ -10,6 +10,7 @@ import ./style { Conjunction, Style }
 
 // The items that share a noun and a container, as in "sections 1 and 3 through 5 of article II".
 type Group {
+  // The level whose name is the noun.
   level: Int,
   container: Size?,
   items: List<Item>,
@@ -75,8 +76,9 @@ spec fn are_inside(outline: Outline, exceptions: Map<Size, List<Span>>) -> Bool 
   }
 }
 
-// What's done about "of this section", for a container that holds the place.
-type OfThis = said | said_if_needed | unsaid
+// What's done about "of this section", for a container that holds the place. It's `implied` by the
+// noun, or else `unsaid` because it's in an exception.
+type OfThis = said | implied | unsaid
 
 // `place` is the part that the phrase will stand in.
 pub fn write(outline: Outline, place: Size?, selection: Selection, style: Style) -> Phrase {
@@ -190,9 +192,10 @@ fn write_spans(outline: Outline, place: Size?, spans: [Span], style: Style) -> P
   groups = make_groups(outline, place, spans)
 
   // In "section 2 and subsection (b)", the subsection would seem to be section 2's.
-  may_imply = not style.always_says_this
+  is_implied = not style.always_says_this
     and groups.count(group => just_here(outline, place, group) is none) == 1
-  of_this: OfThis = if may_imply { :said_if_needed } else { :said }
+    and groups.all(group => implies_container(outline, place, group))
+  of_this: OfThis = if is_implied { :implied } else { :said }
   has_semicolons = needs_semicolons(outline, place, groups, of_this)
 
   var phrase = Phrase {}
@@ -223,6 +226,14 @@ fn just_here(outline: Outline, place: Size?, group: Group) -> Size? {
   if not group.names_several() and is_here(outline, place, part) { part } else { none }
 }
 
+// Whether the group would be understood without any "of this section", or the like.
+fn implies_container(outline: Outline, place: Size?, group: Group) -> Bool {
+  if group.container is none or just_here(outline, place, group) is not none { return true }
+  group.items.all(
+    item => last_citation(outline, place, named_part(item.first)).implies_container(outline)
+  )
+}
+
 fn needs_semicolons(outline: Outline, place: Size?, groups: [Group], of_this: OfThis) -> Bool {
   // Commas between three groups would be lost among the commas and the "and" inside one.
   (groups.size > 2 and groups.any(group => group.items.size > 1))
@@ -237,8 +248,11 @@ fn could_regroup(outline: Outline, place: Size?, groups: [Group], of_this: OfThi
     if just_here(outline, place, group) is not none { continue }
     if group.container is some(container)
         and not (of_this == :unsaid and is_here(outline, place, container)) {
-      // "Section 1 of article I and article II" could be section 1 of each.
-      if groups.get(at + 1) is some(next) and could_hold(outline, next, group) { return true }
+      // "Section 1 of article I and article II" could be section 1 of each. But with no "of",
+      // "Section 1.1 and this Article" is as plain as "Article 1 and this Article".
+      has_of = of_this == :said or not is_here(outline, place, container)
+      level = if has_of { group.level } else { outline.parts[group.latest[0]].level }
+      if groups.get(at + 1) is some(next) and could_hold(outline, next, level) { return true }
 
       // In "rule (1) and item (a) of this part", the rule could be one that's inside the part.
       if follows_labels and outline.top_looks_inner() { return true }
@@ -261,17 +275,17 @@ fn could_reach_back(outline: Outline, from: Size?, groups: [Group]) -> Bool {
     outermost = named_part(last.labels)
     if outermost != part and outline.parts[outermost].level < deepest { return true }
     if last.container is not none {
-      deepest = max(deepest, outline.deepest_namesake(outline.parts[last.labels[0]].level))
+      deepest = max(deepest, outline.deepest_namesake(last.noun_level(outline)))
     }
   }
 
   false
 }
 
-// Whether one of `outer`'s parts could hold something that's called by a noun of `inner`'s, or of
-// its containers.
-fn could_hold(outline: Outline, outer: Group, inner: Group) -> Bool {
-  deepest = outline.deepest_namesake(inner.level)
+// Whether one of `outer`'s parts could hold something that's called by the name of `level`, or
+// of a level above it.
+fn could_hold(outline: Outline, outer: Group, level: Int) -> Bool {
+  deepest = outline.deepest_namesake(level)
   outer.items.any(item => outline.parts[named_part(item.first)].level < deepest)
 }
 
@@ -286,7 +300,7 @@ fn make_groups(outline: Outline, place: Size?, spans: [Span]) -> List<Group> {
     invariant group_links(outline.parts, groups) == links_for(outline.parts, spans[..at])
 
     citation = cite(outline, place, span.first)
-    level = outline.parts[citation.labels[0]].level
+    level = citation.noun_level(outline)
     end = cite(outline, place, span.last).labels
 
     // The end of a range is known to be a sibling of its start, so in full it can't be misread.
@@ -297,7 +311,7 @@ fn make_groups(outline: Outline, place: Size?, spans: [Span]) -> List<Group> {
     }
 
     if edit groups.last() is some(group)
-        and group.level == level
+        and outline.can_share_noun(group.level, level)
         and group.container == citation.container
         and shorten(outline, group.latest, citation.labels) is some(first) {
       group.items.push(Item { first, last })
@@ -396,7 +410,7 @@ fn write_containers(
     }
   }
 
-  var next = group.container, level = group.level
+  var next = group.container
   while next is some(container) {
     invariant every reader: Size? {
       if all_match(outline, reader, old phrase.pieces) { all_match(outline, reader, phrase.pieces) }
@@ -405,13 +419,7 @@ fn write_containers(
     decreases if next is some(row) { row + 1 } else { 0 }
 
     if is_here(outline, place, container) {
-      is_said = match of_this {
-        :said => true
-        :said_if_needed => not implies_container(outline, level, container)
-        :unsaid => false
-      }
-
-      if is_said {
+      if of_this == :said {
         phrase.add_words(" of ")
         write_this(edit phrase, outline, container, :container)
       }
@@ -420,17 +428,10 @@ fn write_containers(
     }
 
     citation = cite(outline, place, container)
-    level = outline.parts[citation.labels[0]].level
-    phrase.add_words(" of {outline.levels[level].name} ")
+    phrase.add_words(" of {outline.levels[citation.noun_level(outline)].name} ")
     write_labels(edit phrase, outline, citation.labels, :container)
     next = citation.container
   }
-}
-
-// "Paragraph (2)" by itself is read as "of this subsection", the level just above. So a paragraph
-// that's directly in a section has to say so.
-fn implies_container(outline: Outline, level: Int, container: Size) -> Bool {
-  outline.has_own_name(level) and outline.parts[container].level == level - 1
 }
 
 fn write_this(edit phrase: Phrase, outline: Outline, part: Size, role: Role) {

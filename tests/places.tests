@@ -48,7 +48,7 @@ test "containers are named only up to the one that the reader is in" {
 
 test "a dotted label keeps its prefix, wherever the reader is" {
   outline = sketch([level("clause", :continuous), level("subclause", :dotted)], "4 4/1 4/2")
-  expect say(outline, "4/1", "4/2") == "clause 4.2"
+  expect say(outline, "4/1", "4/2") == "subclause 4.2"
   expect say(outline, "4/1", "4/1") == "this subclause"
 }
 
