@@ -21,6 +21,11 @@ pub fn Citation.noun_level(self, outline: Outline) -> Int {
   outline.noun_level(@labels[0], @labels[@labels.size - 1])
 }
 
+// Whether only its container, or its lack of one, tells it from a citation of another part.
+pub fn Citation.has_twin(self, outline: Outline) -> Bool {
+  outline.has_twin(@labels[0], @labels[@labels.size - 1])
+}
+
 // "Paragraph (2)" by itself is read as "of this subsection", the level just above. So a paragraph
 // that's directly in a section has to say so. "Section 2.1" goes by the level of Article 2.
 pub fn Citation.implies_container(self, outline: Outline) -> Bool {
@@ -29,6 +34,7 @@ pub fn Citation.implies_container(self, outline: Outline) -> Bool {
     and outline.parts[container].level == level - 1
     and outline.has_own_name(level)
     and outline.has_own_name(@noun_level(outline))
+    and not @has_twin(outline)
 }
 
 // Whether "this section", or the like, means `part` to someone who is reading at `place`. It
@@ -111,10 +117,13 @@ fn has_deeper_rival(outline: Outline, whole: Size, part: Size) -> Bool {
   citation.container == whole and outline.is_echoed(citation.labels[0])
 }
 
-// In "item (a) (other than rule (1))", the rule could be one of the first level.
+// In "item (a) (other than rule (1))", the rule could be one of the first level. A twin could be
+// the other one.
 fn has_namesake_rival(outline: Outline, whole: Size, part: Size) -> Bool {
   citation = last_citation(outline, whole, part)
   container = citation.container else return false
+  if citation.has_twin(outline) { return true }
+
   head = citation.labels[0]
   level = outline.parts[head].level
   if outline.numbering(head) != :parenthesized or outline.has_own_name(level) { return false }

@@ -79,6 +79,9 @@ pub type Outline {
   labels_in_use: Set<(Size?, Text)> = Set(),
   // The parts whose level and label come back deeper in their parent, as 2(1)'s do in 2(a)(1).
   echoed: Set<Size> = Set(),
+  // The parts that have another's noun and number, though their first labels are of different
+  // levels. Only its container tells Chapter 1's "Section 1.1" from Article 1's.
+  twins: Set<Size> = Set(),
   or_terms: OrTerms = OrTerms(),
 }
   claim @nouns.size == @levels.size
@@ -141,13 +144,15 @@ pub fn Outline.new(take levels: List<Level>, take parts: List<Part>) -> Outline 
   parents = find_parents(parts)
   ends = find_ends(parts)
   var outline = Outline { levels, parts, nouns, parents, ends, positions }
-  for citation in outline.check_citations(reserved) { outline.or_terms.add(citation.labels) }
+  citations = outline.check_citations(reserved)
+  for citation in citations { outline.or_terms.add(citation.labels) }
   for noun in extended_nouns(outline.nouns) { outline.or_terms.add(noun) }
   for at in 0..outline.parts.size {
     outline.labels_in_use.add((outline.parent(at), outline.seen_label(at)))
   }
 
   outline.echoed = outline.find_echoed()
+  outline.twins = outline.find_twins(citations)
   outline
 }
 
@@ -284,6 +289,27 @@ fn Outline.check_citations(self, reserved: [Text]) -> List<Citation> fails Outli
   }
 
   citations
+}
+
+fn Outline.find_twins(self, citations: [Citation]) -> Set<Size> {
+  // With no containers, twins would have been refused as cited alike.
+  if citations.all(citation => citation.container is none) { return Set() }
+
+  var numbered = List<Size>(), head_levels = Map<(Int, Text), List<Int>>()
+  for at, citation in citations {
+    if not citation.labels.has('.') or citation.labels.has('(') { continue }
+    numbered.push(at)
+    head_levels.get_or_insert((citation.noun_level, citation.labels), [])
+      .push_unique(@parts[@head(at)].level)
+  }
+
+  namesakes = @namesakes()
+  Set.of(numbered.filter(at => {
+    own = @parts[@head(at)].level
+    namesakes[citations[at].noun_level].any(noun_level => {
+      head_levels.get((noun_level, citations[at].labels)) is some(found) and found != [own]
+    })
+  }))
 }
 
 // For each level, the levels that share a name with it, itself among them.
@@ -444,6 +470,13 @@ internal fn Outline.noun_level(self, head: Size, part: Size) -> Int {
   last = @parts[@last_bare_part(head, part)].level
   if last == first or @are_namesakes(first, last) { first } else { last }
 }
+
+// Whether a citation that runs from `head` to `part` begins with a twin's noun and number.
+internal fn Outline.has_twin(self, head: Size, part: Size) -> Bool {
+  @twins.has(@last_bare_part(head, part))
+}
+
+internal fn Outline.has_any_twins(self) -> Bool { not @twins.is_empty() }
 
 // Whether citations with these two levels' nouns can be in one list. A label in parentheses is read
 // as one of the same level as the label before it.

@@ -243,7 +243,8 @@ fn needs_semicolons(outline: Outline, place: Size?, groups: [Group], of_this: Of
 // Whether an "of" in one group could be taken to reach another, if no semicolon stood between them.
 // This goes by levels and not by labels, since a reader can't tell which parts there are.
 fn could_regroup(outline: Outline, place: Size?, groups: [Group], of_this: OfThis) -> Bool {
-  var follows_labels = false
+  // Whether an earlier group is cited just as a part inside a container could be.
+  var follows_inner = false
   for at, group in groups {
     if just_here(outline, place, group) is not none { continue }
     if group.container is some(container)
@@ -255,13 +256,22 @@ fn could_regroup(outline: Outline, place: Size?, groups: [Group], of_this: OfThi
       if groups.get(at + 1) is some(next) and could_hold(outline, next, level) { return true }
 
       // In "rule (1) and item (a) of this part", the rule could be one that's inside the part.
-      if follows_labels and outline.top_looks_inner() { return true }
+      if follows_inner { return true }
     }
 
-    follows_labels = true
+    follows_inner =
+      follows_inner or outline.top_looks_inner() or ends_with_twin(outline, place, group)
   }
 
   false
+}
+
+// In "Section 1.1 and Chapter 2 of Title B", the section could be a twin that's in the title.
+fn ends_with_twin(outline: Outline, place: Size?, group: Group) -> Bool {
+  outline.has_any_twins() and group.items.any(item => {
+    citation = last_citation(outline, place, named_part(item.first))
+    citation.container is none and citation.has_twin(outline)
+  })
 }
 
 // Whether an "of" in an exception could be taken for an earlier group's, which was left unsaid. In

@@ -110,3 +110,21 @@ test "a part that holds sections can't be taken for a second container" {
   expect say(titles("A A/1 A/1//1 A/2"), "A/1//1 A/2")
     == "Section 1.1 of Title A; and Chapter 2 of Title A"
 }
+
+test "a container is named if Sections that hang from two levels have the same number" {
+  outline = titles("A A/1 A/1//1 A/1//2 A/1/1 A/1/1/1 A/1/1/3")
+  expect say(outline, "A/1//1", "A/1") == "Section 1.1 of this Title"
+  expect say(outline, "A/1/1/1", "A/1") == "Section 1.1 of this Chapter"
+  expect say(outline, "A/1//2", "A/1") == "Section 1.2"
+  expect say(outline, "A/1", "A", left_out: "A/1//1")
+    == "Chapter 1 (other than Section 1.1 of Title A)"
+  expect say(outline, "A/1", "A", left_out: "A/1/1/1")
+    == "Chapter 1 (other than Section 1.1 of Chapter 1 of Title A)"
+  expect say(outline, "A/1", "A", left_out: "A/1/1/3") == "Chapter 1 (other than Section 1.3)"
+}
+
+test "nor can a container reach back to such a Section that has none" {
+  outline = titles("1 1///1 1///2 B B/1 B/1//1 B/2")
+  expect say(outline, "1///1 B/2") == "Section 1.1; and Chapter 2 of Title B"
+  expect say(outline, "1///2 B/2") == "Section 1.2 and Chapter 2 of Title B"
+}

@@ -57,6 +57,32 @@ pub fn make_dense_document(edit rng: Rng) -> Document {
   draft.document
 }
 
+// Its dotted parts hang from several levels, and often have the same number, such as "1.2".
+pub fn make_dotted_document(edit rng: Rng) -> Document {
+  var draft = Draft { document: Document { levels: [], parts: [] } }
+  for name in ["part", "clause", "item"] {
+    draft.offer_level(level(name, if rng.chance(0.8) { :restarting } else { :continuous }))
+  }
+
+  for name in ["point", "rule"] {
+    shared = pick(edit rng, ["item", "point", "Point"])
+    numbering = pick(edit rng, [Numbering.dotted, :dotted, :dotted, :parenthesized, :restarting])
+    draft.offer_level(level(if rng.chance(0.3) { shared } else { name }, numbering))
+  }
+
+  for row in 0..30 {
+    depth = min(pick(edit rng, [0, 1, 1, 2, 2, 3, 3, 3, 4, 4]), draft.document.levels.size - 1)
+    draft.offer_part(Part {
+      id: "p{row}",
+      level: if row == 0 { 0 } else { depth },
+      label: pick(edit rng, ["1", "1", "1", "2", "2", "3", "1.1"]),
+      has_own_text: rng.chance(0.8),
+    })
+  }
+
+  draft.document
+}
+
 fn make_draft(edit rng: Rng) -> Draft {
   var draft = Draft { document: Document { levels: [], parts: [] } }
   for name in ["part", "rule", "clause", "item", "point"][..2 + rng.below(4)] {

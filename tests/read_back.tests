@@ -2,7 +2,7 @@
 
 import random { Rng }
 import secref { Conjunction, Outline, Part, Piece, Role, Style }
-import ./made_up { make_dense_document, make_document, pick }
+import ./made_up { make_dense_document, make_document, make_dotted_document, pick }
 import ./reader { Document, read_phrase }
 import ./samples { charter, code, level, nested_rules, sketch }
 
@@ -254,6 +254,23 @@ test "the made-up requests reach every kind of or" {
 
   for wording in [") or (", ", or ", "; or ", " or this ", ")) or ", " and ", " through "] {
     expect phrases.count(phrase => phrase.contains(wording)) >= 5
+  }
+}
+
+test "a phrase is read back where dotted parts have the same number" (seed: Int) {
+  var rng = random.new(seed)
+  document = make_dotted_document(edit rng)
+  for leaves_out in [false, true] {
+    for _ in 0..4 { _ = check_request(edit rng, document, leaves_out) }
+  }
+
+  // A container is most often left off when there's just one part to cite.
+  outline = Outline.new(document.levels, document.parts)
+  for _ in 0..8 {
+    (target, place) = (pick(edit rng, document.parts), rng.below(document.parts.size))
+    phrase = secref.phrase(outline, [target.id], document.parts[place].id)
+    expect read_phrase(document, place, phrase.text()).links
+      == phrase.pieces.filter_map(piece => piece.link)
   }
 }
 

@@ -250,10 +250,11 @@ fn Reader.read_heads(self, mentions: [Mention], edit containers: List<Int>) -> L
     heads = @document.all()
       .filter(part => @document.could_lead(part, noun) and @needs_no_container(part, noun))
 
-    whole = @whole else return heads
-    understood = @heads_in_exception(heads, noun, mentions[0].items[0])
-    for item in mentions[0].items {
-      @document.check_alone_in(whole, understood, noun, item.first)
+    understood = @heads_of_list(heads, noun, mentions[0].items[0])
+    if @whole is some(whole) {
+      for item in mentions[0].items {
+        @document.check_alone_in(whole, understood, noun, item.first)
+      }
     }
 
     return understood
@@ -274,7 +275,7 @@ fn Reader.read_heads(self, mentions: [Mention], edit containers: List<Int>) -> L
 
 // A citation that's complete as it stands means what it would anywhere. If the first isn't, the
 // whole list has the same container as its first part.
-fn Reader.heads_in_exception(self, heads: [Int], noun: Str, first: Item) -> List<Int> {
+fn Reader.heads_of_list(self, heads: [Int], noun: Str, first: Item) -> List<Int> {
   complete = heads.filter(head => @document.is_cited_alone(head))
   if not @document.find(complete, noun, first.first).is_empty() { return complete }
 
