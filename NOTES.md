@@ -52,9 +52,9 @@ before it has, on an exception's part that has a deeper part's level and label, 
   the section is of the level just below it. That goes by the first label, so "Section 2.1" is of
   Article 2's level.
 - Two parts can have one noun and number though their first labels are of different levels, as a "Section
-  1.1" in Chapter 1 and another in Article 1 do. Then neither's container is ever left off, and an exception
-  that would leave it off is cited in full. One that has no container is set apart from a later "of" by a
-  semicolon.
+  1.1" in Chapter 1 and another in Article 1 do. If one has no container, or its container holds the
+  other's, then neither container is ever left off, and an exception that would leave one off is cited in
+  full. One that has no container is set apart from a later "of" by a semicolon.
 - The reader's own part is "this section" when it stands alone, and keeps its label in a list or a
   range.
 - A name that two levels share is never used with "this", and never implies a container. Only a dotted

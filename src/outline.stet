@@ -80,7 +80,8 @@ pub type Outline {
   // The parts whose level and label come back deeper in their parent, as 2(1)'s do in 2(a)(1).
   echoed: Set<Size> = Set(),
   // The parts that have another's noun and number, though their first labels are of different
-  // levels. Only its container tells Chapter 1's "Section 1.1" from Article 1's.
+  // levels, and whose containers overlap. Only those tell Chapter 1's "Section 1.1" from that of an
+  // Article 1 inside it.
   twins: Set<Size> = Set(),
   or_terms: OrTerms = OrTerms(),
 }
@@ -144,15 +145,15 @@ pub fn Outline.new(take levels: List<Level>, take parts: List<Part>) -> Outline 
   parents = find_parents(parts)
   ends = find_ends(parts)
   var outline = Outline { levels, parts, nouns, parents, ends, positions }
-  citations = outline.check_citations(reserved)
-  for citation in citations { outline.or_terms.add(citation.labels) }
+  cited = outline.check_citations(reserved)
+  for citation, _ in cited { outline.or_terms.add(citation.labels) }
   for noun in extended_nouns(outline.nouns) { outline.or_terms.add(noun) }
   for at in 0..outline.parts.size {
     outline.labels_in_use.add((outline.parent(at), outline.seen_label(at)))
   }
 
   outline.echoed = outline.find_echoed()
-  outline.twins = outline.find_twins(citations)
+  outline.twins = outline.find_twins(cited)
   outline
 }
 
@@ -254,8 +255,8 @@ fn spell_reserved_word(labels: Str, reserved: [Text]) -> Bool {
 type Citation { container: Size?, noun_level: Int, labels: Text }
 
 // Comparing siblings' labels wouldn't be enough, since a label "3.1" is cited like a dotted "1" in
-// "3". Returns each part's citation.
-fn Outline.check_citations(self, reserved: [Text]) -> List<Citation> fails OutlineError {
+// "3". Returns the part that each citation is of.
+fn Outline.check_citations(self, reserved: [Text]) -> Map<Citation, Size> fails OutlineError {
   namesakes = @namesakes()
   var citations = List<Citation>(), cited = Map<Citation, Size>()
   for at, part in @parts {
@@ -288,28 +289,31 @@ fn Outline.check_citations(self, reserved: [Text]) -> List<Citation> fails Outli
     citations.push(citation)
   }
 
-  citations
+  cited
 }
 
-fn Outline.find_twins(self, citations: [Citation]) -> Set<Size> {
-  // With no containers, twins would have been refused as cited alike.
-  if citations.all(citation => citation.container is none) { return Set() }
+fn Outline.find_twins(self, cited: Map<Citation, Size>) -> Set<Size> {
+  namesakes = @namesakes()
+  var twins = Set<Size>()
+  for citation, part in cited {
+    if citation.container is none or not citation.labels.has('.') or citation.labels.has('(') {
+      continue
+    }
 
-  var numbered = List<Size>(), head_levels = Map<(Int, Text), List<Int>>()
-  for at, citation in citations {
-    if not citation.labels.has('.') or citation.labels.has('(') { continue }
-    numbered.push(at)
-    head_levels.get_or_insert((citation.noun_level, citation.labels), [])
-      .push_unique(@parts[@head(at)].level)
+    // Tries the same words with each container that's further out, and then with none.
+    var container = citation.container
+    while container is some(inner) {
+      container = @parent(inner)
+      for noun_level in namesakes[citation.noun_level] {
+        if cited.get(Citation { ..citation, container, noun_level }) is some(other)
+            and @parts[@head(other)].level != @parts[@head(part)].level {
+          twins.extend([part, other])
+        }
+      }
+    }
   }
 
-  namesakes = @namesakes()
-  Set.of(numbered.filter(at => {
-    own = @parts[@head(at)].level
-    namesakes[citations[at].noun_level].any(noun_level => {
-      head_levels.get((noun_level, citations[at].labels)) is some(found) and found != [own]
-    })
-  }))
+  twins
 }
 
 // For each level, the levels that share a name with it, itself among them.

@@ -128,3 +128,9 @@ test "nor can a container reach back to such a Section that has none" {
   expect say(outline, "1///1 B/2") == "Section 1.1; and Chapter 2 of Title B"
   expect say(outline, "1///2 B/2") == "Section 1.2 and Chapter 2 of Title B"
 }
+
+test "a Section with the same number in another Title changes nothing" {
+  outline = titles("A A/1 A/1//1 B B/2 B/2/1 B/2/1/1")
+  expect say(outline, "A/1//1", "A/1") == "Section 1.1"
+  expect say(outline, "B/2", "B", left_out: "B/2/1/1") == "Chapter 2 (other than Section 1.1)"
+}
