@@ -1,6 +1,7 @@
 // A citation such as "2.1" takes the noun of its last dotted level.
 
 import secref { Level, Link, Outline, Piece, Style }
+import ./reader { Document, read_phrase }
 import ./samples { ids, level, part, sketch }
 
 fn say(
@@ -133,4 +134,18 @@ test "a Section with the same number in another Title changes nothing" {
   outline = titles("A A/1 A/1//1 B B/2 B/2/1 B/2/1/1")
   expect say(outline, "A/1//1", "A/1") == "Section 1.1"
   expect say(outline, "B/2", "B", left_out: "B/2/1/1") == "Chapter 2 (other than Section 1.1)"
+}
+
+test "of two Sections with one number in a Title, only the one that needs a container has it" {
+  levels = [
+    level("Title", :continuous),
+    level("Chapter", :restarting),
+    level("Article", :continuous),
+    level("Section", :dotted),
+  ]
+
+  outline = sketch(levels, "A A//2 A//2/1 A/2 A/2//1")
+  (id, text) = each(("A//2/1", "Section 2.1"), ("A/2//1", "Section 2.1 of this Title"))
+  expect say(outline, id, "A") == text
+  expect read_phrase(Document { levels, parts: outline.parts }, 0, text).links[0].id == id
 }

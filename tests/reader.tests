@@ -270,7 +270,10 @@ fn Reader.read_heads(self, mentions: [Mention], edit containers: List<Int>) -> L
 
   containers.push(container)
   containers.append(outer)
-  @document.children(container).filter(part => @document.could_lead(part, noun))
+
+  // A part that's numbered through the whole document never has an "of".
+  @document.children(container)
+    .filter(part => @document.could_lead(part, noun) and not @document.is_cited_alone(part))
 }
 
 // A citation that's complete as it stands means what it would anywhere. If the first isn't, the
