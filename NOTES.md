@@ -47,6 +47,8 @@ before it has, on an exception's part that has a deeper part's level and label, 
   part could be meant, or if it looks like a deeper label of the part before it: "3(u)(1)(A)(iv) and
   3(v)". So it does if it would begin with a label that a child of the part before it has: "3(h)(1)(A)
   and 3(i)", where (A) has a clause (i). If no prefix is enough, the noun is repeated.
+- It also keeps its prefix after a dotted citation, if a part of the first level has that noun and that
+  label: "rules 1.2(a) and 1.2(b)", where there's a "rule (b)".
 - A range's end keeps its prefix in the same way, but never repeats the noun.
 - "Of this section" is left off only if the phrase has just one list of labels, and what's said to be in
   the section is of the level just below it. That goes by the first label, so "Section 2.1" is of

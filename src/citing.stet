@@ -181,7 +181,16 @@ fn reads_in_place(outline: Outline, previous: Labels, at: Size, part: Size) -> B
 
   // After "3(h)(1)(A)", "(i)" would be a clause of (A) if it has one.
   label = outline.seen_label(part)
-  if outline.has_child_labeled(previous[previous.size - 1], label) { return false }
+  before = previous[previous.size - 1]
+  if outline.has_child_labeled(before, label) { return false }
+
+  // After "rules 1.2(a)", "(b)" could be a rule of the first level.
+  if outline.top_looks_inner()
+      and outline.numbering(previous[0]) != :parenthesized
+      and outline.are_namesakes(outline.noun_level(previous[0], before), 0)
+      and outline.has_sibling_labeled(0, label) {
+    return false
+  }
 
   for index, other in previous {
     if index == at { continue }

@@ -149,3 +149,16 @@ test "of two Sections with one number in a Title, only the one that needs a cont
   expect say(outline, id, "A") == text
   expect read_phrase(Document { levels, parts: outline.parts }, 0, text).links[0].id == id
 }
+
+test "a short label can't be taken for a part of the first level that has the same noun" {
+  levels = [
+    level("rule", :parenthesized),
+    level("item", :continuous),
+    level("rule", :dotted),
+    level("note", :parenthesized),
+  ]
+
+  outline = sketch(levels, "b x x/1 x/1/2 x/1/2/a x/1/2/b x/1/2/c")
+  expect say(outline, "x/1/2/a x/1/2/b") == "rules 1.2(a) and 1.2(b)"
+  expect say(outline, "x/1/2/a x/1/2/c") == "rules 1.2(a) and (c)"
+}

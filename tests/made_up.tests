@@ -60,12 +60,13 @@ pub fn make_dense_document(edit rng: Rng) -> Document {
 // Its dotted parts hang from several levels, and often have the same number, such as "1.2".
 pub fn make_dotted_document(edit rng: Rng) -> Document {
   var draft = Draft { document: Document { levels: [], parts: [] } }
-  for name in ["part", "clause", "item"] {
+  draft.offer_level(level("part", make_numbering(edit rng)))
+  for name in ["clause", "item"] {
     draft.offer_level(level(name, if rng.chance(0.8) { :restarting } else { :continuous }))
   }
 
   for name in ["point", "rule"] {
-    shared = pick(edit rng, ["item", "point", "Point"])
+    shared = pick(edit rng, ["part", "item", "point", "Point"])
     numbering = pick(edit rng, [Numbering.dotted, :dotted, :dotted, :parenthesized, :restarting])
     draft.offer_level(level(if rng.chance(0.3) { shared } else { name }, numbering))
   }
