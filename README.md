@@ -64,6 +64,22 @@ invisible character doesn't make one different.
 **A label can't hold a parenthesis,** a comma or a semicolon. So the tax regulation "1.401(k)-1" can't be
 a section's label.
 
+**The rows can't show that a chapter has ended.** Say that Chapter II is only a heading over Articles 3
+and 4, and a closing Article 5 is in no chapter. Its row still falls into Chapter II, so Articles 3, 4 and
+5 are written as "Chapter II", and a reader loses Article 5. To end the chapter, add a row at its level
+that has text of its own, and never make that row a target:
+
+```stet
+Part { id: "ch2", level: 0, label: "II", has_own_text: false },
+Part { id: "art3", level: 1, label: "3" },
+Part { id: "art4", level: 1, label: "4" },
+Part { id: "closing", level: 0, label: "closing" },
+Part { id: "art5", level: 1, label: "5" },
+```
+
+With continuous articles, its label is never printed. The three articles are then "Chapter II and Article
+5", or "Chapter II and this Article" from Article 5.
+
 ## The phrase
 `secref.phrase(outline, targets, place, style, left_out)` takes the ids of the targets, in any order.
 Each means a part and all that's inside it. `place` is the id of the part that the phrase will stand

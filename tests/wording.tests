@@ -1,5 +1,5 @@
 import secref { Link, Outline, Piece }
-import ./samples { charter, contract, ids, standard, statute }
+import ./samples { charter, contract, ids, level, sketch, standard, statute }
 
 fn say(outline: Outline, targets: Str) -> Text { secref.phrase(outline, ids(targets)).text() }
 
@@ -63,4 +63,20 @@ test "a refused request says why" {
   expect "{secref.PhraseError.no_targets}" == "a phrase needs at least one target"
   expect "{secref.PhraseError.unknown_part("3B")}" == `no part has the id "3B"`
   expect "{secref.PhraseError.nothing_left}" == "all of the targets' content is left out"
+}
+
+// Article 5 is in no chapter.
+fn treaty(closing: Str) -> Outline {
+  levels = [level("Chapter", :continuous), level("Article", :continuous)]
+  sketch(levels, "I: I/1 I/2 II: II/3 II/4 {closing}")
+}
+
+test "an article falls into the last chapter, unless another chapter's row comes first" {
+  expect say(treaty("II/5"), "II/3 II/4 II/5") == "Chapter II"
+
+  outline = treaty("closing closing/5")
+  targets = ids("II/3 II/4 closing/5")
+  expect secref.phrase(outline, targets).text() == "Chapter II and Article 5"
+  expect secref.phrase(outline, targets, "closing/5").text() == "Chapter II and this Article"
+  expect say(outline, "I II closing/5") == "Chapters I and II and Article 5"
 }
