@@ -3,6 +3,9 @@
 
 pub module
 
+// A caller that says this needs each guard to be proved where it stands.
+must not panic
+
 import ./src/exception_links
 import ./src/meaning {
   follow_their_parts, has_whole_ranges, is_asked_for, is_linked, is_needed, is_outermost, is_wanted,
