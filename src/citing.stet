@@ -15,7 +15,12 @@ pub spec fn are_rows(outline: Outline, labels: [Size]) -> Bool {
 // (a), and the container is the article.
 pub data Citation { labels: Labels, container: Size? }
 
+pub spec fn Citation.fits(self, outline: Outline) -> Bool {
+  are_rows(outline, @labels) and if @container is some(part) { part < outline.parts.size }
+}
+
 pub fn Citation.noun_level(self, outline: Outline) -> Int {
+  proved require @fits(outline)
   claim 0 <= result < outline.levels.size
 
   outline.noun_level(@labels[0], @labels[@labels.size - 1])
@@ -23,12 +28,16 @@ pub fn Citation.noun_level(self, outline: Outline) -> Int {
 
 // Whether only its container, or its lack of one, tells it from a citation of another part.
 pub fn Citation.has_twin(self, outline: Outline) -> Bool {
+  proved require @fits(outline)
+
   outline.has_twin(@labels[0], @labels[@labels.size - 1])
 }
 
 // "Paragraph (2)" by itself is read as "of this subsection", the level just above. So a paragraph
 // that's directly in a section has to say so. "Section 2.1" goes by the level of Article 2.
 pub fn Citation.implies_container(self, outline: Outline) -> Bool {
+  proved require @fits(outline)
+
   level = outline.parts[@labels[0]].level
   @container is some(container)
     and outline.parts[container].level == level - 1
@@ -40,6 +49,8 @@ pub fn Citation.implies_container(self, outline: Outline) -> Bool {
 // Whether "this section", or the like, means `part` to someone who is reading at `place`. It
 // doesn't if two levels are called sections.
 pub fn is_here(outline: Outline, place: Size?, part: Size) -> Bool {
+  proved require part < outline.parts.size
+
   place is some(inner)
     and outline.holds(part, inner)
     and outline.has_own_name(outline.parts[part].level)
@@ -49,6 +60,8 @@ pub fn is_here(outline: Outline, place: Size?, part: Size) -> Bool {
 pub fn cite(outline: Outline, place: Size?, part: Size) -> Citation {
   spec rows = outline.parts
   spec first = result.labels[0]
+
+  proved require part < rows.size
 
   // The labels lead down to the part with none missed out, from its container if it needs one.
   claim result.labels.last() == part
@@ -60,7 +73,7 @@ pub fn cite(outline: Outline, place: Size?, part: Size) -> Citation {
 
   // A container comes before what's in it, so a chain of them ends.
   claim if result.container is some(outer) { outer < part }
-  claim if part < rows.size { are_rows(outline, result.labels) }
+  claim result.fits(outline)
 
   // A prefix is left off only if the reader is inside the part that it names.
   claim if outline.numbering(first) is :dotted | :parenthesized
@@ -87,7 +100,8 @@ pub fn cite(outline: Outline, place: Size?, part: Size) -> Citation {
 // The last citation in a reference to `part`, which is its own unless it needs an "of". If this has
 // a container, that's one that holds the place.
 pub fn last_citation(outline: Outline, place: Size?, part: Size) -> Citation {
-  claim if part < outline.parts.size { are_rows(outline, result.labels) }
+  proved require part < outline.parts.size
+  claim result.fits(outline)
 
   var citation = cite(outline, place, part)
   while citation.container is some(container) and not is_here(outline, place, container) {
@@ -102,11 +116,15 @@ pub fn last_citation(outline: Outline, place: Size?, part: Size) -> Citation {
 // Whether `part` could be taken for another in the exception of `whole`, which has no "of this" to
 // tell them apart.
 pub fn has_rival(outline: Outline, whole: Size, part: Size) -> Bool {
+  proved require whole < outline.parts.size and part < outline.parts.size
+
   has_deeper_rival(outline, whole, part) or has_namesake_rival(outline, whole, part)
 }
 
 // In "section 2 (other than paragraph (1))", the paragraph could be 2(a)(1) as well as 2(1).
 fn has_deeper_rival(outline: Outline, whole: Size, part: Size) -> Bool {
+  proved require whole < outline.parts.size and part < outline.parts.size
+
   var citation = cite(outline, whole, part)
   while citation.container is some(container) and container > whole {
     decreases if citation.container is some(row) { row + 1 } else { 0 }
@@ -120,6 +138,8 @@ fn has_deeper_rival(outline: Outline, whole: Size, part: Size) -> Bool {
 // In "item (a) (other than rule (1))", the rule could be one of the first level. A twin could be
 // the other one.
 fn has_namesake_rival(outline: Outline, whole: Size, part: Size) -> Bool {
+  proved require whole < outline.parts.size and part < outline.parts.size
+
   citation = last_citation(outline, whole, part)
   container = citation.container else return false
   if citation.has_twin(outline) { return true }
@@ -152,13 +172,15 @@ fn has_namesake_rival(outline: Outline, whole: Size, part: Size) -> Bool {
 // Drops as many labels as the reader can put back from `previous`, which comes just before in the
 // same list. Returns none if they would be misread there even with none dropped.
 pub fn shorten(outline: Outline, previous: Labels, labels: Labels) -> Labels? {
+  proved require are_rows(outline, previous) and are_rows(outline, labels)
+
   // Putting back the start of `previous` gives the whole citation again.
   claim if result is some(short) {
     0 <= labels.size - short.size < previous.size
       and previous[..labels.size - short.size] + short == labels
   }
 
-  claim if are_rows(outline, labels) and result is some(short) { are_rows(outline, short) }
+  claim if result is some(short) { are_rows(outline, short) }
 
   var shared = 0
   while shared + 1 < min(previous.size, labels.size) and previous[shared] == labels[shared] {
@@ -175,6 +197,8 @@ pub fn shorten(outline: Outline, previous: Labels, labels: Labels) -> Labels? {
 // Whether a reader who meets `part`'s label after `previous` is sure to put it in place of the
 // label at `at`, and of no other.
 fn reads_in_place(outline: Outline, previous: Labels, at: Size, part: Size) -> Bool {
+  proved require are_rows(outline, previous) and at < previous.size and part < outline.parts.size
+
   // A bare number always starts a citation afresh.
   if outline.numbering(part) != :parenthesized { return at == 0 }
   if outline.parts[previous[at]].level != outline.parts[part].level { return false }
@@ -206,6 +230,8 @@ fn reads_in_place(outline: Outline, previous: Labels, at: Size, part: Size) -> B
 }
 
 fn look_alike(outline: Outline, a: Size, b: Size) -> Bool {
+  proved require a < outline.parts.size and b < outline.parts.size
+
   outline.numbering(a) == outline.numbering(b)
     and series(outline.parts[a].label) == series(outline.parts[b].label)
 }

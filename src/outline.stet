@@ -254,13 +254,26 @@ fn spell_reserved_word(labels: Str, reserved: [Text]) -> Bool {
 // that's the position of the article, the level of sections, and "3(a)".
 type Citation { container: Size?, noun_level: Int, labels: Text }
 
+spec fn Citation.fits(self, outline: Outline) -> Bool {
+  0 <= @noun_level < outline.levels.size
+    and if @container is some(part) { part < outline.parts.size }
+}
+
+// Whether the citations and their parts are all in the outline.
+spec fn Outline.are_citations(self, cited: Map<Citation, Size>) -> Bool {
+  every citation, part in cited { citation.fits(self) and part < @parts.size }
+}
+
 // Comparing siblings' labels wouldn't be enough, since a label "3.1" is cited like a dotted "1" in
 // "3". Returns the part that each citation is of.
 fn Outline.check_citations(self, reserved: [Text]) -> Map<Citation, Size> fails OutlineError {
+  claim if succeeds { @are_citations(result) }
+
   namesakes = @namesakes()
   var citations = List<Citation>(), cited = Map<Citation, Size>()
   for at, part in @parts {
-    invariant citations.size == at and every _, earlier in cited { earlier < at }
+    invariant citations.size == at and every earlier in citations { earlier.fits(self) }
+    invariant @are_citations(cited)
 
     label = @seen_label(at)
     citation = if part.level == 0 or @numbering(at) == :continuous {
@@ -293,6 +306,8 @@ fn Outline.check_citations(self, reserved: [Text]) -> Map<Citation, Size> fails 
 }
 
 fn Outline.find_twins(self, cited: Map<Citation, Size>) -> Set<Size> {
+  proved require @are_citations(cited)
+
   namesakes = @namesakes()
   var twins = Set<Size>()
   for citation, part in cited {
@@ -303,6 +318,8 @@ fn Outline.find_twins(self, cited: Map<Citation, Size>) -> Set<Size> {
     // Tries the same words with each container that's further out, and then with none.
     var container = citation.container
     while container is some(inner) {
+      decreases if container is some(row) { row + 1 } else { 0 }
+
       container = @parent(inner)
       for noun_level in namesakes[citation.noun_level] {
         if cited.get(Citation { ..citation, container, noun_level }) is some(other)
@@ -318,12 +335,17 @@ fn Outline.find_twins(self, cited: Map<Citation, Size>) -> Set<Size> {
 
 // For each level, the levels that share a name with it, itself among them.
 fn Outline.namesakes(self) -> List<List<Int>> {
+  claim result.size == @levels.size
+
   all = List.filled_by(@levels.size, level => level)
   all.map(level => all.filter(other => @are_namesakes(level, other)))
 }
 
 // The part whose label comes first when `part` is cited in full.
 fn Outline.head(self, part: Size) -> Size {
+  proved require part < @parts.size
+  claim result <= part
+
   var head = part
   while @numbering(head).is_attached() and @parent(head) is some(parent) { head = parent }
   head
@@ -333,6 +355,8 @@ fn Outline.head(self, part: Size) -> Size {
 fn Outline.find_echoed(self) -> Set<Size> {
   var echoed = Set<Size>(), last_to_skip = Map<(Int, Text), Size>()
   for at, part in @parts {
+    invariant every _, earlier in last_to_skip { earlier < at }
+
     parent = @parent(at) else continue
     skips_level = @parts[parent].level + 1 < part.level
     if not skips_level and last_to_skip.is_empty() { continue }
@@ -404,6 +428,7 @@ pub fn Outline.find(self, id: Str) -> Size? {
 }
 
 internal fn Outline.parent(self, part: Size) -> Size? {
+  proved require part < @parts.size
   claim is_parent(@parts, part, result)
 
   // The wording goes by parents, and the selection by what's within what. They agree, since the
@@ -417,6 +442,7 @@ internal fn Outline.parent(self, part: Size) -> Size? {
 
 // The position just past the last of a part's descendants.
 internal fn Outline.end(self, part: Size) -> Size {
+  proved require part < @parts.size
   claim part < result <= @parts.size
   claim every row in 0..@parts.size { is_within(@parts, row, part) == (part <= row < result) }
 
@@ -426,14 +452,20 @@ internal fn Outline.end(self, part: Size) -> Size {
 // Whether a part says anything that its children don't. One with no children always does, even if
 // it's only marked "Reserved", so that no range or parent can take it in unasked.
 internal fn Outline.is_content(self, part: Size) -> Bool {
+  proved require part < @parts.size
   claim result == says_something(@parts, part)
 
   @parts[part].has_own_text or @end(part) == part + 1
 }
 
-internal fn Outline.level(self, part: Size) -> read Level { @levels[@parts[part].level] }
+internal fn Outline.level(self, part: Size) -> read Level {
+  proved require part < @parts.size
+
+  @levels[@parts[part].level]
+}
 
 internal fn Outline.numbering(self, part: Size) -> Numbering {
+  proved require part < @parts.size
   claim result == @levels[@parts[part].level].numbering
 
   @level(part).numbering
@@ -441,6 +473,8 @@ internal fn Outline.numbering(self, part: Size) -> Numbering {
 
 // A part's own label, with the punctuation that its level adds.
 internal fn Outline.printed_label(self, part: Size) -> Text {
+  proved require part < @parts.size
+
   label = @parts[part].label
   match @numbering(part) {
     :continuous | :restarting => label
@@ -449,11 +483,18 @@ internal fn Outline.printed_label(self, part: Size) -> Text {
   }
 }
 
-internal fn Outline.seen_label(self, part: Size) -> Text { appearance.of(@printed_label(part)) }
+internal fn Outline.seen_label(self, part: Size) -> Text {
+  proved require part < @parts.size
+
+  appearance.of(@printed_label(part))
+}
 
 // The last part before any parenthesis in a citation that runs from `head` to `part`, as the 1 is
 // in "2.1(a)". It's `head` if that's in parentheses itself.
 fn Outline.last_bare_part(self, head: Size, part: Size) -> Size {
+  proved require head < @parts.size and part < @parts.size
+  claim result < @parts.size
+
   if @numbering(head) == :parenthesized { return head }
 
   var last = part, inner = part
@@ -468,6 +509,7 @@ fn Outline.last_bare_part(self, head: Size, part: Size) -> Size {
 // The level whose name comes before a citation that runs from `head` to `part`. In "Section
 // 2.1(a)", the head is Article 2.
 internal fn Outline.noun_level(self, head: Size, part: Size) -> Int {
+  proved require head < @parts.size and part < @parts.size
   claim 0 <= result < @levels.size
 
   first = @parts[head].level
@@ -477,6 +519,8 @@ internal fn Outline.noun_level(self, head: Size, part: Size) -> Int {
 
 // Whether a citation that runs from `head` to `part` begins with a twin's noun and number.
 internal fn Outline.has_twin(self, head: Size, part: Size) -> Bool {
+  proved require head < @parts.size and part < @parts.size
+
   @twins.has(@last_bare_part(head, part))
 }
 
@@ -485,6 +529,8 @@ internal fn Outline.has_any_twins(self) -> Bool { not @twins.is_empty() }
 // Whether citations with these two levels' nouns can be in one list. A label in parentheses is read
 // as one of the same level as the label before it.
 internal fn Outline.can_share_noun(self, level: Int, other: Int) -> Bool {
+  proved require 0 <= level < @levels.size and 0 <= other < @levels.size
+
   level == other
     or (@nouns[level] == @nouns[other]
       and @levels[level].numbering != :parenthesized
@@ -493,6 +539,8 @@ internal fn Outline.can_share_noun(self, level: Int, other: Int) -> Bool {
 
 // Whether a part or one of its siblings has `label` as its `seen_label`.
 internal fn Outline.has_sibling_labeled(self, part: Size, label: Str) -> Bool {
+  proved require part < @parts.size
+
   @labels_in_use.has((@parent(part), label))
 }
 
@@ -509,6 +557,7 @@ pub fn find_or_term(outline: Outline, phrase: Phrase) -> Text? { outline.or_term
 
 // Whether `inner` is `outer` or is somewhere inside it.
 internal fn Outline.holds(self, outer: Size, inner: Size) -> Bool {
+  proved require outer < @parts.size
   claim result == is_within(@parts, inner, outer)
 
   outer <= inner < @end(outer)
@@ -516,15 +565,21 @@ internal fn Outline.holds(self, outer: Size, inner: Size) -> Bool {
 
 // Whether a level's name is enough to tell it from the others.
 internal fn Outline.has_own_name(self, level: Int) -> Bool {
+  proved require 0 <= level < @levels.size
+
   @nouns.count(other => share_a_name(@nouns[level], other)) == 1
 }
 
 internal fn Outline.are_namesakes(self, level: Int, other: Int) -> Bool {
+  proved require 0 <= level < @levels.size and 0 <= other < @levels.size
+
   share_a_name(@nouns[level], @nouns[other])
 }
 
 // The deepest level that goes by the name of `level`, or of a level above it.
 internal fn Outline.deepest_namesake(self, level: Int) -> Int {
+  proved require 0 <= level < @levels.size
+
   outer = @nouns[..=level]
   @nouns.find_last_where(other => outer.any(named => share_a_name(named, other))) else level
 }
@@ -532,5 +587,7 @@ internal fn Outline.deepest_namesake(self, level: Int) -> Int {
 // Whether a part of the first level is cited just as an inner one could be, as "rule (1)" is if
 // rules have rules inside them.
 internal fn Outline.top_looks_inner(self) -> Bool {
+  proved require @levels.size > 0
+
   @levels[0].numbering == :parenthesized and not @has_own_name(0)
 }

@@ -77,7 +77,7 @@ pub spec fn is_piece(outline: Outline, part: Size, losses: [Size], span: Span) -
 // The last part that a range from `first` can reach before the row `stop`. It's a binary search, so
 // that a short phrase stays cheap under a heading with very many children.
 fn last_sibling(outline: Outline, first: Size, stop: Size) -> Size {
-  proved require first < outline.parts.size and outline.end(first) <= stop <= outline.parts.size
+  proved require first < stop <= outline.parts.size and not is_within(outline.parts, stop, first)
   claim Span { first, last: result }.is_of_siblings(outline.parts) and outline.end(result) <= stop
 
   var last = first, limit = stop

@@ -229,9 +229,8 @@ fn overlapping(outline: Outline, parts: [Size], part: Size) -> [Size] {
     if is_within(rows, row, part) { is_under(rows, result, row) == is_under(rows, parts, row) }
   }
 
-  start = parts.partition_point(other => outline.end(other) <= part)
-  end = parts.partition_point(other => other < outline.end(part))
-  parts[start..end]
+  later = parts[parts.partition_point(other => outline.end(other) <= part)..]
+  later[..later.partition_point(other => other < outline.end(part))]
 }
 
 fn find_ranges(outline: Outline, parts: [Size], shortest_range: Int) -> List<Span> {
@@ -287,12 +286,15 @@ fn find_ranges(outline: Outline, parts: [Size], shortest_range: Int) -> List<Spa
 
 // A range keeps to one level, since it has only one noun.
 fn is_next_sibling(outline: Outline, part: Size, next: Size) -> Bool {
+  proved require part < outline.parts.size and next < outline.parts.size
+
   outline.end(part) == next and outline.parts[part].level == outline.parts[next].level
 }
 
 // Returns the fewest parts that hold exactly the targets' content, in the order of the document.
 fn collapse(outline: Outline, targets: [Size]) -> List<Size> {
   spec rows = outline.parts
+  proved require every part in targets { part < rows.size }
   claim every row in 0..rows.size {
     if says_something(rows, row) { is_under(rows, result, row) == is_under(rows, targets, row) }
   }
@@ -396,6 +398,7 @@ proof fn edges_have_more(outline: Outline, targets: [Size], stretches: [Stretch]
 // targets that have nothing else between them.
 fn find_stretches(outline: Outline, targets: [Size]) -> List<Stretch> {
   spec rows = outline.parts
+  proved require every part in targets { part < rows.size }
   claim every stretch in result { stretch.is_closed(rows) }
   claim are_apart(rows, result)
   claim every row in 0..rows.size {

@@ -113,9 +113,9 @@ fn with_exceptions(
   exceptions: Map<Size, List<Span>>,
   style: Style,
 ) -> Phrase {
-  proved require are_inside(outline, exceptions) and all_match(outline, place, plain.pieces)
+  proved require are_inside(outline, exceptions)
   claim cited(result.pieces) == with_left_out(outline, exceptions, cited(plain.pieces))
-  claim all_match(outline, place, result.pieces)
+  claim if all_match(outline, place, plain.pieces) { all_match(outline, place, result.pieces) }
 
   // Every part that an exception names is left out, and not just one of them.
   exception_style = Style { ..style, conjunction: :and }
@@ -123,7 +123,9 @@ fn with_exceptions(
   var phrase = Phrase {}
   for at, piece in plain.pieces {
     invariant cited(phrase.pieces) == with_left_out(outline, exceptions, cited(plain.pieces[..at]))
-    invariant all_match(outline, place, phrase.pieces)
+    invariant if all_match(outline, place, plain.pieces) {
+      all_match(outline, place, phrase.pieces)
+    }
 
     link = piece.link else {
       phrase.add_words(piece.text)
@@ -217,6 +219,7 @@ fn write_spans(outline: Outline, place: Size?, spans: [Span], style: Style) -> P
 // Returns the group's part if it has just one, and that can be called "this section" or the like.
 // In a list or a range a part keeps its label, which is shorter than breaking the list around it.
 fn just_here(outline: Outline, place: Size?, group: Group) -> Size? {
+  proved require group.fits(outline)
   claim if result is some(here) { is_within(outline.parts, place else -1, here) }
   claim if group.is_sound() and result is some(here) {
     item_links(outline.parts, group.items) == [link_to(outline.parts, here, :single)]
@@ -228,6 +231,8 @@ fn just_here(outline: Outline, place: Size?, group: Group) -> Size? {
 
 // Whether the group would be understood without any "of this section", or the like.
 fn implies_container(outline: Outline, place: Size?, group: Group) -> Bool {
+  proved require group.fits(outline)
+
   if group.container is none or just_here(outline, place, group) is not none { return true }
   group.items.all(
     item => last_citation(outline, place, named_part(item.first)).implies_container(outline)
@@ -235,6 +240,8 @@ fn implies_container(outline: Outline, place: Size?, group: Group) -> Bool {
 }
 
 fn needs_semicolons(outline: Outline, place: Size?, groups: [Group], of_this: OfThis) -> Bool {
+  proved require every group in groups { group.fits(outline) }
+
   // Commas between three groups would be lost among the commas and the "and" inside one.
   (groups.size > 2 and groups.any(group => group.items.size > 1))
     or could_regroup(outline, place, groups, of_this)
@@ -243,6 +250,8 @@ fn needs_semicolons(outline: Outline, place: Size?, groups: [Group], of_this: Of
 // Whether an "of" in one group could be taken to reach another, if no semicolon stood between them.
 // This goes by levels and not by labels, since a reader can't tell which parts there are.
 fn could_regroup(outline: Outline, place: Size?, groups: [Group], of_this: OfThis) -> Bool {
+  proved require every group in groups { group.fits(outline) }
+
   // Whether an earlier group is cited just as a part inside a container could be.
   var follows_inner = false
   for at, group in groups {
@@ -268,6 +277,8 @@ fn could_regroup(outline: Outline, place: Size?, groups: [Group], of_this: OfThi
 
 // In "Section 1.1 and Chapter 2 of Title B", the section could be a twin that's in the title.
 fn ends_with_twin(outline: Outline, place: Size?, group: Group) -> Bool {
+  proved require group.fits(outline)
+
   outline.has_any_twins() and group.items.any(item => {
     citation = last_citation(outline, place, named_part(item.first))
     citation.container is none and citation.has_twin(outline)
@@ -277,6 +288,8 @@ fn ends_with_twin(outline: Outline, place: Size?, group: Group) -> Bool {
 // Whether an "of" in an exception could be taken for an earlier group's, which was left unsaid. In
 // "section 1 and section 2 of article I", the first section would seem to be the article's too.
 fn could_reach_back(outline: Outline, from: Size?, groups: [Group]) -> Bool {
+  proved require every group in groups { group.fits(outline) }
+
   // The deepest level that could be meant by a noun whose container was left unsaid.
   var deepest = 0
   for group in groups {
@@ -295,6 +308,8 @@ fn could_reach_back(outline: Outline, from: Size?, groups: [Group]) -> Bool {
 // Whether one of `outer`'s parts could hold something that's called by the name of `level`, or
 // of a level above it.
 fn could_hold(outline: Outline, outer: Group, level: Int) -> Bool {
+  proved require outer.fits(outline) and 0 <= level < outline.levels.size
+
   deepest = outline.deepest_namesake(level)
   outer.items.any(item => outline.parts[named_part(item.first)].level < deepest)
 }
@@ -361,7 +376,7 @@ fn write_group(
   style: Style,
   of_this: OfThis,
 ) {
-  proved require group.is_sound()
+  proved require group.is_sound() and group.fits(outline)
   claim cited(phrase.pieces) == cited(old phrase.pieces) + item_links(outline.parts, group.items)
   claim if all_match(outline, place, old phrase.pieces) { all_match(outline, place, phrase.pieces) }
 
@@ -374,6 +389,7 @@ fn write_group(
 }
 
 fn write_items(edit phrase: Phrase, outline: Outline, group: Group, style: Style) {
+  proved require group.fits(outline)
   claim cited(phrase.pieces) == cited(old phrase.pieces) + item_links(outline.parts, group.items)
   claim every place: Size? {
     if all_match(outline, place, old phrase.pieces) { all_match(outline, place, phrase.pieces) }
@@ -411,6 +427,7 @@ fn write_containers(
   group: Group,
   of_this: OfThis,
 ) {
+  proved require group.fits(outline)
   claim cited(phrase.pieces) == cited(old phrase.pieces)
 
   // If nothing is called "this", it doesn't matter where the reader really is.
@@ -445,6 +462,7 @@ fn write_containers(
 }
 
 fn write_this(edit phrase: Phrase, outline: Outline, part: Size, role: Role) {
+  proved require part < outline.parts.size
   claim cited(phrase.pieces)
     == cited(old phrase.pieces) + cited_link(link_to(outline.parts, part, role))
   claim every place: Size? {
@@ -458,6 +476,7 @@ fn write_this(edit phrase: Phrase, outline: Outline, part: Size, role: Role) {
 }
 
 fn write_labels(edit phrase: Phrase, outline: Outline, labels: Labels, role: Role) {
+  proved require are_rows(outline, labels)
   claim cited(phrase.pieces)
     == cited(old phrase.pieces) + cited_link(link_to(outline.parts, named_part(labels), role))
   claim every place: Size? {
