@@ -98,10 +98,47 @@ fn cite_many_alternatives() {
   }
 }
 
+// Each Section has a twin, and each of the Title's own Articles has its label again in a Chapter. A
+// phrase mustn't search for either.
+fn cite_many_twins() {
+  count = 50_000
+  levels: List<Level> = [
+    Level { name: "Title", plural: "Titles", numbering: :continuous },
+    Level { name: "Chapter", plural: "Chapters", numbering: :restarting },
+    Level { name: "Article", plural: "Articles", numbering: :restarting },
+    Level { name: "Section", plural: "Sections", numbering: :dotted },
+  ]
+
+  var parts: List<Part> = [Part { id: "A", level: 0, label: "A" }]
+  for number in 1..=count {
+    parts.push(Part { id: "own{number}", level: 2, label: "{number}A" })
+  }
+
+  for number in 1..=count {
+    parts.push(Part { id: "{number}", level: 1, label: "{number}" })
+    parts.push(Part { id: "{number}.1", level: 3, label: "1" })
+    parts.push(Part { id: "{number}/twin", level: 2, label: "{number}" })
+    parts.push(Part { id: "{number}/twin.1", level: 3, label: "1" })
+    parts.push(Part { id: "{number}/echo", level: 2, label: "{number}A" })
+  }
+
+  outline = Outline.new(levels, parts)
+  for number in 1..=count {
+    twin = secref.phrase(outline, ["{number}.1"], place: "{number}").text()
+    verify(twin == "Section {number}.1 of this Title", twin)
+    echoed = secref.phrase(outline, ["A"], left_out: ["own{number}"]).text()
+    verify(echoed == "Title A (other than Article {number}A of Title A)", echoed)
+  }
+
+  all = secref.phrase(outline, List.filled_by(count, at => "{at + 1}.1")).text()
+  verify(all.starts_with("Sections 1.1, 2.1, ") and all.ends_with(" {count}.1 of Title A"), all)
+}
+
 fn main() {
   cite_many_groups()
   cite_wide_heading()
   cite_many_alternatives()
+  cite_many_twins()
 
   outline = code()
   cite_many_exceptions(outline)
