@@ -337,8 +337,17 @@ fn Outline.find_twins(self, cited: Map<Citation, Size>) -> Set<Size> {
 fn Outline.namesakes(self) -> List<List<Int>> {
   claim result.size == @levels.size
 
-  all = List.filled_by(@levels.size, level => level)
-  all.map(level => all.filter(other => @are_namesakes(level, other)))
+  var all = List<List<Int>>()
+  for level in 0..@levels.size {
+    var namesakes = List<Int>()
+    for other in 0..@levels.size {
+      if @are_namesakes(level, other) { namesakes.push(other) }
+    }
+
+    all.push(namesakes)
+  }
+
+  all
 }
 
 // The part whose label comes first when `part` is cited in full.
