@@ -4,7 +4,7 @@
 pub module
 
 // A caller that says this proves it again. Its proof gives up if a `proved require` here calls code
-// that has a guard, so those go by the rows alone. test/strict_caller.sh is such a caller.
+// that has a guard, so those go by the rows alone. slow/strict_caller.sh is such a caller.
 must not panic
 
 import ./src/exception_links

@@ -1,5 +1,6 @@
 #!/bin/sh
 # A separate program that says `must not panic` has to be able to release with this package.
+# Run it from the package's folder. With nothing cached, it takes a little over a minute.
 set -eu
 
 package=$PWD
