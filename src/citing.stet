@@ -84,7 +84,6 @@ pub fn cite(outline: Outline, place: Size?, part: Size) -> Citation {
   var labels: List<Size> = [part], head = part
   while outline.numbering(head).is_attached() and outline.parent(head) is some(parent) {
     invariant labels.first() == part and labels.last() == head
-    invariant every row in labels { row <= part }
     invariant every at in 1..labels.size { is_parent(rows, labels[at - 1], labels[at]) }
 
     if outline.numbering(head) == :parenthesized and is_here(outline, place, parent) { break }

@@ -28,8 +28,10 @@ pub fn find(outline: Outline, part: Size, losses: [Size], shortest_range: Int) -
     invariant part <= at <= outline.end(part) and 0 <= next <= losses.size
     invariant every i in 0..next { outline.end(losses[i]) <= at }
     invariant every i in next..losses.size { at <= losses[i] }
+
+    // The spans so far are already what's claimed of the result.
     invariant are_in_order(rows, spans)
-    invariant every span in spans { is_piece(outline, part, losses, span) }
+      and every span in spans { is_piece(outline, part, losses, span) }
     invariant if spans.last() is some(span) { outline.end(span.last) <= at }
     invariant every row in 0..rows.size {
       if says_something(rows, row) {

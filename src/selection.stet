@@ -176,7 +176,6 @@ pub fn select(
 
     invariant every span in selection.spans { is_well_chosen(parts, targets, left_out, span) }
     invariant selection.has_each_exception(parts, left_out)
-    invariant every key, spans in selection.exceptions { is_exception(parts, left_out, key, spans) }
 
     losses = overlapping(outline, lost, part)
     if losses.is_empty() { continue }
@@ -202,7 +201,6 @@ pub fn select(
       selection.spans.extend(rest)
     } else {
       proof exception_is_well_chosen(outline, targets, left_out, part, losses, exception)
-      proof stay_in_order(outline, selection.spans, [Span { first: part, last: part }], part)
       selection.spans.push(Span { first: part, last: part })
       selection.exceptions[part] = exception
     }

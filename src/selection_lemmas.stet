@@ -36,6 +36,7 @@ proof fn has_content(outline: Outline, part: Size) {
     is_within(outline.parts, row, part) and says_something(outline.parts, row)
   }
 
+  // A part's last row has no children, so it's content.
   leaf = outline.end(part) - 1
   prove is_within(outline.parts, leaf, part) and says_something(outline.parts, leaf)
 }
