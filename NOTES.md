@@ -1,10 +1,13 @@
 # Notes
 
 ## Open questions about the spec
-- **May a request for "or" be refused, if a label or a name has an "or" of its own?** Taken as yes. With
-  sections 3, 4 and "3 or 4", the phrase for 3 and 4 would be that of the third, against rule 8. Rule 13
-  keeps the outline from being refused, so just the phrases that clash are. "3 or 4" by itself is still
-  cited in every style, as the owner decided.
+- **What should a range's end do if all of its prefix is understood?** From inside section 3, where (g) has
+  a clause (i) directly in it, the range is still "subsections (g) through (i)". A list would repeat the
+  noun, but a range has only one. Taken as plain enough, since a range's end is a sibling of its start.
+- **Should an outline be refused if only a container tells two of its Sections apart?** A continuous
+  Article 2 and a restarting Chapter 2 in one Title can each have a "Section 2.1". Taken as no, by rule 9,
+  since one is "Section 2.1" and the other "Section 2.1 of Title A". But a reader has to know that the
+  first never takes an "of", which strains rule 5.
 
 ## Rules that must always hold
 1. Read from where it stands, my phrase covers exactly the targets' content less what I left out, and so
@@ -25,9 +28,11 @@
 12. A phrase with "or" links the same parts, in the same order and roles, as the phrase with "and". Rule
     8 comes first, though, so one whose "or" could be misread is refused.
 13. If I don't ask for "or", every answer is the same as before there was an "or".
+14. A program that says `must not panic` can build an outline and write a phrase.
 
 Three of the rules below come before rules 11 and 13, in every style: on a label that a child of the part
-before it has, on an exception's part that has a deeper part's level and label, and on a dotted noun.
+before it has, on an exception's part that has a deeper part's level and label, and on a dotted noun, with
+what follows from that.
 
 ## Other rules that a user would notice
 - Parts are named in the order of the document. Neighbors share a noun, which with "and" is plural for
@@ -114,9 +119,9 @@ before it has, on an exception's part that has a deeper part's level and label, 
   A range in another group, or in an exception, doesn't count.
 - An exception keeps "and" and its plural nouns, since every part that it names is left out.
 - A phrase that's joined by "or" is refused if it prints the label "or", or has an "or" with the same
-  words on either side as one in a label, at any level and in any case of letters. So where "3 or 4" is
-  a label, "section 3 or 4" and "section 1 or 3 or 4" are refused, and "section 3 or 5" isn't. If the
-  label begins or ends with its "or", one side is enough.
+  words on either side as one in a part's full labels, in any case of letters. So where "3 or 4" is a
+  section's label, "section 3 or 4" and "section 1 or 3 or 4" are refused, and "section 3 or 5" isn't.
+  If the label begins or ends with its "or", one side is enough.
 - The same goes for an "or" in a level's name that begins with "this" or another name, and doesn't go on
   with "of". So "Part 1 or Schedule" counts beside "Part", and "Term or Condition" by itself doesn't.
 
@@ -137,3 +142,9 @@ before it has, on an exception's part that has a deeper part's level and label, 
   out.
 - An exception at the end of a list belongs to the last part alone, and its wording stays. "Sections 3
   and 4 (other than subsection (b))" takes out only 4(b).
+- A request for "or" is refused if its "or" could belong to a label or a name, even where there's no
+  second reading.
+- A name such as "Rules and Regulations" beside "Rule", or a label such as "Terms of Use", refuses the
+  outline.
+- The rows can't show that a chapter has ended, so a closing article falls into the last one. README.md
+  gives the way round.

@@ -56,10 +56,13 @@ first, as in `Level { name: "article", plural: "articles", numbering: :continuou
 | `:dotted` | section 5.1 | follow their parent's after a dot (this one is "1") |
 | `:parenthesized` | section 5(a) | follow their parent's in parentheses (this one is "a") |
 
-It fails with an `OutlineError` if the outline couldn't be cited without ambiguity, as when two parts
-would be cited alike, a label is "and", "3 and 4" or "section 2", or one level is called "part" and
-another "part 1 of schedule". Labels and names are compared by how they look, so a no-break space or an
-invisible character doesn't make one different.
+A dotted citation takes the name of its last dotted level before any parenthesis. So with a continuous
+"Article" over a dotted "Section", you get "Article 1 and Section 2.1(a)".
+
+`Outline.new` fails with an `OutlineError` if the outline couldn't be cited without ambiguity, as when
+two parts would be cited alike, a label is "and", "3 and 4" or "section 2", or one level is called
+"part" and another "part 1 of schedule". Labels and names are compared by how they look, so a no-break
+space or an invisible character doesn't make one different.
 
 **A label can't hold a parenthesis,** a comma or a semicolon. So the tax regulation "1.401(k)-1" can't be
 a section's label.
@@ -93,6 +96,7 @@ no targets, an id is unknown, or nothing is left, or if an "or" could be misread
 | 3(a)(3) | 3(c) | subsection (a)(3) |
 | 2 and 4(b) | 4(a) | section 2 and subsection (b) of this section |
 | 3 | 3(b)(1) | this section |
+| 3(h)(1)(A), which has a clause (i), and 3(i) | | sections 3(h)(1)(A) and 3(i) |
 | 3(a) and 5 | 3(d) | subsection (a) of this section; and section 5 |
 
 The semicolon in the last one keeps it from being read as subsection (a) of both sections.
@@ -124,8 +128,9 @@ since every part in it is left out. The links, commas and semicolons are the sam
 | 3 and 6 | 3(b) and 3(d) | | section 3 (other than subsections (b) and (d)) or 6 |
 
 An outline may have a label such as "3 or 4", or a level called "Part 1 or Schedule" beside "Part". A
-phrase that's joined by "or" then fails with `ambiguous_or` if it would print or spell those words, as
-the one for sections 3 and 4 would. The outline's other phrases are written as usual.
+phrase that's joined by "or" then fails with `ambiguous_or` if its "or" could belong to that label or
+name, as the one for sections 3 and 4 would. That goes by the word on each side of the "or", so it can
+happen even where there's no second reading.
 
 ## Leaving parts out
 `left_out` has the ids of parts to take out of the targets, each with all that's inside it, in any order.
@@ -139,6 +144,7 @@ lead-in alone, leave out all of its part's children.
 | 3 | 3(a) to 3(d) | | section 3 (other than subsections (a) through (d)) |
 | 1 to 7, with 3A | 3(c) | | sections 1, 2, 3 (other than subsection (c)), and 3A through 7 |
 | 1 to 7, with 3A | 3A | | sections 1 through 3 and 4 through 7 |
+| 2, which has a 2(a)(1) | 2(1) | 2(a)(2) | this section (other than section 2(1)) |
 | 5, only a heading over (a) to (f) | 5(f) | | sections 5(a) through (e) |
 
 As in the last one, what's left is named instead if that needs no exception and takes no more labels. A
@@ -171,7 +177,9 @@ left out. A range covers the rows from its start through its end, whatever their
   roles.
 
 **Proved** of every call of `Outline.new` and `secref.phrase`: it ends, and doesn't panic, unless memory
-runs out.
+runs out. The package says `must not panic`, and so can a program that uses it. That program's own proof
+then goes over the package again, which takes about a minute the first time. slow/strict_caller.sh tries
+such a program.
 
 **Proved** of the steps on the way, and not of the finished words:
 - An outline keeps your rows, and an id finds the part that has it. Which part is inside which follows
@@ -185,7 +193,8 @@ runs out.
 - The nouns, the joining words, the punctuation, the printed prefixes, and which containers are named and
   linked.
 - That a dropped prefix can be put back in just one way, and that a phrase groups in just one way.
-- The words "other than" and their parentheses, and the choice between an exception and what's left.
+- The words "other than" and their parentheses, when an exception's parts are cited in full, and the choice
+  between an exception and what's left.
 - Which requests for "or" get a phrase and which get `ambiguous_or`, and that "or" keeps the links to
   containers.
 - That a run is written as a range just when it's long enough.
@@ -201,7 +210,7 @@ second model says which parts, ranges and exceptions it should find. Other tests
 that it looks the same, and name levels and parts after excerpts of its phrases.
 
 Speed is only tested, by a script with an outline of 500,000 parts, a phrase of 100,000 groups, one of
-20,000 exceptions, one of 200,000 parts joined by "or", and a heading over 200,000 parts. A phrase's
-cost grows with its targets, the parts left out and the number of levels, and not with the number of
-parts. But leaving a part out of a heading adds a binary search of its rows, and up to `shortest_range`
-steps for each run of its children.
+20,000 exceptions, one of 200,000 parts joined by "or", a heading over 200,000 parts, and 100,000
+Sections that are numbered alike in pairs. A phrase's cost grows with its targets, the parts left out
+and the number of levels, and not with the number of parts. But leaving a part out of a heading adds a
+binary search of its rows, and up to `shortest_range` steps for each run of its children.

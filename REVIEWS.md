@@ -1,5 +1,7 @@
 # Reviews
 
+The questions of the first two reviews have since been settled, and NOTES.md has the rules as they are now.
+
 ## 2027-01-09, at 7e9ee08: no bug found
 Tried through a separate program that adds the package with `stet add`:
 - README.md's program, and cases from its tables and from the tickets on "or" and "other than".
