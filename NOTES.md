@@ -1,38 +1,25 @@
 # Notes
 
-## Open questions about the spec
-- **What should a range's end do if all of its prefix is understood?** From inside section 3, where (g) has
-  a clause (i) directly in it, the range is still "subsections (g) through (i)". A list would repeat the
-  noun, but a range has only one. Taken as plain enough, since a range's end is a sibling of its start.
-- **Should an outline be refused if only a container tells two of its Sections apart?** A continuous
-  Article 2 and a restarting Chapter 2 in one Title can each have a "Section 2.1". Taken as no, by rule 9,
-  since one is "Section 2.1" and the other "Section 2.1 of Title A". But a reader has to know that the
-  first never takes an "of", which strains rule 5.
-
 ## Rules that must always hold
 1. Read from where it stands, my phrase covers exactly the targets' content less what I left out, and so
    do its links.
 2. A range never sweeps in a part that I didn't ask for, such as an inserted section 3A.
 3. A part is named without an exception only when all of its content is meant.
-4. A prefix is dropped only when the reader can put it back in just one way.
+4. A prefix is dropped only when the reader can put it back in just one way. A range's end is read as a
+   sibling of its start, so one with no prefix to keep stays "subsections (g) through (i)", even if (g)
+   has a clause (i).
 5. Each printed label links to the part that a reader would take it for.
 6. The phrase is compact: complete groups are collapsed, runs are ranges, and nothing is named twice.
 7. An outline in which two parts would be cited alike, or a request for a part that isn't there or with
-   nothing left, is refused, and never guessed at.
+   nothing left, is refused, and never guessed at. A container is enough to tell two parts apart, as it
+   does "Section 2.1" from "Section 2.1 of Title A".
 8. A phrase groups in just one way, and no label can be taken for its other words.
 9. An outline is refused only for a fault that it has.
 10. An exception names only parts inside the part that it follows, leaves some of that part, and can't be
     read as belonging to another.
-11. If I leave nothing out, I get the same phrase and links as before parts could be left out. Rule 8
-    comes first, though, for a level's name that spells an exception.
-12. A phrase with "or" links the same parts, in the same order and roles, as the phrase with "and". Rule
+11. A phrase with "or" links the same parts, in the same order and roles, as the phrase with "and". Rule
     8 comes first, though, so one whose "or" could be misread is refused.
-13. If I don't ask for "or", every answer is the same as before there was an "or".
-14. A program that says `must not panic` can build an outline and write a phrase.
-
-Three of the rules below come before rules 11 and 13, in every style: on a label that a child of the part
-before it has, on an exception's part that has a deeper part's level and label, and on a dotted noun, with
-what follows from that.
+12. A program that says `must not panic` can build an outline and write a phrase.
 
 ## Other rules that a user would notice
 - Parts are named in the order of the document. Neighbors share a noun, which with "and" is plural for
@@ -118,10 +105,12 @@ what follows from that.
 - A noun is singular unless its own list has a range: "section 3 or 6", but "sections 1 or 4 through 6".
   A range in another group, or in an exception, doesn't count.
 - An exception keeps "and" and its plural nouns, since every part that it names is left out.
-- A phrase that's joined by "or" is refused if it prints the label "or", or has an "or" with the same
-  words on either side as one in a part's full labels, in any case of letters. So where "3 or 4" is a
-  section's label, "section 3 or 4" and "section 1 or 3 or 4" are refused, and "section 3 or 5" isn't.
-  If the label begins or ends with its "or", one side is enough.
+- A phrase that's joined by "or" is refused if it prints the label "or" with no other label attached. So
+  "section 1 or or" is refused, and "section 1 or or(a)" is written.
+- It's also refused if it has an "or" with the same words on either side as one in a part's full labels,
+  in any case of letters. So where "3 or 4" is a section's label, "section 3 or 4" and "section 1 or 3 or
+  4" are refused, and "section 3 or 5" isn't. If the label begins or ends with its "or", one side is
+  enough.
 - The same goes for an "or" in a level's name that begins with "this" or another name, and doesn't go on
   with "of". So "Part 1 or Schedule" counts beside "Part", and "Term or Condition" by itself doesn't.
 
