@@ -3,7 +3,7 @@
 
 import ./meaning {
   excepted, follow_their_parts, has_whole_ranges, is_linked, is_outermost, is_taken_from, link_to,
-  links_for, matches_link, named, names_each_once, row_of,
+  links_for, matches_link, named, names_each_once,
 }
 import ./outline { Outline, Part, is_within, says_something }
 import ./phrase { Link, Piece, as_left_out, is_copy }

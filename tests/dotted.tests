@@ -1,18 +1,8 @@
 // A citation such as "2.1" takes the noun of its last dotted level.
 
-import secref { Level, Link, Outline, Piece, Style }
+import secref { Level, Link, Outline, Piece }
 import ./reader { Document, read_phrase }
-import ./samples { ids, level, part, sketch }
-
-fn say(
-  outline: Outline,
-  targets: Str,
-  place: Str? = none,
-  left_out: Str = "",
-  style: Style = Style {},
-) -> Text {
-  secref.phrase(outline, ids(targets), place, style, ids(left_out)).text()
-}
+import ./samples { either, level, part, say, sketch }
 
 fn agreement(first: Str = "Article", second: Str = "Section") -> Outline {
   levels = [level(first, :continuous), level(second, :dotted), level("subsection", :parenthesized)]
@@ -22,7 +12,7 @@ fn agreement(first: Str = "Article", second: Str = "Section") -> Outline {
 test "a dotted part is called by its own level's name" {
   expect secref.phrase(agreement(), ["2/1"]).pieces
     == [Piece { text: "Section " }, Piece { text: "2.1", link: Link { id: "2/1", role: :single } }]
-  expect say(agreement(), "2/1/a", "2/2") == "Section 2.1(a)"
+  expect say(agreement(), "2/1/a", place: "2/2") == "Section 2.1(a)"
   expect say(agreement(), "1/2 2/1/a 2/3") == "Sections 1.2, 2.1(a), and 2.3"
   expect say(agreement(), "2", left_out: "2/1") == "Article 2 (other than Section 2.1)"
 }
@@ -30,7 +20,7 @@ test "a dotted part is called by its own level's name" {
 test "neighbors share a noun only if it's the same for both" {
   expect say(agreement(), "2/1 2/2 2/3 3") == "Sections 2.1 through 2.3 and Article 3"
   expect say(agreement(), "1 2/1") == "Article 1 and Section 2.1"
-  expect say(agreement(), "1 2/1", style: Style { conjunction: :or }) == "Article 1 or Section 2.1"
+  expect say(agreement(), "1 2/1", style: either) == "Article 1 or Section 2.1"
 }
 
 test "levels that share a name go by the first one's spelling" {
@@ -56,7 +46,7 @@ test "the noun is that of the last dotted level before any parenthesis" {
   expect say(outline, "1/1 1/2/1") == "Section 1.1 and Clause 1.2.1"
   expect say(outline, "1/2/1/a/1") == "Clause 1.2.1(a).1"
   expect say(outline, "2///a/1") == "Article 2(a).1"
-  expect say(outline, "1/2/1/a/1", "1/2/1") == "item (a).1"
+  expect say(outline, "1/2/1/a/1", place: "1/2/1") == "item (a).1"
   expect say(manual("Section"), "1/1 1/2/1") == "Sections 1.1 and 1.2.1"
 }
 
@@ -102,9 +92,10 @@ fn titles(parts: Str) -> Outline {
 test "the container is that of the first label, and is left off as it would be for that" {
   outline = titles("A A/1 A/1/1 A/1/1/1 A/1/1/2 A/1/2 A/2")
   expect say(outline, "A/1/1/1") == "Section 1.1 of Chapter 1 of Title A"
-  expect say(outline, "A/1/1/1", "A/1/1/2") == "Section 1.1"
-  expect say(outline, "A/1/1/1 A/1/2", "A/1/2") == "Section 1.1 and this Article"
-  expect say(outline, "A/1", "A/2", left_out: "A/1/1/1") == "Chapter 1 (other than Section 1.1)"
+  expect say(outline, "A/1/1/1", place: "A/1/1/2") == "Section 1.1"
+  expect say(outline, "A/1/1/1 A/1/2", place: "A/1/2") == "Section 1.1 and this Article"
+  expect say(outline, "A/1", place: "A/2", left_out: "A/1/1/1")
+    == "Chapter 1 (other than Section 1.1)"
 }
 
 test "a part that holds sections can't be taken for a second container" {
@@ -114,14 +105,15 @@ test "a part that holds sections can't be taken for a second container" {
 
 test "a container is named if Sections that hang from two levels have the same number" {
   outline = titles("A A/1 A/1//1 A/1//2 A/1/1 A/1/1/1 A/1/1/3")
-  expect say(outline, "A/1//1", "A/1") == "Section 1.1 of this Title"
-  expect say(outline, "A/1/1/1", "A/1") == "Section 1.1 of this Chapter"
-  expect say(outline, "A/1//2", "A/1") == "Section 1.2"
-  expect say(outline, "A/1", "A", left_out: "A/1//1")
+  expect say(outline, "A/1//1", place: "A/1") == "Section 1.1 of this Title"
+  expect say(outline, "A/1/1/1", place: "A/1") == "Section 1.1 of this Chapter"
+  expect say(outline, "A/1//2", place: "A/1") == "Section 1.2"
+  expect say(outline, "A/1", place: "A", left_out: "A/1//1")
     == "Chapter 1 (other than Section 1.1 of Title A)"
-  expect say(outline, "A/1", "A", left_out: "A/1/1/1")
+  expect say(outline, "A/1", place: "A", left_out: "A/1/1/1")
     == "Chapter 1 (other than Section 1.1 of Chapter 1 of Title A)"
-  expect say(outline, "A/1", "A", left_out: "A/1/1/3") == "Chapter 1 (other than Section 1.3)"
+  expect say(outline, "A/1", place: "A", left_out: "A/1/1/3")
+    == "Chapter 1 (other than Section 1.3)"
 }
 
 test "nor can a container reach back to such a Section that has none" {
@@ -132,8 +124,9 @@ test "nor can a container reach back to such a Section that has none" {
 
 test "a Section with the same number in another Title changes nothing" {
   outline = titles("A A/1 A/1//1 B B/2 B/2/1 B/2/1/1")
-  expect say(outline, "A/1//1", "A/1") == "Section 1.1"
-  expect say(outline, "B/2", "B", left_out: "B/2/1/1") == "Chapter 2 (other than Section 1.1)"
+  expect say(outline, "A/1//1", place: "A/1") == "Section 1.1"
+  expect say(outline, "B/2", place: "B", left_out: "B/2/1/1")
+    == "Chapter 2 (other than Section 1.1)"
 }
 
 test "of two Sections with one number in a Title, only the one that needs a container has it" {
@@ -146,7 +139,7 @@ test "of two Sections with one number in a Title, only the one that needs a cont
 
   outline = sketch(levels, "A A//2 A//2/1 A/2 A/2//1")
   (id, text) = each(("A//2/1", "Section 2.1"), ("A/2//1", "Section 2.1 of this Title"))
-  expect say(outline, id, "A") == text
+  expect say(outline, id, place: "A") == text
   expect read_phrase(Document { levels, parts: outline.parts }, 0, text).links[0].id == id
 }
 

@@ -2,7 +2,7 @@
 // can't see. So what looks the same has to be treated the same.
 
 import secref { Level, Outline, Style }
-import ./samples { ids, level, part, sketch }
+import ./samples { level, part, say, sketch }
 
 test "parts whose labels look the same are cited alike" {
   (first, second) =
@@ -27,20 +27,18 @@ test "names that look the same are the same name, and one that can't be seen is 
 
 test "a prefix is kept if the label looks like another part's" {
   outline = sketch(secref.statute_levels, "3 3/u 3/u/iv 3/u/v 3/v\u{200b}")
-  expect secref.phrase(outline, ids("3/u/iv 3/u/v")).text() == "sections 3(u)(iv) and 3(u)(v)"
+  expect say(outline, "3/u/iv 3/u/v") == "sections 3(u)(iv) and 3(u)(v)"
 }
 
 test "a prefix is kept if the label looks like one of a deeper series" {
   outline = sketch(secref.statute_levels, "3 3/1 3/1/1 3/\u{200b}2")
-  expect secref.phrase(outline, ids("3/1/1 3/\u{200b}2")).text()
-    == "sections 3(1)(1) and 3(\u{200b}2)"
+  expect say(outline, "3/1/1 3/\u{200b}2") == "sections 3(1)(1) and 3(\u{200b}2)"
 }
 
 test "a child or a deeper part is a rival if its label looks the same" {
   outline = sketch(secref.statute_levels, "3 3//1 3/h 3/h/1\u{200b} 3/h/2 3/h/2/\u{ad}i 3/i")
-  expect secref.phrase(outline, ids("3/h/2 3/i")).text() == "sections 3(h)(2) and 3(i)"
-  expect secref.phrase(outline, ["3"], left_out: ["3//1"]).text()
-    == "section 3 (other than section 3(1))"
+  expect say(outline, "3/h/2 3/i") == "sections 3(h)(2) and 3(i)"
+  expect say(outline, "3", left_out: "3//1") == "section 3 (other than section 3(1))"
 }
 
 test "a capital goes on the first letter that can be seen" {

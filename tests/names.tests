@@ -4,7 +4,7 @@ import random { Rng }
 import secref { Level, Numbering, Outline, Phrase, Style }
 import ./made_up { make_dense_document, make_document, pick }
 import ./reader { Document, read_phrase }
-import ./samples { level, part }
+import ./samples { either, level, part }
 
 fn schedules(name: Str) -> List<Level> {
   [level("Schedule", :continuous), level("Part", :restarting), level(name, :continuous)]
@@ -115,8 +115,6 @@ fn check_excerpts(document: Document, targets: [Text], left_out: [Text], place: 
     expect read_phrase(Document { ..document, levels }, place, again) == reading
   }
 }
-
-const either = Style { conjunction: :or }
 
 // Cites some parts with "or". Then it makes a name or a label of each excerpt of the phrase, and
 // cites them again, with and without the new part. Returns how many of the requests were refused.

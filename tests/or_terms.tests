@@ -1,13 +1,7 @@
 // A label or a name may have an "or" of its own, but mustn't give a phrase a second meaning.
 
 import secref { Level, Outline, PhraseError, Style }
-import ./samples { ids, level, part, sketch }
-
-const either = Style { conjunction: :or }
-
-fn say(outline: Outline, targets: Str, place: Str? = none, style: Style = either) -> Text {
-  secref.phrase(outline, ids(targets), place, style).text()
-}
+import ./samples { either, ids, level, part, say, sketch }
 
 // The section "x" has the label, and comes last.
 fn sections_with(label: Str) -> Outline {
@@ -17,45 +11,45 @@ fn sections_with(label: Str) -> Outline {
 
 test "a label with an or is cited as ever if no or joins the phrase" {
   outline = sections_with("3 or 4")
-  expect say(outline, "3 4", style: Style {}) == "sections 3 and 4"
-  expect say(outline, "1 x", style: Style {}) == "sections 1 and 3 or 4"
+  expect say(outline, "3 4") == "sections 3 and 4"
+  expect say(outline, "1 x") == "sections 1 and 3 or 4"
   expect say(outline, "x", style: each(Style {}, either)) == "section 3 or 4"
 }
 
 test "an or can't spell a label, or join a phrase that prints one with an or" {
   (label, term) = each(("3 or 4", "3 or 4"), ("3 OR 4", "3 OR 4"), ("3\u{a0}o\u{ad}r 4", "3 or 4"))
-  expect say(sections_with(label), each("3 4", "1 x")) fails :ambiguous_or(term)
-  expect say(sections_with(label), "1 x/a") fails :ambiguous_or("{term}(a)")
+  expect say(sections_with(label), each("3 4", "1 x"), style: either) fails :ambiguous_or(term)
+  expect say(sections_with(label), "1 x/a", style: either) fails :ambiguous_or("{term}(a)")
 }
 
 test "the outline's other phrases are written" {
   outline = sections_with("3 or 4")
-  expect say(outline, "3 5") == "section 3 or 5"
-  expect say(outline, "1 4") == "section 1 or 4"
+  expect say(outline, "3 5", style: either) == "section 3 or 5"
+  expect say(outline, "1 4", style: either) == "section 1 or 4"
   expect say(outline, "1 3 4", style: Style { ..either, shortest_range: 4 }) == "section 1, 3, or 4"
-  expect say(sections_with("3 or 13"), "1 13") == "section 1 or 13"
-  expect say(sections_with("3 or 1"), "3 13") == "section 3 or 13"
+  expect say(sections_with("3 or 13"), "1 13", style: either) == "section 1 or 13"
+  expect say(sections_with("3 or 1"), "3 13", style: either) == "section 3 or 13"
 }
 
 test "the label or can't be joined by or, but the label OR can" {
-  expect say(sections_with("or"), "1 x") fails :ambiguous_or("or")
-  expect say(sections_with("or"), "1 3") == "section 1 or 3"
-  expect say(sections_with("OR"), "1 x") == "section 1 or OR"
+  expect say(sections_with("or"), "1 x", style: either) fails :ambiguous_or("or")
+  expect say(sections_with("or"), "1 3", style: either) == "section 1 or 3"
+  expect say(sections_with("OR"), "1 x", style: either) == "section 1 or OR"
 }
 
 test "a label that begins or ends with or is known by its other side" {
   label = each("3 or", "or 4")
-  expect say(sections_with(label), each("3 4", "1 x")) fails :ambiguous_or(label)
-  expect say(sections_with(label), "1 5") == "section 1 or 5"
+  expect say(sections_with(label), each("3 4", "1 x"), style: either) fails :ambiguous_or(label)
+  expect say(sections_with(label), "1 5", style: either) == "section 1 or 5"
 }
 
 test "a dotted label is known with its prefix, even if some of that is dropped" {
   levels = [level("rule", :continuous), level("item", :parenthesized), level("point", :dotted)]
   rows = [("3", 0, "3"), ("a", 1, "a"), ("1", 2, "1"), ("x", 2, "1 or 4"), ("4", 0, "4")]
   outline = Outline.new(levels, rows.map(((id, depth, label)) => part(id, depth, label)))
-  expect say(outline, "1 4") fails :ambiguous_or("3(a).1 or 4")
-  expect say(outline, "x 4", "3") fails :ambiguous_or("3(a).1 or 4")
-  expect say(outline, "a 4") == "rule 3(a) or 4"
+  expect say(outline, "1 4", style: either) fails :ambiguous_or("3(a).1 or 4")
+  expect say(outline, "x 4", place: "3", style: either) fails :ambiguous_or("3(a).1 or 4")
+  expect say(outline, "a 4", style: either) == "rule 3(a) or 4"
 }
 
 fn schedules(name: Str) -> Outline {
@@ -76,12 +70,14 @@ test "an or can't spell a name that goes on from another" {
     ("Part 1 or", "1 3", "3/2"),
   )
 
-  expect say(schedules(name), targets, place) fails :ambiguous_or(name.lower_ascii())
+  expect say(schedules(name), targets, place: place, style: either) fails :ambiguous_or(
+    name.lower_ascii()
+  )
 }
 
 test "other names may have an or" {
   name = each("Term or Condition", "Schedule of Fees or Costs")
-  expect say(schedules(name), "3//7 3//8") == "{name} 7 or 8"
+  expect say(schedules(name), "3//7 3//8", style: either) == "{name} 7 or 8"
 }
 
 test "the refusal says what the or could belong to" {

@@ -1,7 +1,5 @@
-import secref { Link, Outline, Piece, Style }
-import ./samples { code, ids, level, sketch, standard, statute }
-
-fn say(outline: Outline, targets: Str) -> Text { secref.phrase(outline, ids(targets)).text() }
+import secref { Link, Outline, Piece }
+import ./samples { code, either, ids, level, say, sketch, standard, statute }
 
 test "the example in the spec" {
   expect say(statute(), "3/a 3/b 3/c 5") == "sections 3(a) through (c) and 5"
@@ -55,11 +53,10 @@ test "a label keeps its prefix only if it looks like a deeper one" {
 }
 
 test "a label can't be taken for a child of the part before it" {
-  targets = ids("3/h/1/A 3/i")
-  expect secref.phrase(code(), targets).text() == "sections 3(h)(1)(A) and 3(i)"
-  expect secref.phrase(code(), targets, style: Style { conjunction: :or }).text()
-    == "section 3(h)(1)(A) or 3(i)"
-  expect secref.phrase(code(), targets, left_out: ["3/h/1/A/ii"]).text()
+  targets = "3/h/1/A 3/i"
+  expect say(code(), targets) == "sections 3(h)(1)(A) and 3(i)"
+  expect say(code(), targets, style: either) == "section 3(h)(1)(A) or 3(i)"
+  expect say(code(), targets, left_out: "3/h/1/A/ii")
     == "sections 3(h)(1)(A) (other than clause (ii)) and 3(i)"
 }
 
@@ -70,9 +67,9 @@ test "a label stays short if the part before it has no such child" {
 }
 
 test "the noun is repeated if all that's left of a label could be a child's" {
-  expect secref.phrase(code(), ids("3/h/1/A 3/i"), "3/j").text()
+  expect say(code(), "3/h/1/A 3/i", place: "3/j")
     == "subsection (h)(1)(A) of this section and subsection (i) of this section"
-  expect secref.phrase(code(), ["3"], left_out: ids("3/h/1/A 3/i")).text()
+  expect say(code(), "3", left_out: "3/h/1/A 3/i")
     == "section 3 (other than subsection (h)(1)(A) and subsection (i))"
 }
 
@@ -91,5 +88,5 @@ test "a range's end can't be taken for a child of its start, nor the next label 
   expect say(outline, "3/f 3/g 3/h 3/i") == "sections 3(f) through (i)"
 
   // Here there's no prefix to keep, and a range has only one noun.
-  expect secref.phrase(outline, ids("3/g 3/h 3/i"), "3/e").text() == "subsections (g) through (i)"
+  expect say(outline, "3/g 3/h 3/i", place: "3/e") == "subsections (g) through (i)"
 }

@@ -1,6 +1,22 @@
-// Outlines for the tests of wording.
+// The helpers and the sample outlines that the tests share.
 
-import secref { Level, Numbering, Outline, Part }
+import secref { Level, Numbering, Outline, Part, Style }
+
+pub const either = Style { conjunction: :or }
+
+pub fn ids(words: Str) -> List<Text> { words.words().map(word => word) }
+
+// The text of a phrase. `targets` and `left_out` are ids with spaces between them. Pass all that
+// follows the targets by label, since a place looks just like a part that's left out.
+pub fn say(
+  outline: Outline,
+  targets: Str,
+  place: Str? = none,
+  left_out: Str = "",
+  style: Style = Style {},
+) -> Text {
+  secref.phrase(outline, ids(targets), place, style, ids(left_out)).text()
+}
 
 pub fn level(name: Str, numbering: Numbering) -> Level {
   Level { name, plural: "{name}s", numbering }
@@ -79,5 +95,3 @@ pub fn nested_rules() -> Outline {
   levels = [rule, level("part", :restarting), level("item", :parenthesized), rule]
   sketch(levels, "1 2 2/A 2/A/a 2/A/a/1 2/A/b")
 }
-
-pub fn ids(words: Str) -> List<Text> { words.words().map(word => word) }

@@ -1,7 +1,5 @@
 import secref { Link, Outline, Piece }
-import ./samples { charter, contract, ids, level, sketch, standard, statute }
-
-fn say(outline: Outline, targets: Str) -> Text { secref.phrase(outline, ids(targets)).text() }
+import ./samples { charter, contract, ids, level, say, sketch, standard, statute }
 
 test "a list has one noun, which is plural if it names several parts" {
   expect say(statute(), "3/a/2") == "section 3(a)(2)"
@@ -75,8 +73,8 @@ test "an article falls into the last chapter, unless another chapter's row comes
   expect say(treaty("II/5"), "II/3 II/4 II/5") == "Chapter II"
 
   outline = treaty("closing closing/5")
-  targets = ids("II/3 II/4 closing/5")
-  expect secref.phrase(outline, targets).text() == "Chapter II and Article 5"
-  expect secref.phrase(outline, targets, "closing/5").text() == "Chapter II and this Article"
+  targets = "II/3 II/4 closing/5"
+  expect say(outline, targets) == "Chapter II and Article 5"
+  expect say(outline, targets, place: "closing/5") == "Chapter II and this Article"
   expect say(outline, "I II closing/5") == "Chapters I and II and Article 5"
 }
