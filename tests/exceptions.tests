@@ -1,13 +1,16 @@
 // Leaving parts out with "other than".
 
 import secref { Link, Piece, Role, Style }
-import ./samples { act, charter, code, ids, level, nested_rules, say, sketch, standard }
+import ./samples {
+  charter, ids, level, nested_rules, say, sketch, standard, statute_with_lead_ins,
+  statute_with_reused_labels,
+}
 
 fn left_out_link(id: Str, role: Role) -> Link { Link { id, role, is_left_out: true } }
 
 test "an exception follows its part, which is understood inside it in every style" {
   style = Style { always_says_this: each(false, true) }
-  expect secref.phrase(act(), ["3"], "4/a", style, left_out: ["3/b"]).pieces == [
+  expect secref.phrase(statute_with_lead_ins(), ["3"], "4/a", style, left_out: ["3/b"]).pieces == [
     Piece { text: "section " },
     Piece { text: "3", link: Link { id: "3", role: :single } },
     Piece { text: " (other than subsection " },
@@ -17,37 +20,40 @@ test "an exception follows its part, which is understood inside it in every styl
 }
 
 test "this always means the reader's own place" {
-  expect say(act(), "3", place: "3/c", left_out: "3/b")
+  statute = statute_with_lead_ins()
+  expect say(statute, "3", place: "3/c", left_out: "3/b")
     == "this section (other than subsection (b))"
-  expect say(act(), "3", place: "3/b", left_out: "3/b")
+  expect say(statute, "3", place: "3/b", left_out: "3/b")
     == "this section (other than this subsection)"
-  expect say(act(), "3", place: "3/a/2", left_out: "3/a")
+  expect say(statute, "3", place: "3/a/2", left_out: "3/a")
     == "this section (other than this subsection)"
-  expect say(act(), "3", place: "3/a/2", left_out: "3/a/1")
+  expect say(statute, "3", place: "3/a/2", left_out: "3/a/1")
     == "this section (other than subsection (a)(1))"
-  expect say(act(), "3 4", place: "3/b", left_out: "3/b")
+  expect say(statute, "3 4", place: "3/b", left_out: "3/b")
     == "sections 3 (other than this subsection) and 4"
-  expect secref.phrase(act(), ["3"], "3/b", left_out: ["3/b"]).pieces[2]
+  expect secref.phrase(statute, ["3"], "3/b", left_out: ["3/b"]).pieces[2]
     == Piece { text: "this subsection", link: left_out_link("3/b", :single) }
 }
 
 test "the reader's own part keeps its label if it isn't alone, or shares its name" {
-  expect say(act(), "3", place: "3/b", left_out: "3/b 3/d")
+  statute = statute_with_lead_ins()
+  expect say(statute, "3", place: "3/b", left_out: "3/b 3/d")
     == "this section (other than subsections (b) and (d))"
-  expect say(act(), "3", place: "3/b", left_out: "3/b 3/c 3/d")
+  expect say(statute, "3", place: "3/b", left_out: "3/b 3/c 3/d")
     == "this section (other than subsections (b) through (d))"
   expect say(standard(), "4", place: "4/2", left_out: "4/2") == "clause 4 (other than clause 4.2)"
 }
 
 test "no range has a part that loses anything" {
+  statute = statute_with_lead_ins()
   all = "1 2 3 3A 4 5 6 7"
-  expect say(act(), all, left_out: "3/d 3/a/2 3/c")
+  expect say(statute, all, left_out: "3/d 3/a/2 3/c")
     == "sections 1, 2, 3 (other than subsections (a)(2), (c), and (d)), and 3A through 7"
-  expect say(act(), all, left_out: "3A") == "sections 1 through 3 and 4 through 7"
+  expect say(statute, all, left_out: "3A") == "sections 1 through 3 and 4 through 7"
 }
 
 test "a lead-in alone is its part without any of the children" {
-  phrase = secref.phrase(act(), ["3"], left_out: ids("3/a 3/b 3/c 3/d"))
+  phrase = secref.phrase(statute_with_lead_ins(), ["3"], left_out: ids("3/a 3/b 3/c 3/d"))
   expect phrase.text() == "section 3 (other than subsections (a) through (d))"
   expect phrase.pieces.filter_map(piece => piece.link) == [
     Link { id: "3", role: :single },
@@ -57,14 +63,16 @@ test "a lead-in alone is its part without any of the children" {
 }
 
 test "what's left of a heading is named if that's no longer" {
-  expect say(act(), "5", left_out: "5/c") == "section 5 (other than subsection (c))"
-  expect say(act(), "5", left_out: "5/f") == "sections 5(a) through (e)"
+  statute = statute_with_lead_ins()
+  expect say(statute, "5", left_out: "5/c") == "section 5 (other than subsection (c))"
+  expect say(statute, "5", left_out: "5/f") == "sections 5(a) through (e)"
 }
 
 test "the rest of the phrase reads as if the exception weren't there" {
-  expect say(act(), "3/a 3/c", left_out: "3/a/2")
+  statute = statute_with_lead_ins()
+  expect say(statute, "3/a 3/c", left_out: "3/a/2")
     == "sections 3(a) (other than paragraph (2)) and (c)"
-  expect say(act(), "3/a 6", place: "3/d", left_out: "3/a/2")
+  expect say(statute, "3/a 6", place: "3/d", left_out: "3/a/2")
     == "subsection (a) (other than paragraph (2)) of this section; and section 6"
 }
 
@@ -87,15 +95,16 @@ test "a dotted label keeps its prefix in an exception" {
 }
 
 test "a part outside the targets changes nothing" {
-  expect say(act(), "4", left_out: "6") == "section 4"
+  expect say(statute_with_lead_ins(), "4", left_out: "6") == "section 4"
 }
 
 test "a request with nothing left, or that leaves out an unknown part, is refused" {
-  expect say(act(), "3/b", left_out: "3") fails :nothing_left
-  expect say(act(), "5", left_out: "5/a 5/b 5/c 5/d 5/e 5/f") fails :nothing_left
-  expect say(act(), "4", left_out: "9") fails :unknown_part("9")
-  expect say(act(), "4", left_out: "4 9") fails :unknown_part("9")
-  expect say(act(), "", left_out: "4") fails :no_targets
+  statute = statute_with_lead_ins()
+  expect say(statute, "3/b", left_out: "3") fails :nothing_left
+  expect say(statute, "5", left_out: "5/a 5/b 5/c 5/d 5/e 5/f") fails :nothing_left
+  expect say(statute, "4", left_out: "9") fails :unknown_part("9")
+  expect say(statute, "4", left_out: "4 9") fails :unknown_part("9")
+  expect say(statute, "", left_out: "4") fails :no_targets
 }
 
 test "a container inside the part is named, and isn't left out" {
@@ -123,10 +132,11 @@ test "a name that two levels share is cited as it would be from the part" {
 }
 
 test "the style applies inside an exception, and its capital only at the start" {
+  statute = statute_with_lead_ins()
   british = Style { range_word: :to, has_serial_comma: false, starts_sentence: true }
-  expect say(act(), "3", left_out: "3/a/1 3/b 3/d", style: british)
+  expect say(statute, "3", left_out: "3/a/1 3/b 3/d", style: british)
     == "Section 3 (other than subsections (a)(1), (b) and (d))"
-  expect say(act(), "3", place: "3/a", left_out: "3/c 3/d", style: Style {
+  expect say(statute, "3", place: "3/a", left_out: "3/c 3/d", style: Style {
     ..british,
     shortest_range: 2,
   }) == "This section (other than subsections (c) to (d))"
@@ -164,10 +174,11 @@ test "an of can't reach back to a group whose container is understood" {
 }
 
 test "a part is cited in full if a deeper one has its level and label" {
-  expect say(code(), "2", place: each("2/a/2", "2//3"), left_out: "2//1")
+  statute = statute_with_reused_labels()
+  expect say(statute, "2", place: each("2/a/2", "2//3"), left_out: "2//1")
     == "this section (other than section 2(1))"
-  expect say(code(), "2", left_out: "2//1") == "section 2 (other than section 2(1))"
-  expect say(code(), "2", left_out: "2//1 2//3") == "section 2 (other than sections 2(1) and (3))"
+  expect say(statute, "2", left_out: "2//1") == "section 2 (other than section 2(1))"
+  expect say(statute, "2", left_out: "2//1 2//3") == "section 2 (other than sections 2(1) and (3))"
 
   outline = sketch(charter().levels[..3], "A A//1 A/I A/I/1 A/I/2")
   expect say(outline, "A", place: "A/I/2", left_out: "A//1")
@@ -177,10 +188,11 @@ test "a part is cited in full if a deeper one has its level and label" {
 }
 
 test "a part stays short if it's the reader's own, or no deeper part is like it" {
-  expect say(code(), "2", place: "2//1", left_out: "2//1")
+  statute = statute_with_reused_labels()
+  expect say(statute, "2", place: "2//1", left_out: "2//1")
     == "this section (other than this paragraph)"
-  expect say(code(), "2", left_out: "2//3") == "section 2 (other than paragraph (3))"
-  expect say(code(), "2", left_out: "2/a/1") == "section 2 (other than subsection (a)(1))"
+  expect say(statute, "2", left_out: "2//3") == "section 2 (other than paragraph (3))"
+  expect say(statute, "2", left_out: "2/a/1") == "section 2 (other than subsection (a)(1))"
 
   // One (1) is of another level, and the other is in another section.
   outline = sketch(secref.statute_levels, "2 2//1 2/a 2/a//1 3 3/a 3/a/1")

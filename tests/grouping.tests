@@ -1,7 +1,7 @@
 // An "of" in one group mustn't seem to reach another.
 
 import secref { Outline }
-import ./samples { charter, level, nested_rules, say, sketch, statute }
+import ./samples { charter, level, nested_rules, say, sketch, statute_with_headings }
 
 fn bylaws(parts: Str) -> Outline {
   sketch([level("article", :continuous), level("section", :restarting)], parts)
@@ -17,7 +17,8 @@ test "a whole article can't be taken for a second container, whatever is in it" 
 test "nor can the reader's own part, or one that's further out" {
   expect say(charter(), "A/I/1 A/II", place: "A/II/1") == "section 1 of article I; and this article"
   expect say(charter(), "A/II B") == "article II of title A; and title B"
-  expect say(statute(), "3/a 5", place: "3/d") == "subsection (a) of this section; and section 5"
+  expect say(statute_with_headings(), "3/a 5", place: "3/d")
+    == "subsection (a) of this section; and section 5"
 }
 
 test "commas can't set apart three such groups" {
@@ -26,13 +27,13 @@ test "commas can't set apart three such groups" {
 }
 
 test "no semicolon is needed if the next part couldn't be a container, or there's no of" {
+  statute = statute_with_headings()
   outline = bylaws("I I/1 II II/1 II/2")
   expect say(outline, "I II/1") == "article I and section 1 of article II"
   expect say(outline, "I II/1 II/2") == "article I and sections 1 and 2 of article II"
   expect say(outline, "I/1 II/1") == "section 1 of article I and section 1 of article II"
-  expect say(statute(), "3/a 4/b", place: "3/d")
-    == "subsection (a) of this section and section 4(b)"
-  expect say(statute(), "3/d 5", place: "3/d") == "this subsection and section 5"
+  expect say(statute, "3/a 4/b", place: "3/d") == "subsection (a) of this section and section 4(b)"
+  expect say(statute, "3/d 5", place: "3/d") == "this subsection and section 5"
 }
 
 test "a container can't reach back to a part that's cited like an inner one" {

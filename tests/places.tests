@@ -1,34 +1,38 @@
 import secref { Link, Piece }
-import ./samples { charter, contract, ids, level, say, sketch, standard, statute }
+import ./samples { charter, contract, ids, level, say, sketch, standard, statute_with_headings }
 
 test "the prefix that the reader's place supplies is dropped" {
-  expect say(statute(), "3/a/3", place: "3/a/1") == "paragraph (3)"
-  expect say(statute(), "3/a/3", place: "3/c") == "subsection (a)(3)"
-  expect say(statute(), "3/a/3", place: "3") == "subsection (a)(3)"
-  expect say(statute(), "3/a/3", place: "4/a") == "section 3(a)(3)"
-  expect say(statute(), "3/a 3/b 3/c", place: "3/d") == "subsections (a) through (c)"
+  statute = statute_with_headings()
+  expect say(statute, "3/a/3", place: "3/a/1") == "paragraph (3)"
+  expect say(statute, "3/a/3", place: "3/c") == "subsection (a)(3)"
+  expect say(statute, "3/a/3", place: "3") == "subsection (a)(3)"
+  expect say(statute, "3/a/3", place: "4/a") == "section 3(a)(3)"
+  expect say(statute, "3/a 3/b 3/c", place: "3/d") == "subsections (a) through (c)"
 }
 
 test "section 3A isn't inside section 3" {
-  expect say(statute(), "3/d", place: "3A") == "section 3(d)"
+  expect say(statute_with_headings(), "3/d", place: "3A") == "section 3(d)"
 }
 
 test "a part that holds the reader is called this" {
-  expect say(statute(), "3/b/1", place: "3/b/1") == "this paragraph"
-  expect say(statute(), "3/b/1 3/b/2", place: "3/b/1") == "this subsection"
-  expect say(statute(), "3", place: "3/b/1") == "this section"
-  expect say(statute(), "3/b/1 3/d", place: "3/b/1") == "this paragraph and subsection (d)"
+  statute = statute_with_headings()
+  expect say(statute, "3/b/1", place: "3/b/1") == "this paragraph"
+  expect say(statute, "3/b/1 3/b/2", place: "3/b/1") == "this subsection"
+  expect say(statute, "3", place: "3/b/1") == "this section"
+  expect say(statute, "3/b/1 3/d", place: "3/b/1") == "this paragraph and subsection (d)"
   expect say(contract(), "II", place: "II/2.1/a") == "this Article"
 }
 
 test "in a list or a range, the reader's own part keeps its label" {
-  expect say(statute(), "1 4 7", place: "4") == "sections 1, 4, and 7"
-  expect say(statute(), "4 5 6", place: "4") == "sections 4 through 6"
+  statute = statute_with_headings()
+  expect say(statute, "1 4 7", place: "4") == "sections 1, 4, and 7"
+  expect say(statute, "4 5 6", place: "4") == "sections 4 through 6"
 }
 
 test "beside other parts, the reader's section is spelled out" {
-  expect say(statute(), "2 4/b", place: "4/a") == "section 2 and subsection (b) of this section"
-  expect say(statute(), "3/a/1 3/b/2", place: "3/b/1")
+  statute = statute_with_headings()
+  expect say(statute, "2 4/b", place: "4/a") == "section 2 and subsection (b) of this section"
+  expect say(statute, "3/a/1 3/b/2", place: "3/b/1")
     == "subsection (a)(1) of this section and paragraph (2) of this subsection"
 }
 
@@ -61,13 +65,14 @@ test "a name that two levels share is never called this" {
 }
 
 test "this section is a link too" {
-  expect secref.phrase(statute(), ids("2//1 2//3"), "2").pieces.last()
+  statute = statute_with_headings()
+  expect secref.phrase(statute, ids("2//1 2//3"), "2").pieces.last()
     == Piece { text: "this section", link: Link { id: "2", role: :container } }
 
-  expect secref.phrase(statute(), ids("2"), "2//1").pieces
+  expect secref.phrase(statute, ids("2"), "2//1").pieces
     == [Piece { text: "this section", link: Link { id: "2", role: :single } }]
 }
 
 test "a place that isn't there is refused" {
-  expect say(statute(), "1", place: "9") fails :unknown_part("9")
+  expect say(statute_with_headings(), "1", place: "9") fails :unknown_part("9")
 }

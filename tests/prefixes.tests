@@ -1,19 +1,21 @@
 import secref { Link, Outline, Piece }
-import ./samples { code, either, ids, level, say, sketch, standard, statute }
+import ./samples {
+  either, ids, level, say, sketch, standard, statute_with_headings, statute_with_reused_labels,
+}
 
 test "the example in the spec" {
-  expect say(statute(), "3/a 3/b 3/c 5") == "sections 3(a) through (c) and 5"
+  expect say(statute_with_headings(), "3/a 3/b 3/c 5") == "sections 3(a) through (c) and 5"
 }
 
 test "a prefix that's shared with the part before is dropped" {
-  expect say(statute(), "3/a/1 3/a/3 3/b/2 3/d 4/a")
-    == "sections 3(a)(1), (3), (b)(2), (d), and 4(a)"
-  expect say(statute(), "3/a/2 3/a/3 3/a/4 3/c") == "sections 3(a)(2) through (4) and (c)"
+  statute = statute_with_headings()
+  expect say(statute, "3/a/1 3/a/3 3/b/2 3/d 4/a") == "sections 3(a)(1), (3), (b)(2), (d), and 4(a)"
+  expect say(statute, "3/a/2 3/a/3 3/a/4 3/c") == "sections 3(a)(2) through (4) and (c)"
   expect say(standard(), "4/1/a 4/1/b 4/2") == "clauses 4.1(a), (b), and 4.2"
 }
 
 test "a shortened label still links to its own part" {
-  expect secref.phrase(statute(), ids("3/a 4/a 4/c")).pieces[5]
+  expect secref.phrase(statute_with_headings(), ids("3/a 4/a 4/c")).pieces[5]
     == Piece { text: "(c)", link: Link { id: "4/c", role: :single } }
 }
 
@@ -53,23 +55,26 @@ test "a label keeps its prefix only if it looks like a deeper one" {
 }
 
 test "a label can't be taken for a child of the part before it" {
+  statute = statute_with_reused_labels()
   targets = "3/h/1/A 3/i"
-  expect say(code(), targets) == "sections 3(h)(1)(A) and 3(i)"
-  expect say(code(), targets, style: either) == "section 3(h)(1)(A) or 3(i)"
-  expect say(code(), targets, left_out: "3/h/1/A/ii")
+  expect say(statute, targets) == "sections 3(h)(1)(A) and 3(i)"
+  expect say(statute, targets, style: either) == "section 3(h)(1)(A) or 3(i)"
+  expect say(statute, targets, left_out: "3/h/1/A/ii")
     == "sections 3(h)(1)(A) (other than clause (ii)) and 3(i)"
 }
 
 test "a label stays short if the part before it has no such child" {
-  expect say(code(), "3/h/1/B 3/i") == "sections 3(h)(1)(B) and (i)"
-  expect say(code(), "3/h/1/A 3/j") == "sections 3(h)(1)(A) and (j)"
-  expect say(code(), "3/h/1 3/i") == "sections 3(h)(1) and (i)"
+  statute = statute_with_reused_labels()
+  expect say(statute, "3/h/1/B 3/i") == "sections 3(h)(1)(B) and (i)"
+  expect say(statute, "3/h/1/A 3/j") == "sections 3(h)(1)(A) and (j)"
+  expect say(statute, "3/h/1 3/i") == "sections 3(h)(1) and (i)"
 }
 
 test "the noun is repeated if all that's left of a label could be a child's" {
-  expect say(code(), "3/h/1/A 3/i", place: "3/j")
+  statute = statute_with_reused_labels()
+  expect say(statute, "3/h/1/A 3/i", place: "3/j")
     == "subsection (h)(1)(A) of this section and subsection (i) of this section"
-  expect say(code(), "3", left_out: "3/h/1/A 3/i")
+  expect say(statute, "3", left_out: "3/h/1/A 3/i")
     == "section 3 (other than subsection (h)(1)(A) and subsection (i))"
 }
 

@@ -4,7 +4,7 @@ import random { Rng }
 import secref { Conjunction, Outline, Part, Piece, Role, Style }
 import ./made_up { make_dense_document, make_document, make_dotted_document, pick }
 import ./reader { Document, read_phrase }
-import ./samples { charter, code, level, nested_rules, sketch }
+import ./samples { charter, level, nested_rules, sketch, statute_with_reused_labels }
 
 // The parts that are, or are inside, one of `parts`, and that say something themselves.
 fn content(document: Document, parts: [Int]) -> List<Int> {
@@ -332,7 +332,7 @@ test "the reader looks for an exception's parts from the part that it follows" {
 }
 
 test "the reader notices an exception that could mean a deeper part" {
-  outline = code()
+  outline = statute_with_reused_labels()
   document = Document { levels: outline.levels, parts: outline.parts }
   expect read_phrase(document, none, "section 2 (other than paragraph (3))").exceptions[0] == [3]
   expect read_phrase(document, none, "section 2 (other than paragraph (1))") fails reader.Misread {

@@ -34,7 +34,9 @@ pub fn sketch(levels: [Level], words: Str) -> Outline {
   }))
 }
 
-pub fn statute() -> Outline {
+// The usual sample. Section 3 and 3(b) are only headings, so their children collapse into them.
+// Section 2 skips a level.
+pub fn statute_with_headings() -> Outline {
   sketch(secref.statute_levels, """
     1 2 2//1 2//2 2//3
     3: 3/a 3/a/1 3/a/2 3/a/3 3/a/4 3/b: 3/b/1 3/b/2 3/c 3/d
@@ -42,15 +44,17 @@ pub fn statute() -> Outline {
     """)
 }
 
-// Only its section 5 is a heading.
-pub fn act() -> Outline {
+// For exceptions. Section 3 has text of its own, so it's still named when its children are left
+// out. Only section 5 is a heading.
+pub fn statute_with_lead_ins() -> Outline {
   sketch(secref.statute_levels, """
     1 2 3 3/a 3/a/1 3/a/2 3/a/3 3/b 3/c 3/d 3A 4 4/a 4/b 5: 5/a 5/b 5/c 5/d 5/e 5/f 6 7
     """)
 }
 
-// Its labels come back at other depths, as in 2(1) and 2(a)(1), or 3(h)(1)(A)(i) and 3(i).
-pub fn code() -> Outline {
+// For parts that could be confused. Its labels come back at other depths, as in 2(1) and 2(a)(1),
+// or 3(h)(1)(A)(i) and 3(i).
+pub fn statute_with_reused_labels() -> Outline {
   sketch(secref.statute_levels, """
     2 2//1 2//2 2//3 2/a 2/a/1 2/a/2
     3 3/g 3/h 3/h/1 3/h/1/A 3/h/1/A/i 3/h/1/A/ii 3/h/1/B 3/h/2 3/i 3/j

@@ -1,12 +1,13 @@
 import secref { Style }
-import ./samples { charter, level, say, sketch, statute }
+import ./samples { charter, level, say, sketch, statute_with_headings }
 
 test "a British style" {
+  statute = statute_with_headings()
   style = Style { range_word: :to, has_serial_comma: false }
-  expect say(statute(), "1 3A 5 6 7", place: "3/d", style: style) == "sections 1, 3A and 5 to 7"
-  expect say(statute(), "1 3/d 5", place: "3/d", style: style)
+  expect say(statute, "1 3A 5 6 7", place: "3/d", style: style) == "sections 1, 3A and 5 to 7"
+  expect say(statute, "1 3/d 5", place: "3/d", style: style)
     == "section 1, this subsection and section 5"
-  expect say(statute(), "1 3/a 5", place: "3/d", style: style)
+  expect say(statute, "1 3/a 5", place: "3/d", style: style)
     == "section 1; subsection (a) of this section; and section 5"
 }
 
@@ -17,22 +18,24 @@ test "semicolons between groups don't depend on the serial comma" {
 }
 
 test "the shortest range can be chosen" {
-  expect say(statute(), "5 6", place: "3/d", style: Style { shortest_range: 2 })
+  statute = statute_with_headings()
+  expect say(statute, "5 6", place: "3/d", style: Style { shortest_range: 2 })
     == "sections 5 through 6"
-  expect say(statute(), "5 6 7", place: "3/d", style: Style { shortest_range: Int.max_value() })
+  expect say(statute, "5 6 7", place: "3/d", style: Style { shortest_range: Int.max_value() })
     == "sections 5, 6, and 7"
 }
 
 test "this section can always be spelled out" {
-  expect say(statute(), "3/a", place: "3/d", style: Style { always_says_this: true })
+  expect say(statute_with_headings(), "3/a", place: "3/d", style: Style { always_says_this: true })
     == "subsection (a) of this section"
 }
 
 test "a phrase can start a sentence" {
+  statute = statute_with_headings()
   style = Style { starts_sentence: true }
-  expect say(statute(), "1 3/a", place: "3/d", style: style)
+  expect say(statute, "1 3/a", place: "3/d", style: style)
     == "Section 1 and subsection (a) of this section"
-  expect say(statute(), "3", place: "3/d", style: style) == "This section"
+  expect say(statute, "3", place: "3/d", style: style) == "This section"
 
   outline = sketch([level("étape", :continuous)], "a")
   expect say(outline, "a", style: style) == "Étape a"

@@ -1,20 +1,22 @@
 import secref { Link, Outline, Piece }
-import ./samples { charter, contract, ids, level, say, sketch, standard, statute }
+import ./samples { charter, contract, ids, level, say, sketch, standard, statute_with_headings }
 
 test "a list has one noun, which is plural if it names several parts" {
-  expect say(statute(), "3/a/2") == "section 3(a)(2)"
-  expect say(statute(), "5 1") == "sections 1 and 5"
-  expect say(statute(), "1 4/b 6") == "sections 1, 4(b), and 6"
-  expect say(statute(), "4 5 6") == "sections 4 through 6"
+  statute = statute_with_headings()
+  expect say(statute, "3/a/2") == "section 3(a)(2)"
+  expect say(statute, "5 1") == "sections 1 and 5"
+  expect say(statute, "1 4/b 6") == "sections 1, 4(b), and 6"
+  expect say(statute, "4 5 6") == "sections 4 through 6"
 }
 
 test "a range doesn't sweep in an inserted section" {
-  expect say(statute(), "2 3 4 5 6") == "sections 2, 3, and 4 through 6"
-  expect say(statute(), "2 3 3A 4 5 6") == "sections 2 through 6"
+  statute = statute_with_headings()
+  expect say(statute, "2 3 4 5 6") == "sections 2, 3, and 4 through 6"
+  expect say(statute, "2 3 3A 4 5 6") == "sections 2 through 6"
 }
 
 test "a complete group is named by its heading" {
-  expect say(statute(), "3/a 3/b/1 3/b/2 3/c 3/d") == "section 3"
+  expect say(statute_with_headings(), "3/a 3/b/1 3/b/2 3/c 3/d") == "section 3"
   expect say(contract(), "I/1.1 I/1.2") == "Article I"
 }
 
@@ -53,8 +55,9 @@ test "each label is tied to its part" {
 }
 
 test "a request for nothing, or for a part that isn't there, is refused" {
-  expect say(statute(), "") fails :no_targets
-  expect say(statute(), "1 3B") fails :unknown_part("3B")
+  statute = statute_with_headings()
+  expect say(statute, "") fails :no_targets
+  expect say(statute, "1 3B") fails :unknown_part("3B")
 }
 
 test "a refused request says why" {
