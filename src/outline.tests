@@ -1,10 +1,14 @@
+import ../tests/samples { level, part }
+
 const levels: List<Level> = [
-  Level { name: "section", plural: "sections", numbering: :continuous },
-  Level { name: "subsection", plural: "subsections", numbering: :parenthesized },
-  Level { name: "paragraph", plural: "paragraphs", numbering: :parenthesized },
+  level("section", :continuous),
+  level("subsection", :parenthesized),
+  level("paragraph", :parenthesized),
 ]
 
-fn heading(level: Int, label: Str) -> Part { Part { id: label, level, label, has_own_text: false } }
+fn heading(depth: Int, label: Str) -> Part {
+  Part { ..part(label, depth, label), has_own_text: false }
+}
 
 test "a part is inside the nearest lower level above it, even if a level is skipped" {
   outline = Outline.new(levels, [
@@ -36,28 +40,22 @@ test "a repeated id is refused" {
   expect Outline.new(levels, parts) fails :repeated_id("1")
 }
 
-fn level_named(name: Str, numbering: Numbering) -> Level {
-  Level { name, plural: "{name}s", numbering }
-}
-
-fn row(id: Str, level: Int, label: Str) -> Part { Part { id, level, label } }
-
 test "a label that wouldn't read as one label is refused" {
   label = each("", " ", " 3", "3\u{a0}", "(a)", "3(a", "3, 4", "3;4", "3\n4", "3 and 4", "3 To 5")
-  expect Outline.new(levels, [row("x", 0, label)]) fails :bad_label("x")
+  expect Outline.new(levels, [part("x", 0, label)]) fails :bad_label("x")
 }
 
 test "the labels of real documents are accepted" {
   label = each("3A", "6 bis", "1.02", "77z-1", "XIV", "TO", "α")
-  expect Outline.new(levels, [row("x", 0, label)]).printed_label(0) == label
+  expect Outline.new(levels, [part("x", 0, label)]).printed_label(0) == label
 }
 
 test "a word of the phrase is a label only in parentheses or after a dot" {
   label = each("and", "of", "this", "through", "to", "rule", "items")
   numbering = each(Numbering.all)
-  scheme = [level_named("rule", numbering), level_named("item", numbering)]
-  top = [row("x", 0, label)]
-  inner = [row("top", 0, "1"), row("x", 1, label)]
+  scheme = [level("rule", numbering), level("item", numbering)]
+  top = [part("x", 0, label)]
+  inner = [part("top", 0, "1"), part("x", 1, label)]
   match numbering {
     :parenthesized => expect Outline.new(scheme, top).printed_label(0) == "({label})"
     :continuous | :restarting | :dotted => expect Outline.new(scheme, top) fails :bad_label("x")
@@ -70,15 +68,15 @@ test "a word of the phrase is a label only in parentheses or after a dot" {
 }
 
 test "a label can't pass for a citation, or finish another level's name" {
-  scheme = [level_named("annex", :continuous), level_named("annex section", :continuous)]
+  scheme = [level("annex", :continuous), level("annex section", :continuous)]
   label = each("annex 2", "Annex 2", "1 annex 2", "section 2", "sections 2")
-  expect Outline.new(scheme, [row("x", each(0, 1), label)]) fails :bad_label("x")
-  expect Outline.new(scheme, [row("x", 0, "annexed 2"), row("y", 0, "Annex")]).parts.size == 2
+  expect Outline.new(scheme, [part("x", each(0, 1), label)]) fails :bad_label("x")
+  expect Outline.new(scheme, [part("x", 0, "annexed 2"), part("y", 0, "Annex")]).parts.size == 2
 }
 
 test "a word from the middle of a level's name can be a label" {
-  scheme = [level_named("Schedule 1 paragraph", :continuous)]
-  expect Outline.new(scheme, [row("x", 0, each("1", "1 bis"))]).parts.size == 1
+  scheme = [level("Schedule 1 paragraph", :continuous)]
+  expect Outline.new(scheme, [part("x", 0, each("1", "1 bis"))]).parts.size == 1
 }
 
 test "a level needs both of its names" {
@@ -88,7 +86,7 @@ test "a level needs both of its names" {
 
 test "only a level that's attached to its parent may repeat a name" {
   numbering = each(Numbering.all)
-  same = [level_named("clause", :continuous), level_named("Clause", numbering)]
+  same = [level("clause", :continuous), level("Clause", numbering)]
   if numbering is :dotted | :parenthesized {
     expect Outline.new(same, []).levels.size == 2
   } else {
@@ -97,31 +95,28 @@ test "only a level that's attached to its parent may repeat a name" {
 }
 
 test "a part that's cited through its parent has to have one" {
-  expect Outline.new(levels, [row("x", 1, "a")]) fails :needs_parent("x")
+  expect Outline.new(levels, [part("x", 1, "a")]) fails :needs_parent("x")
 
   // A contract's clauses come before its schedules, and are in none of them.
-  contract = [level_named("schedule", :continuous), level_named("clause", :continuous)]
-  expect Outline.new(contract, [row("x", 1, "1"), row("y", 0, "1")]).parents == [none, none]
+  contract = [level("schedule", :continuous), level("clause", :continuous)]
+  expect Outline.new(contract, [part("x", 1, "1"), part("y", 0, "1")]).parents == [none, none]
 }
 
 test "siblings can't share a label, even at different levels" {
-  parts = [row("top", 0, "1"), row("x", each(1, 2), "a"), row("y", 1, "a")]
+  parts = [part("top", 0, "1"), part("x", each(1, 2), "a"), part("y", 1, "a")]
   expect Outline.new(levels, parts) fails :cited_alike("x", "y")
 }
 
 test "a label may come back in another container only if the numbering restarts" {
-  parts = [row("I", 0, "I"), row("x", 1, "1"), row("II", 0, "II"), row("y", 1, "1")]
-  article = level_named("article", :continuous)
-  expect Outline.new([article, level_named("section", :restarting)], parts).parts.size == 4
-  expect Outline.new([article, level_named("section", :continuous)], parts) fails :cited_alike(
-    "x",
-    "y",
-  )
+  parts = [part("I", 0, "I"), part("x", 1, "1"), part("II", 0, "II"), part("y", 1, "1")]
+  article = level("article", :continuous)
+  expect Outline.new([article, level("section", :restarting)], parts).parts.size == 4
+  expect Outline.new([article, level("section", :continuous)], parts) fails :cited_alike("x", "y")
 }
 
 test "a label with a dot can't pass for a dotted part" {
-  dotted = [level_named("clause", :continuous), level_named("clause", :dotted)]
-  parts = [row("top", 0, "3"), row("x", 1, "1"), row("y", 0, "3.1")]
+  dotted = [level("clause", :continuous), level("clause", :dotted)]
+  parts = [part("top", 0, "3"), part("x", 1, "1"), part("y", 0, "3.1")]
   expect Outline.new(dotted, parts) fails :cited_alike("x", "y")
 }
 
