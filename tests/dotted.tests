@@ -1,8 +1,8 @@
 // A citation such as "2.1" takes the noun of its last dotted level.
 
-import secref { Level, Link, Outline, Piece }
+import secref { Level, Link, Outline, Piece, Style }
 import ./reader { Document, read_phrase }
-import ./samples { either, level, part, say, sketch }
+import ./samples { either, ids, level, part, say, sketch }
 
 fn agreement(first: Str = "Article", second: Str = "Section") -> Outline {
   levels = [level(first, :continuous), level(second, :dotted), level("subsection", :parenthesized)]
@@ -154,4 +154,30 @@ test "a short label can't be taken for a part of the first level that has the sa
   outline = sketch(levels, "b x x/1 x/1/2 x/1/2/a x/1/2/b x/1/2/c")
   expect say(outline, "x/1/2/a x/1/2/b") == "rules 1.2(a) and 1.2(b)"
   expect say(outline, "x/1/2/a x/1/2/c") == "rules 1.2(a) and (c)"
+}
+
+test "an Article with an exception is joined by or to a Section" {
+  phrase = secref.phrase(agreement(), ids("1 2/1/a"), style: either, left_out: ["1/2"])
+  expect phrase.text() == "Article 1 (other than Section 1.2) or Section 2.1(a)"
+  expect phrase.pieces.filter_map(piece => piece.link) == [
+    Link { id: "1", role: :single },
+    Link { id: "1/2", role: :single, is_left_out: true },
+    Link { id: "2/1/a", role: :single },
+  ]
+}
+
+test "an exception is worded from inside a Section" {
+  expect say(agreement(), "2", place: "2/1/b", left_out: "2/1")
+    == "this Article (other than this Section)"
+  expect say(agreement(), "2", place: "2/1/b", left_out: "2/1/a")
+    == "this Article (other than Section 2.1(a))"
+  expect say(agreement(), "2/1", place: "2/1/b", left_out: "2/1/a")
+    == "this Section (other than subsection (a))"
+}
+
+test "a range of Sections in an exception doesn't make the Articles' noun plural" {
+  expect say(agreement(), "2 3", left_out: "2/2 2/3 2/4", style: Style {
+    ..either,
+    range_word: :to,
+  }) == "Article 2 (other than Sections 2.2 to 2.4) or 3"
 }

@@ -37,6 +37,10 @@ test "the label or can't be joined by or, but the label OR can" {
   expect say(sections_with("OR"), "1 x", style: either) == "section 1 or OR"
 }
 
+test "so can the label or, if another is attached to it" {
+  expect say(sections_with("or"), "1 x/a", style: either) == "section 1 or or(a)"
+}
+
 test "a label that begins or ends with or is known by its other side" {
   label = each("3 or", "or 4")
   expect say(sections_with(label), each("3 4", "1 x"), style: either) fails :ambiguous_or(label)

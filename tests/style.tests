@@ -1,5 +1,5 @@
-import secref { Style }
-import ./samples { charter, level, say, sketch, statute_with_headings }
+import secref { Level, Style }
+import ./samples { charter, either, level, say, sketch, statute_with_headings }
 
 test "a British style" {
   statute = statute_with_headings()
@@ -39,4 +39,12 @@ test "a phrase can start a sentence" {
 
   outline = sketch([level("étape", :continuous)], "a")
   expect say(outline, "a", style: style) == "Étape a"
+}
+
+test "a name may be a sign, which has no capital" {
+  sign = Level { name: "§", plural: "§§", numbering: :continuous }
+  outline = sketch([sign, level("paragraph", :parenthesized)], "1 2 3 4 5 5/a 5/b")
+  expect say(outline, "1 2 3 5/b", style: Style { starts_sentence: true })
+    == "§§ 1 through 3 and 5(b)"
+  expect say(outline, "1 5/b", style: either) == "§ 1 or 5(b)"
 }

@@ -60,6 +60,28 @@ test "a request for nothing, or for a part that isn't there, is refused" {
   expect say(statute, "1 3B") fails :unknown_part("3B")
 }
 
+// Section 3 is reserved, so it has no text and no children.
+fn statute_with_reserved_section() -> Outline { sketch(secref.statute_levels, "1 2 3: 4 5") }
+
+test "a reserved section is in a phrase only if it was asked for" {
+  statute = statute_with_reserved_section()
+  expect say(statute, "1 2 4 5") == "sections 1, 2, 4, and 5"
+  expect say(statute, "1 2 3 4 5") == "sections 1 through 5"
+  expect say(statute, "3") == "section 3"
+}
+
+test "a request is refused for its targets before its place, and for that before what's left out" {
+  statute = statute_with_reserved_section()
+  expect say(statute, "x y", place: "w", left_out: "z") fails :unknown_part("x")
+  expect say(statute, "1", place: "w", left_out: "z") fails :unknown_part("w")
+  expect say(statute, "", place: "w", left_out: "z") fails :no_targets
+}
+
+test "an empty outline is accepted, and has no part to cite" {
+  outline = Outline.new([], [])
+  expect say(outline, "1") fails :unknown_part("1")
+}
+
 test "a refused request says why" {
   expect "{secref.PhraseError.no_targets}" == "a phrase needs at least one target"
   expect "{secref.PhraseError.unknown_part("3B")}" == `no part has the id "3B"`
