@@ -2,7 +2,7 @@
 
 import random { Rng }
 import secref { Level, Numbering, Outline, Phrase, Style }
-import ./made_up { make_dense_document, make_document, pick }
+import ./made_up_outlines { make_dense_document, make_document, pick }
 import ./reader { Document, read_phrase }
 import ./samples { either, level, part }
 

@@ -4,6 +4,7 @@
 
 import secref { Level, Link, Part, Role, Style }
 import ./grammar { Group, Item, Mention, Vocabulary }
+import ./samples { charter, level, nested_rules, sketch, statute_with_reused_labels }
 
 pub data Document { levels: List<Level>, parts: List<Part> }
 
@@ -346,4 +347,79 @@ fn Reader.meanings(self, heads: [Int], noun: Str, previous: Int?, text: Str) -> 
   }
 
   meanings
+}
+
+test "the reader notices a label with two meanings, or none" {
+  rows = [(0, "3"), (1, "h"), (2, "i"), (2, "ii"), (1, "i")]
+  document = Document {
+    levels: secref.statute_levels,
+    parts: rows.map(((depth, label)) => Part { id: "{depth}{label}", level: depth, label }),
+  }
+
+  expect read_phrase(document, none, "sections 3(h)(ii) and 3(i)").parts == [3, 4]
+  expect read_phrase(document, none, "sections 3(h)(ii) and (i)") fails Misread { .. }
+  expect read_phrase(document, none, "sections 3(h) and (i)") fails Misread { .. }
+  expect read_phrase(document, none, "sections 3(h) through (i)") fails Misread { .. }
+  expect read_phrase(document, none, "subsection (h)") fails Misread { .. }
+}
+
+test "the reader notices a phrase that groups in two ways" {
+  outline = charter()
+  document = Document { levels: outline.levels, parts: outline.parts }
+  place = outline.find("A")
+  (before, after) = each(
+    ("section 1 of article I of this title", "article II of this title"),
+    ("section 1 of article I of title A", "title B"),
+  )
+
+  expect read_phrase(document, place, "{before}; and {after}").parts.size == 2
+  expect read_phrase(document, place, "{before} and {after}") fails Misgrouped { .. }
+}
+
+test "the reader notices a container that could reach back" {
+  outline = nested_rules()
+  document = Document { levels: outline.levels, parts: outline.parts }
+  expect read_phrase(
+    document,
+    outline.find("2/A"),
+    "rule (1); and item (b) of this part",
+  ).parts.size == 2
+  expect read_phrase(
+    document,
+    outline.find("2/A"),
+    "rule (1) and item (b) of this part",
+  ) fails Misgrouped { .. }
+}
+
+test "the reader looks for an exception's parts from the part that it follows" {
+  outline = charter()
+  document = Document { levels: outline.levels, parts: outline.parts }
+  text = "article I (other than section 2(a) and this section) of title A"
+  reading = read_phrase(document, outline.find("B/I/1"), text)
+  expect reading.links.map(link => (link.id, link.is_left_out))
+    == [("A/I", false), ("A/I/2/a", true), ("B/I/1", true), ("A", false)]
+
+  expect read_phrase(
+    document,
+    outline.find("A/I/1"),
+    "title A (other than section 2)",
+  ) fails Misread { .. }
+}
+
+test "the reader notices an exception that could mean a deeper part" {
+  outline = statute_with_reused_labels()
+  document = Document { levels: outline.levels, parts: outline.parts }
+  expect read_phrase(document, none, "section 2 (other than paragraph (3))").exceptions[0] == [3]
+  expect read_phrase(document, none, "section 2 (other than paragraph (1))") fails Misread {
+    meanings: [1, 5],
+    ..,
+  }
+}
+
+test "the reader notices a noun that isn't the part's own" {
+  levels = [level("Article", :continuous), level("Section", :dotted), level("item", :parenthesized)]
+  document = Document { levels, parts: sketch(levels, "1 2 2/1 2/1/a").parts }
+  expect read_phrase(document, none, "Article 1 and Section 2.1(a)").parts == [0, 3]
+  text = each("Article 2.1", "Articles 1 and 2.1", "Section 2", "item 2.1(a)")
+  expect read_phrase(document, none, text) fails Misread { .. }
 }

@@ -3,7 +3,7 @@
 
 import random { Rng }
 import secref { Link, Outline, OutlineError, Style }
-import ./made_up { make_document, odd_labels, pick }
+import ./made_up_outlines { make_document, odd_labels, pick }
 import ./reader { Document }
 
 const invisibles: List<Text> = ["\u{200b}", "\u{ad}", "\u{feff}", "\u{2060}", "\u{fe0f}"]

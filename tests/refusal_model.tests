@@ -1,5 +1,5 @@
-// A slow, plain model of which outlines are refused. It's written from NOTES.md, and shares no code
-// with the package.
+// A slow, plain model of which outlines are refused. It's written from the rules in README.md and
+// NOTES.md, and shares no code with the package. made_up_outlines.tests compares the two.
 
 import secref { Level, OutlineError }
 import ./reader { Document, share_a_name }

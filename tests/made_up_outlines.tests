@@ -1,10 +1,10 @@
-// Makes up outlines, a level or a part at a time. The model in refusals.tests decides what's kept,
-// and the package has to agree with it at each step, so it can't pass by refusing too much.
+// Makes up outlines, a level or a part at a time. The model in refusal_model.tests decides what's
+// kept, and the package has to agree with it at each step, so it can't pass by refusing too much.
 
 import random { Rng }
 import secref { Level, Numbering, Outline, OutlineError, Part }
 import ./reader { Document }
-import ./refusals { level_faults, part_faults }
+import ./refusal_model { level_faults, part_faults }
 import ./samples { level }
 
 pub fn pick<T: Copy>(edit rng: Rng, choices: [T]) -> T { choices[rng.below(choices.size)] }
