@@ -1,25 +1,75 @@
-// Writes phrases for made-up outlines, and checks what the reader makes of them.
+// Writes phrases for made-up outlines and requests, and checks what the reader makes of them. The
+// other files that take part are:
+// - made_up_outlines.tests and made_up_requests.tests, which draw the inputs.
+// - reader.tests and grammar.tests, which work out what a phrase means from its text.
+// - naming_model.tests, which says what the reader should find.
 
-import random { Rng }
-import secref { Conjunction, Outline, Piece, Style }
+import random
+import secref { Outline, Phrase, Piece, Style }
 import ./made_up_outlines { make_dense_document, make_document, make_dotted_document, pick }
+import ./made_up_requests { Request, make_request }
 import ./naming_model { content_less }
-import ./reader { Document, read_phrase }
+import ./reader { Document, Reading, read_phrase }
 
-// Chooses parts to leave out, and adds some parts around them to the targets.
-fn choose_left_out(edit rng: Rng, document: Document, edit targets: List<Int>) -> List<Int> {
-  share = pick(edit rng, [0.05, 0.2, 0.5])
-  var left_out: List<Int> = [rng.below(document.parts.size)]
-  for part in document.all() {
-    if rng.chance(if document.parent(part) is none { 0.05 } else { share }) { left_out.push(part) }
+// Makes every check on a request's phrase. Returns its text, which is empty if nothing was left.
+fn check(request: Request) -> Text {
+  document = request.document
+  outline = Outline.new(document.levels, document.parts)
+  wanted = content_less(document, request.targets, request.left_out)
+  if wanted.is_empty() {
+    expect request.phrase_in(outline, request.style) fails :nothing_left
+    return ""
   }
 
-  for part in left_out {
-    if rng.chance(0.5) { targets.push(pick(edit rng, document.lineage(part))) }
-  }
+  phrase = request.phrase_in(outline, request.style)
+  reading = read_phrase(document, request.place, phrase.text(), request.style)
 
-  rng.shuffle(edit left_out)
-  left_out
+  // It covers exactly what was asked for, and each link goes where the reader went.
+  expect content_less(document, reading.parts, reading.exceptions.values().join([])) == wanted
+  expect phrase.pieces.filter_map(piece => piece.link) == reading.links
+
+  check_exceptions(document, reading)
+  check_naming(request, reading)
+  check_capital(request, outline, phrase)
+  if request.place is none { check_from_anywhere(request, phrase, reading) }
+  if request.style.conjunction == :or { check_or(request, outline, phrase) }
+  phrase.text()
+}
+
+// An exception is inside its own part, and leaves some of it.
+fn check_exceptions(document: Document, reading: Reading) {
+  for whole, lost in reading.exceptions {
+    expect lost.all(part => document.lineage(part)[1..].has(whole))
+    expect not content_less(document, [whole], lost).is_empty()
+  }
+}
+
+// It's collapsed, in order, and has a range for each long run and for nothing else.
+fn check_naming(request: Request, reading: Reading) {
+  naming = naming_model.name(request.document, request.targets, request.left_out, request.style)
+  expect reading.parts == naming.parts and reading.exceptions == naming.exceptions
+
+  cited = reading.links.filter(link => link.role != :container)
+  expect cited.map(link => (link.role, link.is_left_out))
+    == naming.roles(request.document, request.style)
+}
+
+// A capital changes the first letter, and nothing else.
+fn check_capital(request: Request, outline: Outline, phrase: Phrase) {
+  opening = request.phrase_in(outline, Style { ..request.style, starts_sentence: true })
+  expect opening.text() == phrase.text()[..1].upper_ascii() + phrase.text()[1..]
+  expect opening.pieces.map(piece => piece.link) == phrase.pieces.map(piece => piece.link)
+}
+
+// Without a place, it reads the same from anywhere.
+fn check_from_anywhere(request: Request, phrase: Phrase, reading: Reading) {
+  expect read_phrase(request.document, request.anywhere, phrase.text(), request.style) == reading
+}
+
+// An "or" changes no label or link, and no comma or semicolon.
+fn check_or(request: Request, outline: Outline, phrase: Phrase) {
+  plain = request.phrase_in(outline, Style { ..request.style, conjunction: :and })
+  expect phrase.pieces.map(skeleton) == plain.pieces.map(skeleton)
 }
 
 // A piece without any nouns or joining words.
@@ -28,98 +78,17 @@ fn skeleton(piece: Piece) -> Piece {
   Piece { text: piece.text.char_list().filter(c => c is ',' | ';').map(c => "{c}").join("") }
 }
 
-// Makes one request of a document, checks the phrase and returns its text, which is empty if
-// nothing was left.
-fn check_request(
-  edit rng: Rng,
-  document: Document,
-  leaves_out: Bool = false,
-  conjunction: Conjunction = :and,
-) -> Text {
-  share = pick(edit rng, [0.05, 0.3, 0.7])
-  var targets: List<Int> = [rng.below(document.parts.size)]
-  for part in document.all() {
-    if rng.chance(if document.children(part).is_empty() { share } else { 0.05 }) {
-      targets.push(part)
-    }
-  }
-
-  left_out: List<Int> = if leaves_out {
-    choose_left_out(edit rng, document, edit targets)
-  } else {
-    []
-  }
-
-  rng.shuffle(edit targets)
-  place: Int? = if rng.chance(0.2) { none } else { rng.below(document.parts.size) }
-  style = Style {
-    range_word: if rng.chance(0.5) { :through } else { :to },
-    shortest_range: 2 + rng.below(3),
-    has_serial_comma: rng.chance(0.5),
-    always_says_this: rng.chance(0.2),
-    conjunction,
-  }
-
-  outline = Outline.new(document.levels, document.parts)
-  place_id: Str? = if place is some(part) { document.parts[part].id } else { none }
-  ids = targets.map(part => document.parts[part].id)
-  lost_ids = left_out.map(part => document.parts[part].id)
-  wanted = content_less(document, targets, left_out)
-  if wanted.is_empty() {
-    expect secref.phrase(outline, ids, place_id, style, lost_ids) fails :nothing_left
-    return ""
-  }
-
-  phrase = secref.phrase(outline, ids, place_id, style, lost_ids)
-  reading = read_phrase(document, place, phrase.text(), style)
-
-  // It covers exactly what was asked for, and each link goes where the reader went.
-  expect content_less(document, reading.parts, reading.exceptions.values().join([])) == wanted
-  expect phrase.pieces.filter_map(piece => piece.link) == reading.links
-
-  // An exception is inside its own part, and leaves some of it.
-  for whole, lost in reading.exceptions {
-    expect lost.all(part => document.lineage(part)[1..].has(whole))
-    expect not content_less(document, [whole], lost).is_empty()
-  }
-
-  // Without a place, it reads the same from anywhere.
-  if place is none {
-    expect read_phrase(document, rng.below(document.parts.size), phrase.text(), style) == reading
-  }
-
-  // A capital changes the first letter, and nothing else.
-  opening =
-    secref.phrase(outline, ids, place_id, Style { ..style, starts_sentence: true }, lost_ids)
-  expect opening.text() == phrase.text()[..1].upper_ascii() + phrase.text()[1..]
-  expect opening.pieces.map(piece => piece.link) == phrase.pieces.map(piece => piece.link)
-
-  // An "or" changes no label or link, and no comma or semicolon.
-  if conjunction == :or {
-    plain = secref.phrase(outline, ids, place_id, Style { ..style, conjunction: :and }, lost_ids)
-    expect phrase.pieces.map(skeleton) == plain.pieces.map(skeleton)
-  }
-
-  // It's collapsed, in order, and has a range for each long run and for nothing else.
-  naming = naming_model.name(document, targets, left_out, style)
-  expect reading.parts == naming.parts and reading.exceptions == naming.exceptions
-  cited = reading.links.filter(link => link.role != :container)
-  expect cited.map(link => (link.role, link.is_left_out)) == naming.roles(document, style)
-
-  phrase.text()
-}
-
 test "a phrase is read back as exactly what was asked for" (seed: Int) {
   var rng = random.new(seed)
   document = make_document(edit rng)
-  for _ in 0..4 { _ = check_request(edit rng, document) }
+  for _ in 0..4 { _ = check(make_request(edit rng, document)) }
 }
 
 test "the made-up requests reach every kind of wording" {
   var rng = random.new(1), phrases = List<Text>()
   for _ in 0..100 {
     document = make_document(edit rng)
-    for _ in 0..6 { phrases.push(check_request(edit rng, document)) }
+    for _ in 0..6 { phrases.push(check(make_request(edit rng, document))) }
   }
 
   for wording in [
@@ -132,7 +101,9 @@ test "the made-up requests reach every kind of wording" {
 test "a phrase with parts left out is read back as exactly what's left" (seed: Int) {
   var rng = random.new(seed)
   for document in [make_document(edit rng), make_dense_document(edit rng)] {
-    for _ in 0..4 { _ = check_request(edit rng, document, leaves_out: true) }
+    for _ in 0..4 {
+      _ = check(make_request(edit rng, document, leaves_out: true))
+    }
   }
 }
 
@@ -141,7 +112,7 @@ test "the made-up requests reach every kind of exception" {
   for _ in 0..100 {
     document = make_dense_document(edit rng)
     for _ in 0..6 {
-      phrases.push(check_request(edit rng, document, leaves_out: true))
+      phrases.push(check(make_request(edit rng, document, leaves_out: true)))
     }
   }
 
@@ -154,7 +125,7 @@ test "the made-up requests reach every kind of exception" {
 test "a phrase with or is read back, and has the links of the one with and" (seed: Int) {
   var rng = random.new(seed)
   for document in [make_document(edit rng), make_dense_document(edit rng)] {
-    for leaves_out in [false, true] { _ = check_request(edit rng, document, leaves_out, :or) }
+    for leaves_out in [false, true] { _ = check(make_request(edit rng, document, leaves_out, :or)) }
   }
 }
 
@@ -163,7 +134,7 @@ test "the made-up requests reach every kind of or" {
   for _ in 0..100 {
     document = make_dense_document(edit rng)
     for _ in 0..6 {
-      phrases.push(check_request(edit rng, document, rng.chance(0.5), :or))
+      phrases.push(check(make_request(edit rng, document, rng.chance(0.5), :or)))
     }
   }
 
@@ -176,7 +147,7 @@ test "a phrase is read back where dotted parts have the same number" (seed: Int)
   var rng = random.new(seed)
   document = make_dotted_document(edit rng)
   for leaves_out in [false, true] {
-    for _ in 0..4 { _ = check_request(edit rng, document, leaves_out) }
+    for _ in 0..4 { _ = check(make_request(edit rng, document, leaves_out)) }
   }
 
   // A container is most often left off when there's just one part to cite.
