@@ -4,7 +4,7 @@
 
 import secref { Level, Link, Part, Role, Style }
 import ./grammar { Group, Item, Mention, Vocabulary }
-import ./samples { charter, level, nested_rules, sketch, statute_with_reused_labels }
+import ./samples { charter, level, nested_rules, part, sketch, statute_with_reused_labels }
 
 pub data Document { levels: List<Level>, parts: List<Part> }
 
@@ -272,9 +272,34 @@ fn Reader.read_heads(self, mentions: [Mention], edit containers: List<Int>) -> L
   containers.push(container)
   containers.append(outer)
 
-  // A part that's numbered through the whole document never has an "of".
-  @document.children(container)
-    .filter(part => @document.could_lead(part, noun) and not @document.is_cited_alone(part))
+  // A continuous part never has an "of". So it can't be what's meant, but a reader could still take
+  // the words for it.
+  children = @document.children(container).filter(part => @document.could_lead(part, noun))
+  for item in mentions[0].items {
+    @document.check_no_continuous_meaning(children, noun, item.first)
+    if item.last is some(last) { @document.check_no_continuous_meaning(children, noun, last) }
+  }
+
+  children.filter(part => not @document.is_cited_alone(part))
+}
+
+// `children` are those of the container that follows `noun`, `text` and "of".
+fn Document.check_no_continuous_meaning(self, children: [Int], noun: Str, text: Str) {
+  heads = children.filter(child => not @find([child], noun, text).is_empty())
+  for head in heads {
+    if @is_cited_alone(head) and not heads.any(other => @are_told_apart_by_of(head, other, text)) {
+      fail Misread { word: text, meanings: @find(heads, noun, text) }
+    }
+  }
+}
+
+// The one second meaning that the owner accepts. A continuous Article 2 and a restarting Chapter 2
+// may each have a "Section 2.1", and then the one with an "of" is the Chapter's. `text` is that
+// number, with any labels that follow it.
+fn Document.are_told_apart_by_of(self, continuous: Int, other: Int, text: Str) -> Bool {
+  not @is_cited_alone(other)
+    and not share_a_name(@level(continuous), @level(other))
+    and text.cut('(').0.has('.')
 }
 
 // A citation that's complete as it stands means what it would anywhere. If the first isn't, the
@@ -421,5 +446,35 @@ test "the reader notices a noun that isn't the part's own" {
   document = Document { levels, parts: sketch(levels, "1 2 2/1 2/1/a").parts }
   expect read_phrase(document, none, "Article 1 and Section 2.1(a)").parts == [0, 3]
   text = each("Article 2.1", "Articles 1 and 2.1", "Section 2", "item 2.1(a)")
+  expect read_phrase(document, none, text) fails Misread { .. }
+}
+
+// The package refuses these levels, since "clause 1" could be of either.
+test "the reader notices a continuous part that's a second meaning after an of" {
+  label = each("1", "1.1")
+  document = Document {
+    levels: [
+      level("title", :continuous),
+      level("clause", :restarting),
+      level("clause", :continuous),
+    ],
+    parts: [part("A", 0, "A"), part("x", 2, label), part("y", 1, "0"), part("z", 1, label)],
+  }
+
+  text = each("clause {label} of title A", "clauses 0 through {label} of title A")
+  expect read_phrase(document, none, text) fails Misread { meanings: [1, 3], .. }
+}
+
+test "the reader lets an of choose between two Sections, but never choose the continuous one" {
+  levels = [
+    level("Title", :continuous),
+    level("Chapter", :restarting),
+    level("Article", :continuous),
+    level("Section", :dotted),
+  ]
+
+  document = Document { levels, parts: sketch(levels, "A A//2 A//2/1 A//2/2 A/2 A/2//1").parts }
+  expect read_phrase(document, none, "Section 2.1 of Title A").parts == [5]
+  text = each("Section 2.2 of Title A", "Article 2 of Title A")
   expect read_phrase(document, none, text) fails Misread { .. }
 }
