@@ -15,14 +15,15 @@ import ./src/meaning {
 import ./src/outline as outlines
 import ./src/phrase as phrases
 import ./src/selection
+import ./src/structure
 import ./src/style as styles
 import ./src/wording
 
-pub type Level = outlines.Level
-pub type Numbering = outlines.Numbering
+pub type Level = structure.Level
+pub type Numbering = structure.Numbering
 pub type Outline = outlines.Outline
 pub type OutlineError = outlines.OutlineError
-pub type Part = outlines.Part
+pub type Part = structure.Part
 
 pub type Link = phrases.Link
 pub type Phrase = phrases.Phrase
@@ -85,7 +86,7 @@ pub fn phrase(
   // The links, less those that are left out, cover all that's wanted and no other content.
   claim if succeeds {
     every row in 0..rows.size {
-      if outlines.says_something(rows, row) {
+      if structure.says_something(rows, row) {
         (is_linked(outline, named(result), row) and not is_linked(outline, excepted(result), row))
           == is_wanted(outline, targets, left_out, row)
       }
@@ -95,7 +96,7 @@ pub fn phrase(
   // An exception takes out only what the caller left out.
   claim if succeeds {
     every row in 0..rows.size {
-      if outlines.says_something(rows, row) and is_linked(outline, excepted(result), row) {
+      if structure.says_something(rows, row) and is_linked(outline, excepted(result), row) {
         is_asked_for(outline, targets, row) and is_asked_for(outline, left_out, row)
       }
     }

@@ -2,7 +2,8 @@
 
 import unicode
 import ./appearance
-import ./outline { Outline, is_parent, is_within }
+import ./outline { Outline }
+import ./structure { is_parent, is_within }
 
 // The parts whose labels are printed together, outermost first, as in "3(a)(1)".
 pub type Labels = List<Size> where it.size > 0
@@ -41,8 +42,8 @@ pub fn Citation.implies_container(self, outline: Outline) -> Bool {
   level = outline.parts[@labels[0]].level
   @container is some(container)
     and outline.parts[container].level == level - 1
-    and outline.has_own_name(level)
-    and outline.has_own_name(@noun_level(outline))
+    and not outline.names[level].is_shared()
+    and not outline.names[@noun_level(outline)].is_shared()
     and not @has_twin(outline)
 }
 
@@ -53,7 +54,7 @@ pub fn is_here(outline: Outline, place: Size?, part: Size) -> Bool {
 
   place is some(inner)
     and outline.holds(part, inner)
-    and outline.has_own_name(outline.parts[part].level)
+    and not outline.names[outline.parts[part].level].is_shared()
 }
 
 // Leaves out the labels that the reader's place supplies.
@@ -144,12 +145,12 @@ fn has_namesake_rival(outline: Outline, whole: Size, part: Size) -> Bool {
   if citation.has_twin(outline) { return true }
 
   head = citation.labels[0]
-  level = outline.parts[head].level
-  if outline.numbering(head) != :parenthesized or outline.has_own_name(level) { return false }
+  name = outline.names[outline.parts[head].level]
+  if outline.numbering(head) != :parenthesized or not name.is_shared() { return false }
 
   // A reader might look at the first level, directly in `whole`, or at a part that holds it.
   label = outline.seen_label(head)
-  if outline.are_namesakes(level, 0) and outline.has_sibling_labeled(0, label) { return true }
+  if name.namesakes.has(0) and outline.has_sibling_labeled(0, label) { return true }
   if container != whole and outline.has_child_labeled(whole, label) { return true }
 
   var next: Size? = whole
@@ -157,7 +158,7 @@ fn has_namesake_rival(outline: Outline, whole: Size, part: Size) -> Bool {
     decreases if next is some(row) { row + 1 } else { 0 }
 
     if outer != head
-        and outline.are_namesakes(level, outline.parts[outer].level)
+        and name.namesakes.has(outline.parts[outer].level)
         and outline.seen_label(outer) == label {
       return true
     }
@@ -210,7 +211,7 @@ fn reads_in_place(outline: Outline, previous: Labels, at: Size, part: Size) -> B
   // After "rules 1.2(a)", "(b)" could be a rule of the first level.
   if outline.top_looks_inner()
       and outline.numbering(previous[0]) != :parenthesized
-      and outline.are_namesakes(outline.noun_level(previous[0], before), 0)
+      and outline.names[0].namesakes.has(outline.noun_level(previous[0], before))
       and outline.has_sibling_labeled(0, label) {
     return false
   }

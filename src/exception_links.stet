@@ -5,11 +5,12 @@ import ./meaning {
   excepted, follow_their_parts, has_whole_ranges, is_linked, is_outermost, is_taken_from, link_to,
   links_for, matches_link, named, names_each_once,
 }
-import ./outline { Outline, Part, is_within, says_something }
+import ./outline { Outline }
 import ./phrase { Link, Piece, as_left_out, is_copy }
 import ./selection {
   Selection, Span, are_in_order, is_collapsed, is_covered, is_exception, is_under,
 }
+import ./structure { Part, is_within, says_something }
 
 type Exceptions = Map<Size, List<Span>>
 

@@ -1,8 +1,9 @@
 // What a phrase's links mean to the caller, who has only their ids and roles. Nothing here runs.
 
-import ./outline { Outline, Part, is_within, says_something }
+import ./outline { Outline }
 import ./phrase { Link, Piece }
 import ./selection { Span, are_in_order, is_collapsed, is_covered, is_nameable, is_past, is_under }
+import ./structure { Part, is_within, says_something }
 
 // The row that has an id, or else -1, which has nothing within it.
 pub spec fn row_of(outline: Outline, id: Str) -> Int { outline.find(id) else -1 }

@@ -2,43 +2,10 @@
 
 import unicode
 import ./appearance
+import ./level_names { LevelName, any_opening }
 import ./or_terms { OrTerms }
 import ./phrase { Phrase }
-
-// How the parts of one level are cited.
-pub type Numbering =
-  // "section 5". The label is unique in the whole document, so its container is never named.
-  | continuous
-  // "section 5 of article II". The labels start again in each container.
-  | restarting
-  // "section 5.1". The label follows its parent's, and is never printed without it.
-  | dotted
-  // "section 5(a)". The label follows its parent's, which is dropped where it's understood.
-  | parenthesized
-
-// Whether a label is written straight after its parent's.
-internal fn Numbering.is_attached(self) -> Bool { self is :dotted | :parenthesized }
-
-pub data Level { name: Text, plural: Text, numbering: Numbering }
-
-// How a level's name and plural look, in one case of letters.
-type Nouns = [Text; 2]
-
-fn Level.nouns(self) -> Nouns {
-  [unicode.fold_simple(appearance.of(@name)), unicode.fold_simple(appearance.of(@plural))]
-}
-
-// One row of an outline. Its parent is the nearest row above it that has a lower level.
-pub data Part {
-  // The caller's own name for the part, such as its anchor in a page.
-  id: Text,
-  // An index into the outline's levels.
-  level: Int,
-  // Without the punctuation that its level adds, so "a" and not "(a)".
-  label: Text,
-  // False if the part is only a heading over its children, with no lead-in or closing words.
-  has_own_text: Bool = true,
-}
+import ./structure { Level, Numbering, Part, is_end, is_parent, is_within, says_something }
 
 // A case about a level holds its index, and one about a part holds its id.
 pub type OutlineError =
@@ -71,7 +38,7 @@ pub OutlineError is Shown {
 pub type Outline {
   pub readonly levels: List<Level>,
   pub readonly parts: List<Part>,
-  nouns: List<Nouns>,
+  internal readonly names: List<LevelName>,
   parents: List<Size?>,
   ends: List<Size>,
   positions: Map<Text, Size>,
@@ -85,7 +52,7 @@ pub type Outline {
   twins: Set<Size> = Set(),
   or_terms: OrTerms = OrTerms(),
 }
-  claim @nouns.size == @levels.size
+  claim @names.size == @levels.size
   claim every part in @parts { 0 <= part.level < @levels.size }
   claim @ends.size == @parts.size
   claim every part, end in @ends { is_end(@parts, part, end) }
@@ -94,44 +61,14 @@ pub type Outline {
   claim every at, part in @parts { @positions.get(part.id) == at }
   claim every id, at in @positions { at < @parts.size and @parts[at].id == id }
 
-// Whether the row `inner` is `outer` or is inside it, going by the caller's levels alone.
-pub spec fn is_within(parts: [Part], inner: Int, outer: Int) -> Bool {
-  0 <= outer <= inner < parts.size
-    and every row in outer + 1..=inner { parts[row].level > parts[outer].level }
-}
-
-// Whether a row has text of its own or has no children.
-pub spec fn says_something(parts: [Part], row: Int) -> Bool {
-  0 <= row < parts.size and (parts[row].has_own_text or not is_within(parts, row + 1, row))
-}
-
-// Whether `end` is the first row after `part` that isn't inside it.
-spec fn is_end(parts: [Part], part: Int, end: Int) -> Bool {
-  0 <= part < end <= parts.size
-    and (every row in part + 1..end { parts[row].level > parts[part].level })
-    and (end == parts.size or parts[end].level <= parts[part].level)
-}
-
-// Whether `parent` is the nearest row above `part` that has a lower level, or none if no row has.
-pub spec fn is_parent(parts: [Part], part: Int, parent: Size?) -> Bool {
-  0 <= part < parts.size
-    and if parent is some(above) {
-      above < part
-        and parts[above].level < parts[part].level
-        and every row in above + 1..part { parts[row].level >= parts[part].level }
-    } else {
-      every row in 0..part { parts[row].level >= parts[part].level }
-    }
-}
-
 // Checks and indexes an outline, whose parts are in the order of the document.
 pub fn Outline.new(take levels: List<Level>, take parts: List<Part>) -> Outline fails OutlineError {
   claim if succeeds { result.levels == old levels and result.parts == old parts }
   claim terminates
   claim never panics
 
-  nouns = levels.map(level => level.nouns())
-  check_levels(levels, nouns)
+  names = level_names.of(levels)
+  check_levels(levels, names)
 
   reserved = reserved_words(levels)
   var positions = Map<Text, Size>()
@@ -142,12 +79,12 @@ pub fn Outline.new(take levels: List<Level>, take parts: List<Part>) -> Outline 
     positions[part.id] = at
   }
 
-  parents = find_parents(parts)
-  ends = find_ends(parts)
-  var outline = Outline { levels, parts, nouns, parents, ends, positions }
+  parents = structure.find_parents(parts)
+  ends = structure.find_ends(parts)
+  var outline = Outline { levels, parts, names, parents, ends, positions }
   cited = outline.check_citations(reserved)
   for citation, _ in cited { outline.or_terms.add(citation.labels) }
-  for noun in extended_nouns(outline.nouns) { outline.or_terms.add(noun) }
+  for noun in extended_nouns(outline.names) { outline.or_terms.add(noun) }
   for at in 0..outline.parts.size {
     outline.labels_in_use.add((outline.parent(at), outline.seen_label(at)))
   }
@@ -157,59 +94,51 @@ pub fn Outline.new(take levels: List<Level>, take parts: List<Part>) -> Outline 
   outline
 }
 
-fn check_levels(levels: [Level], nouns: [Nouns]) fails OutlineError {
-  proved require nouns.size == levels.size
+fn check_levels(levels: [Level], names: [LevelName]) fails OutlineError {
+  proved require names.size == levels.size
 
   for at, level in levels {
-    if nouns[at].has("") { fail :blank_name(at) }
+    if names[at].nouns.has("") { fail :blank_name(at) }
     if [level.name, level.plural].any(appearance.is_disruptive) { fail :bad_name(at) }
-    if nouns[at].any(noun => passes_for_citation(noun, nouns)) { fail :bad_name(at) }
+    if names[at].nouns.any(noun => passes_for_citation(noun, names)) { fail :bad_name(at) }
 
     // "Clause 3" may hold "clause 3.1", but if both were bare numbers, "clause 1" could be either.
-    if not level.numbering.is_attached()
-        and nouns[..at].any(other => share_a_name(nouns[at], other)) {
+    if not level.numbering.is_attached() and names[at].namesakes.any(other => other < at) {
       fail :repeated_name(at)
     }
   }
 }
 
-fn share_a_name(a: Nouns, b: Nouns) -> Bool { a.any(noun => b.has(noun)) }
-
 const joints: List<Text> = [" and ", " of ", " through ", " to ", ", ", "; "]
 
 // With a level called "part 1 of schedule", "part 1 of schedule 2" could be read in two ways.
-fn passes_for_citation(noun: Str, nouns: [Nouns]) -> Bool {
-  any_opening(nouns, start => goes_on_from(noun, start, nouns))
-}
-
-// Whether `holds` is true of any of the words that a phrase or an exception can begin with.
-fn any_opening(nouns: [Nouns], holds: fn(Str) -> Bool) -> Bool {
-  holds("this") or nouns.any(pair => pair.any(noun => holds(noun)))
+fn passes_for_citation(noun: Str, names: [LevelName]) -> Bool {
+  any_opening(names, start => goes_on_from(noun, start, names))
 }
 
 // Whether `noun` begins with the words `start`, and then has a joint or an exception. "Schedule of
 // fees" is safe, since an "of" only ever follows a label.
-fn goes_on_from(noun: Str, start: Str, nouns: [Nouns]) -> Bool {
+fn goes_on_from(noun: Str, start: Str, names: [LevelName]) -> Bool {
   rest = "{noun.strip_prefix(start) else return false} "
   rest[0] is ' ' | ',' | ';'
     and not rest.starts_with(" of ")
-    and (joints.any(joint => rest.contains(joint)) or has_exception(rest, nouns))
+    and (joints.any(joint => rest.contains(joint)) or has_exception(rest, names))
 }
 
 // The nouns that go on from another, or from "this". With one called "part 1 or schedule", "part 1
 // or schedule 2" could be read in two ways, but "term or condition 2" can't unless there are terms.
-fn extended_nouns(nouns: [Nouns]) -> List<Text> {
-  nouns.flat_map(pair => [pair[0], pair[1]]).filter(noun => {
+fn extended_nouns(names: [LevelName]) -> List<Text> {
+  names.flat_map(name => [name.nouns[0], name.nouns[1]]).filter(noun => {
     any_opening(
-      nouns,
+      names,
       start => noun.starts_with("{start} ") and not noun.starts_with("{start} of "),
     )
   })
 }
 
-fn has_exception(words: Str, nouns: [Nouns]) -> Bool {
+fn has_exception(words: Str, names: [LevelName]) -> Bool {
   words.contains(" (other than ")
-    and any_opening(nouns, opening => words.contains(" (other than {opening} "))
+    and any_opening(names, opening => words.contains(" (other than {opening} "))
 }
 
 const phrase_marks = ascii_set("(),;")
@@ -269,7 +198,6 @@ spec fn Outline.are_citations(self, cited: Map<Citation, Size>) -> Bool {
 fn Outline.check_citations(self, reserved: [Text]) -> Map<Citation, Size> fails OutlineError {
   claim if succeeds { @are_citations(result) }
 
-  namesakes = @namesakes()
   var citations = List<Citation>(), cited = Map<Citation, Size>()
   for at, part in @parts {
     invariant citations.size == at and every earlier in citations { earlier.fits(self) }
@@ -292,7 +220,7 @@ fn Outline.check_citations(self, reserved: [Text]) -> Map<Citation, Size> fails 
     }
 
     if spell_reserved_word(citation.labels, reserved) { fail :bad_label(part.id) }
-    for noun_level in namesakes[citation.noun_level] {
+    for noun_level in @names[citation.noun_level].namesakes {
       if cited.get(Citation { ..citation, noun_level }) is some(earlier) {
         fail :cited_alike(@parts[earlier].id, part.id)
       }
@@ -308,7 +236,6 @@ fn Outline.check_citations(self, reserved: [Text]) -> Map<Citation, Size> fails 
 fn Outline.find_twins(self, cited: Map<Citation, Size>) -> Set<Size> {
   proved require @are_citations(cited)
 
-  namesakes = @namesakes()
   var twins = Set<Size>()
   for citation, part in cited {
     if citation.container is none or not citation.labels.has('.') or citation.labels.has('(') {
@@ -321,7 +248,7 @@ fn Outline.find_twins(self, cited: Map<Citation, Size>) -> Set<Size> {
       decreases if container is some(row) { row + 1 } else { 0 }
 
       container = @parent(inner)
-      for noun_level in namesakes[citation.noun_level] {
+      for noun_level in @names[citation.noun_level].namesakes {
         if cited.get(Citation { ..citation, container, noun_level }) is some(other)
             and @parts[@head(other)].level != @parts[@head(part)].level {
           twins.extend([part, other])
@@ -331,23 +258,6 @@ fn Outline.find_twins(self, cited: Map<Citation, Size>) -> Set<Size> {
   }
 
   twins
-}
-
-// For each level, the levels that share a name with it, itself among them.
-fn Outline.namesakes(self) -> List<List<Int>> {
-  claim result.size == @levels.size
-
-  var all = List<List<Int>>()
-  for level in 0..@levels.size {
-    var namesakes = List<Int>()
-    for other in 0..@levels.size {
-      if @are_namesakes(level, other) { namesakes.push(other) }
-    }
-
-    all.push(namesakes)
-  }
-
-  all
 }
 
 // The part whose label comes first when `part` is cited in full.
@@ -381,44 +291,6 @@ fn Outline.find_echoed(self) -> Set<Size> {
   }
 
   echoed
-}
-
-fn find_parents(parts: [Part]) -> List<Size?> {
-  claim result.size == parts.size
-  claim every part, parent in result { is_parent(parts, part, parent) }
-
-  var parents = List<Size?>()
-  for at, part in parts {
-    var above = Size.of(at - 1)
-    while above is some(candidate) and parts[candidate].level >= part.level {
-      spec passed = if above is some(row) { row + 1 } else { 0 }
-
-      decreases passed
-
-      // None of the rows that were passed over could be the parent.
-      invariant passed <= at and every row in passed..at { parts[row].level >= part.level }
-
-      above = parents[candidate]
-    }
-
-    parents.push(above)
-  }
-
-  parents
-}
-
-// A part is passed over once for each of its ancestors, so this isn't quadratic in the parts.
-fn find_ends(parts: [Part]) -> List<Size> {
-  claim result.size == parts.size and every part, end in result { is_end(parts, part, end) }
-
-  var ends = List<Size>()
-  for at, part in parts {
-    var end = at + 1
-    while end < parts.size and parts[end].level > part.level { end += 1 }
-    ends.push(end)
-  }
-
-  ends
 }
 
 // Returns the position in `parts` of the part that has this id.
@@ -521,9 +393,7 @@ internal fn Outline.noun_level(self, head: Size, part: Size) -> Int {
   proved require head < @parts.size and part < @parts.size
   claim 0 <= result < @levels.size
 
-  first = @parts[head].level
-  last = @parts[@last_bare_part(head, part)].level
-  if last == first or @are_namesakes(first, last) { first } else { last }
+  level_names.noun_level(@names, @parts[head].level, @parts[@last_bare_part(head, part)].level)
 }
 
 // Whether a citation that runs from `head` to `part` begins with a twin's noun and number.
@@ -541,7 +411,7 @@ internal fn Outline.can_share_noun(self, level: Int, other: Int) -> Bool {
   proved require 0 <= level < @levels.size and 0 <= other < @levels.size
 
   level == other
-    or (@nouns[level] == @nouns[other]
+    or (@names[level].nouns == @names[other].nouns
       and @levels[level].numbering != :parenthesized
       and @levels[other].numbering != :parenthesized)
 }
@@ -572,31 +442,10 @@ internal fn Outline.holds(self, outer: Size, inner: Size) -> Bool {
   outer <= inner < @end(outer)
 }
 
-// Whether a level's name is enough to tell it from the others.
-internal fn Outline.has_own_name(self, level: Int) -> Bool {
-  proved require 0 <= level < @levels.size
-
-  @nouns.count(other => share_a_name(@nouns[level], other)) == 1
-}
-
-internal fn Outline.are_namesakes(self, level: Int, other: Int) -> Bool {
-  proved require 0 <= level < @levels.size and 0 <= other < @levels.size
-
-  share_a_name(@nouns[level], @nouns[other])
-}
-
-// The deepest level that goes by the name of `level`, or of a level above it.
-internal fn Outline.deepest_namesake(self, level: Int) -> Int {
-  proved require 0 <= level < @levels.size
-
-  outer = @nouns[..=level]
-  @nouns.find_last_where(other => outer.any(named => share_a_name(named, other))) else level
-}
-
 // Whether a part of the first level is cited just as an inner one could be, as "rule (1)" is if
 // rules have rules inside them.
 internal fn Outline.top_looks_inner(self) -> Bool {
   proved require @levels.size > 0
 
-  @levels[0].numbering == :parenthesized and not @has_own_name(0)
+  @levels[0].numbering == :parenthesized and @names[0].is_shared()
 }

@@ -1,7 +1,8 @@
 // Finds what's left of a part that loses something, in case that can be named with no exception.
 
-import ./outline { Outline, is_within, says_something }
+import ./outline { Outline }
 import ./selection { Span, are_disjoint, are_in_order, is_covered, is_under }
+import ./structure { is_within, says_something }
 
 // `losses` are inside `part`, in order, with none inside another. Returns none if what's left has a
 // lead-in, which can only be named along with all that it leads in to.

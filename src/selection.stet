@@ -3,8 +3,9 @@
 
 part selection_lemmas
 
-import ./outline { Outline, Part, is_within, says_something }
+import ./outline { Outline }
 import ./remainder
+import ./structure { Part, is_within, says_something }
 
 // The siblings from `first` through `last`, with all that's inside them. One part is a span too.
 pub data Span { first: Size, last: Size }

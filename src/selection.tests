@@ -1,7 +1,7 @@
 // No label is used twice in an outline here, so targets and answers go by labels alone.
 
 import ../tests/samples { level, sketch }
-import ./outline { Level }
+import ./structure { Level }
 
 const levels: List<Level> = [
   level("section", :continuous),

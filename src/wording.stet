@@ -3,9 +3,10 @@
 import ./citing { Labels, are_rows, cite, has_rival, is_here, last_citation, shorten }
 import ./exception_links { with_left_out }
 import ./meaning { link_to, links_for, matches_link }
-import ./outline { Outline, Part, is_within }
+import ./outline { Outline }
 import ./phrase { Link, Phrase, Piece, Role, cited, cited_link }
 import ./selection { Selection, Span }
+import ./structure { Part, is_within }
 import ./style { Conjunction, Style }
 
 // The items that share a noun and a container, as in "sections 1 and 3 through 5 of article II".
@@ -298,7 +299,7 @@ fn could_reach_back(outline: Outline, from: Size?, groups: [Group]) -> Bool {
     outermost = named_part(last.labels)
     if outermost != part and outline.parts[outermost].level < deepest { return true }
     if last.container is not none {
-      deepest = max(deepest, outline.deepest_namesake(last.noun_level(outline)))
+      deepest = max(deepest, outline.names[last.noun_level(outline)].deepest_namesake)
     }
   }
 
@@ -310,7 +311,7 @@ fn could_reach_back(outline: Outline, from: Size?, groups: [Group]) -> Bool {
 fn could_hold(outline: Outline, outer: Group, level: Int) -> Bool {
   proved require outer.fits(outline) and 0 <= level < outline.levels.size
 
-  deepest = outline.deepest_namesake(level)
+  deepest = outline.names[level].deepest_namesake
   outer.items.any(item => outline.parts[named_part(item.first)].level < deepest)
 }
 
