@@ -2,6 +2,7 @@
 
 import unicode
 import ./appearance
+import ./phrase_words
 import ./structure { Level }
 
 // There's one for each level, in the same order.
@@ -53,5 +54,5 @@ pub fn noun_level(names: [LevelName], first: Int, last: Int) -> Int {
 
 // Whether `holds` is true of any of the words that a phrase or an exception can begin with.
 pub fn any_opening(names: [LevelName], holds: fn(Str) -> Bool) -> Bool {
-  holds("this") or names.any(name => name.nouns.any(noun => holds(noun)))
+  holds(phrase_words.this) or names.any(name => name.nouns.any(noun => holds(noun)))
 }

@@ -4,6 +4,9 @@
 import unicode
 import ./appearance
 import ./phrase { Phrase }
+import ./phrase_words { closing_marks }
+
+const or_word: Str = phrase_words.for_conjunction(:or)
 
 // The words on either side of an "or". One is blank if the text begins or ends there.
 type Neighbors = (Text, Text)
@@ -18,7 +21,7 @@ pub fn OrTerms.new() -> OrTerms { OrTerms {} }
 
 // Keeps `term`, which is how a label or a name looks, if it has an "or".
 pub fn OrTerms.add(edit self, term: Str) {
-  if term == "or" { @has_bare_or = true }
+  if term == or_word { @has_bare_or = true }
   if term.has(' ') {
     for neighbors in neighbors_of_each_or(term) { @by_neighbors[neighbors] = term }
   }
@@ -27,8 +30,10 @@ pub fn OrTerms.add(edit self, term: Str) {
 // Returns a term that one of the phrase's "or"s could be taken to belong to.
 pub fn OrTerms.find_in(self, phrase: Phrase) -> Text? {
   if @has_bare_or
-      and phrase.pieces.any(piece => piece.link is not none and appearance.of(piece.text) == "or") {
-    return "or"
+      and phrase.pieces.any(
+        piece => piece.link is not none and appearance.of(piece.text) == or_word
+      ) {
+    return or_word
   }
 
   if @by_neighbors.is_empty() { return none }
@@ -43,14 +48,12 @@ pub fn OrTerms.find_in(self, phrase: Phrase) -> Text? {
   none
 }
 
-const closing_marks = ascii_set(",;)")
-
 fn neighbors_of_each_or(text: Str) -> List<Neighbors> {
   folded = unicode.fold_simple(text)
   words = unicode.words(folded)
   var found = List<Neighbors>()
   for at, word in words {
-    if word.trim_chars(closing_marks) != "or" { continue }
+    if word.trim_chars(closing_marks) != or_word { continue }
     before = without_prefix(words.get(at - 1) else "")
     after = (words.get(at + 1) else "").trim_chars(closing_marks)
     found.push((before, after))

@@ -5,6 +5,7 @@ import ./appearance
 import ./level_names { LevelName, any_opening }
 import ./or_terms { OrTerms }
 import ./phrase { Phrase }
+import ./phrase_words { comma, exception_start, joints, semicolon }
 import ./structure { Level, Numbering, Part, is_end, is_parent, is_within, says_something }
 
 // A case about a level holds its index, and one about a part holds its id.
@@ -109,8 +110,6 @@ fn check_levels(levels: [Level], names: [LevelName]) fails OutlineError {
   }
 }
 
-const joints: List<Text> = [" and ", " of ", " through ", " to ", ", ", "; "]
-
 // With a level called "part 1 of schedule", "part 1 of schedule 2" could be read in two ways.
 fn passes_for_citation(noun: Str, names: [LevelName]) -> Bool {
   any_opening(names, start => goes_on_from(noun, start, names))
@@ -120,8 +119,8 @@ fn passes_for_citation(noun: Str, names: [LevelName]) -> Bool {
 // fees" is safe, since an "of" only ever follows a label.
 fn goes_on_from(noun: Str, start: Str, names: [LevelName]) -> Bool {
   rest = "{noun.strip_prefix(start) else return false} "
-  rest[0] is ' ' | ',' | ';'
-    and not rest.starts_with(" of ")
+  (rest[0] == ' ' or phrase_words.list_marks.has(rest[0]))
+    and not rest.starts_with(" {phrase_words.of} ")
     and (joints.any(joint => rest.contains(joint)) or has_exception(rest, names))
 }
 
@@ -131,26 +130,23 @@ fn extended_nouns(names: [LevelName]) -> List<Text> {
   names.flat_map(name => [name.nouns[0], name.nouns[1]]).filter(noun => {
     any_opening(
       names,
-      start => noun.starts_with("{start} ") and not noun.starts_with("{start} of "),
+      start => noun.starts_with("{start} ") and not noun.starts_with("{start} {phrase_words.of} "),
     )
   })
 }
 
 fn has_exception(words: Str, names: [LevelName]) -> Bool {
-  words.contains(" (other than ")
-    and any_opening(names, opening => words.contains(" (other than {opening} "))
+  words.contains(exception_start)
+    and any_opening(names, opening => words.contains("{exception_start}{opening} "))
 }
-
-const phrase_marks = ascii_set("(),;")
-const phrase_words: List<Text> = ["and", "of", "this", "through", "to"]
 
 // The words that a phrase has besides its labels. Of a name such as "statement of work", the first
 // and last are enough, since a label can't spell out the name, or either end of it, without one.
 fn reserved_words(levels: [Level]) -> List<Text> {
-  var reserved = copy phrase_words
+  var reserved = copy phrase_words.reserved
   for level in levels {
     for name in [level.name, level.plural] {
-      seen = appearance.visible(name).replace(",", " ").replace(";", " ")
+      seen = appearance.visible(name).replace(comma, " ").replace(semicolon, " ")
       words = unicode.words(seen)
       for word in words.first_items(1) + words.last_items(1) { reserved.push_unique(word) }
     }
@@ -165,7 +161,10 @@ fn is_label(given: Str, reserved: [Text]) -> Bool {
   label = appearance.visible(given)
   words = unicode.words(label)
   if words.is_empty() or unicode.trim(label) != label { return false }
-  if appearance.is_disruptive(given) or label.find_in(phrase_marks) is not none { return false }
+  if appearance.is_disruptive(given) or label.find_in(phrase_words.marks) is not none {
+    return false
+  }
+
   words.size == 1
     or not words.any(word => reserved.any(other => unicode.equals_no_case(word, other)))
 }

@@ -2,6 +2,7 @@
 
 import unicode
 import ./appearance
+import ./phrase_words
 
 // Why a label is in the phrase.
 pub type Role =
@@ -46,7 +47,7 @@ pub spec fn as_left_out(links: [Link]) -> [Link] {
   links.map(link => Link { ..link, is_left_out: true })
 }
 
-internal fn Phrase.add_words(edit self, words: Str) {
+internal fn Phrase.add_words(edit self, take words: Text) {
   claim cited(@pieces) == cited(old @pieces)
   claim every at, piece in @pieces {
     piece.link is none or (at < (old @pieces).size and piece == (old @pieces)[at])
@@ -59,7 +60,7 @@ internal fn Phrase.add_words(edit self, words: Str) {
   }
 }
 
-internal fn Phrase.add_label(edit self, text: Str, take link: Link) {
+internal fn Phrase.add_label(edit self, take text: Text, take link: Link) {
   claim cited(@pieces) == cited(old @pieces) + cited_link(old link)
 
   @pieces.push(Piece { text, link })
@@ -72,7 +73,7 @@ internal fn Phrase.add_exception(edit self, lost: Phrase) {
     piece.link is none or (old @pieces).has(piece) or is_copy(piece, lost.pieces)
   }
 
-  @add_words(" (other than ")
+  @add_words(phrase_words.exception_start)
   for at, piece in lost.pieces {
     invariant cited(@pieces) == cited(old @pieces) + as_left_out(cited(lost.pieces[..at]))
     invariant every added in @pieces {
@@ -86,7 +87,7 @@ internal fn Phrase.add_exception(edit self, lost: Phrase) {
     }
   }
 
-  @add_words(")")
+  @add_words(phrase_words.exception_end)
 }
 
 // Whether one of `pieces` has the same text as `piece`, and links to the same part.

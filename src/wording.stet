@@ -5,6 +5,7 @@ import ./exception_links { with_left_out }
 import ./meaning { link_to, links_for, matches_link }
 import ./outline { Outline }
 import ./phrase { Link, Phrase, Piece, Role, cited, cited_link }
+import ./phrase_words
 import ./selection { Selection, Span }
 import ./structure { Part, is_within }
 import ./style { Conjunction, Style }
@@ -352,21 +353,13 @@ fn make_groups(outline: Outline, place: Size?, spans: [Span]) -> List<Group> {
 }
 
 // What comes before the entry at `at`, in a list of `count`.
-fn separator(at: Int, count: Int, has_semicolons: Bool, style: Style) -> Str {
-  if at < count - 1 {
-    return if has_semicolons { "; " } else { ", " }
-  }
+fn separator(at: Int, count: Int, has_semicolons: Bool, style: Style) -> Text {
+  mark = if has_semicolons { phrase_words.semicolon } else { phrase_words.comma }
+  if at < count - 1 { return "{mark} " }
 
-  last_separator(style.conjunction, has_semicolons, count > 2 and style.has_serial_comma)
-}
-
-table last_separator(conjunction: Conjunction, has_semicolon: Bool, has_comma: Bool) -> Str {
-  :and | true  | _     => "; and "
-  :and | false | true  => ", and "
-  :and | false | false => " and "
-  :or  | true  | _     => "; or "
-  :or  | false | true  => ", or "
-  :or  | false | false => " or "
+  conjunction = phrase_words.for_conjunction(style.conjunction)
+  has_mark = has_semicolons or (count > 2 and style.has_serial_comma)
+  if has_mark { "{mark} {conjunction} " } else { " {conjunction} " }
 }
 
 fn write_group(
@@ -412,7 +405,7 @@ fn write_items(edit phrase: Phrase, outline: Outline, group: Group, style: Style
 
     if item.last is some(last) {
       write_labels(edit phrase, outline, item.first, :range_start)
-      phrase.add_words(" {style.range_word.name} ")
+      phrase.add_words(" {phrase_words.for_range(style.range_word)} ")
       write_labels(edit phrase, outline, last, :range_end)
     } else {
       write_labels(edit phrase, outline, item.first, :single)
@@ -448,7 +441,7 @@ fn write_containers(
 
     if is_here(outline, place, container) {
       if of_this == :said {
-        phrase.add_words(" of ")
+        phrase.add_words(" {phrase_words.of} ")
         write_this(edit phrase, outline, container, :container)
       }
 
@@ -456,7 +449,7 @@ fn write_containers(
     }
 
     citation = cite(outline, place, container)
-    phrase.add_words(" of {outline.levels[citation.noun_level(outline)].name} ")
+    phrase.add_words(" {phrase_words.of} {outline.levels[citation.noun_level(outline)].name} ")
     write_labels(edit phrase, outline, citation.labels, :container)
     next = citation.container
   }
@@ -473,7 +466,10 @@ fn write_this(edit phrase: Phrase, outline: Outline, part: Size, role: Role) {
     }
   }
 
-  phrase.add_label("this {outline.level(part).name}", Link { id: outline.parts[part].id, role })
+  phrase.add_label("{phrase_words.this} {outline.level(part).name}", Link {
+    id: outline.parts[part].id,
+    role,
+  })
 }
 
 fn write_labels(edit phrase: Phrase, outline: Outline, labels: Labels, role: Role) {
