@@ -6,7 +6,7 @@ import ./level_names { LevelName, any_opening }
 import ./or_terms { OrTerms }
 import ./phrase { Phrase }
 import ./phrase_words { comma, exception_start, joints, semicolon }
-import ./structure { Level, Numbering, Part, is_end, is_parent, is_within, says_something }
+import ./structure { Level, Numbering, Part, RowIndex, is_parent, is_within, says_something }
 
 // A case about a level holds its index, and one about a part holds its id.
 pub type OutlineError =
@@ -40,8 +40,7 @@ pub type Outline {
   pub readonly levels: List<Level>,
   pub readonly parts: List<Part>,
   internal readonly names: List<LevelName>,
-  parents: List<Size?>,
-  ends: List<Size>,
+  index: RowIndex,
   positions: Map<Text, Size>,
   // Each part's parent, and how its printed label looks.
   labels_in_use: Set<(Size?, Text)> = Set(),
@@ -55,10 +54,7 @@ pub type Outline {
 }
   claim @names.size == @levels.size
   claim every part in @parts { 0 <= part.level < @levels.size }
-  claim @ends.size == @parts.size
-  claim every part, end in @ends { is_end(@parts, part, end) }
-  claim @parents.size == @parts.size
-  claim every part, parent in @parents { is_parent(@parts, part, parent) }
+  claim @index.is_of(@parts)
   claim every at, part in @parts { @positions.get(part.id) == at }
   claim every id, at in @positions { at < @parts.size and @parts[at].id == id }
 
@@ -80,9 +76,8 @@ pub fn Outline.new(take levels: List<Level>, take parts: List<Part>) -> Outline 
     positions[part.id] = at
   }
 
-  parents = structure.find_parents(parts)
-  ends = structure.find_ends(parts)
-  var outline = Outline { levels, parts, names, parents, ends, positions }
+  index = RowIndex.new(levels, parts)
+  var outline = Outline { levels, parts, names, index, positions }
   cited = outline.check_citations(reserved)
   for citation, _ in cited { outline.or_terms.add(citation.labels) }
   for noun in extended_nouns(outline.names) { outline.or_terms.add(noun) }
@@ -210,7 +205,7 @@ fn Outline.check_citations(self, reserved: [Text]) -> Map<Citation, Size> fails 
       if @numbering(at).is_attached() {
         Citation {
           container: citations[parent].container,
-          noun_level: @noun_level(@head(at), at),
+          noun_level: @noun_level(@index.numbers[at].first, at),
           labels: citations[parent].labels + label,
         }
       } else {
@@ -249,7 +244,8 @@ fn Outline.find_twins(self, cited: Map<Citation, Size>) -> Set<Size> {
       container = @parent(inner)
       for noun_level in @names[citation.noun_level].namesakes {
         if cited.get(Citation { ..citation, container, noun_level }) is some(other)
-            and @parts[@head(other)].level != @parts[@head(part)].level {
+            and @parts[@index.numbers[other].first].level
+              != @parts[@index.numbers[part].first].level {
           twins.extend([part, other])
         }
       }
@@ -257,16 +253,6 @@ fn Outline.find_twins(self, cited: Map<Citation, Size>) -> Set<Size> {
   }
 
   twins
-}
-
-// The part whose label comes first when `part` is cited in full.
-fn Outline.head(self, part: Size) -> Size {
-  proved require part < @parts.size
-  claim result <= part
-
-  var head = part
-  while @numbering(head).is_attached() and @parent(head) is some(parent) { head = parent }
-  head
 }
 
 // Only a part that skips a level can be echoed, and the echo is in a later sibling.
@@ -317,7 +303,7 @@ internal fn Outline.parent(self, part: Size) -> Size? {
     is_within(@parts, part, outer) == (result is some(parent) and is_within(@parts, parent, outer))
   }
 
-  @parents[part]
+  @index.parents[part]
 }
 
 // The position just past the last of a part's descendants.
@@ -326,7 +312,7 @@ internal fn Outline.end(self, part: Size) -> Size {
   claim part < result <= @parts.size
   claim every row in 0..@parts.size { is_within(@parts, row, part) == (part <= row < result) }
 
-  @ends[part]
+  @index.ends[part]
 }
 
 // Whether a part says anything that its children don't. One with no children always does, even if
@@ -355,18 +341,13 @@ internal fn Outline.numbering(self, part: Size) -> Numbering {
 internal fn Outline.printed_label(self, part: Size) -> Text {
   proved require part < @parts.size
 
-  label = @parts[part].label
-  match @numbering(part) {
-    :continuous | :restarting => label
-    :dotted => if @parent(part) is none { label } else { ".{label}" }
-    :parenthesized => "({label})"
-  }
+  structure.printed_label(@levels, @parts[part], @parent(part))
 }
 
 internal fn Outline.seen_label(self, part: Size) -> Text {
   proved require part < @parts.size
 
-  appearance.of(@printed_label(part))
+  structure.seen_label(@levels, @parts[part], @parent(part))
 }
 
 // The last part before any parenthesis in a citation that runs from `head` to `part`, as the 1 is
@@ -375,15 +356,7 @@ fn Outline.last_bare_part(self, head: Size, part: Size) -> Size {
   proved require head < @parts.size and part < @parts.size
   claim result < @parts.size
 
-  if @numbering(head) == :parenthesized { return head }
-
-  var last = part, inner = part
-  while inner > head and @parent(inner) is some(parent) {
-    if @numbering(inner) == :parenthesized { last = parent }
-    inner = parent
-  }
-
-  last
+  if @numbering(head) == :parenthesized { head } else { @index.numbers[part].last }
 }
 
 // The level whose name comes before a citation that runs from `head` to `part`. In "Section

@@ -1,4 +1,4 @@
-import ../tests/samples { level, part }
+import ../tests/samples { level, part, sketch }
 
 const levels: List<Level> = [
   level("section", :continuous),
@@ -19,9 +19,17 @@ test "a part is inside the nearest lower level above it, even if a level is skip
     heading(0, "2"),
   ])
 
-  expect outline.parents == [none, 0, 0, 2, none]
-  expect outline.ends == [4, 2, 4, 4, 5]
+  expect outline.index.parents == [none, 0, 0, 2, none]
+  expect outline.index.ends == [4, 2, 4, 4, 5]
   expect outline.find("a") == 2 and outline.find("b") is none
+}
+
+test "a part's number stops before the first parenthesis" {
+  scheme = [level("rule", :continuous), level("item", :parenthesized), level("point", :dotted)]
+  outline = sketch(scheme + [level("note", :dotted)], "1 1//2 1//2/3 1/a 1/a/2 1/a/2/3 4")
+  expect outline.index.numbers.map(number => (number.first, number.last))
+    == [(0, 0), (0, 1), (0, 2), (0, 0), (0, 0), (0, 0), (6, 6)]
+  expect sketch(scheme[1..], "a a/1").index.numbers[1].last == 0
 }
 
 test "a part is content unless it's only a heading over others" {
@@ -99,7 +107,7 @@ test "a part that's cited through its parent has to have one" {
 
   // A contract's clauses come before its schedules, and are in none of them.
   contract = [level("schedule", :continuous), level("clause", :continuous)]
-  expect Outline.new(contract, [part("x", 1, "1"), part("y", 0, "1")]).parents == [none, none]
+  expect Outline.new(contract, [part("x", 1, "1"), part("y", 0, "1")]).index.parents == [none, none]
 }
 
 test "siblings can't share a label, even at different levels" {

@@ -1,5 +1,7 @@
 // What a caller says of a document: its levels and its rows, and so which rows are inside which.
 
+import ./appearance
+
 // How the parts of one level are cited.
 pub type Numbering =
   // "section 5". The label is unique in the whole document, so its container is never named.
@@ -28,6 +30,28 @@ pub data Part {
   has_own_text: Bool = true,
 }
 
+// A part's own label, with the punctuation that its level adds.
+pub fn printed_label(levels: [Level], part: Part, parent: Size?) -> Text {
+  proved require 0 <= part.level < levels.size
+
+  match levels[part.level].numbering {
+    :continuous | :restarting => part.label
+    :dotted => if parent is none { part.label } else { ".{part.label}" }
+    :parenthesized => "({part.label})"
+  }
+}
+
+// How that looks to a reader.
+pub fn seen_label(levels: [Level], part: Part, parent: Size?) -> Text {
+  proved require 0 <= part.level < levels.size
+
+  appearance.of(printed_label(levels, part, parent))
+}
+
+pub spec fn have_levels(parts: [Part], levels: [Level]) -> Bool {
+  every part in parts { 0 <= part.level < levels.size }
+}
+
 // Whether the row `inner` is `outer` or is inside it, going by the caller's levels alone.
 pub spec fn is_within(parts: [Part], inner: Int, outer: Int) -> Bool {
   0 <= outer <= inner < parts.size
@@ -40,7 +64,7 @@ pub spec fn says_something(parts: [Part], row: Int) -> Bool {
 }
 
 // Whether `end` is the first row after `part` that isn't inside it.
-pub spec fn is_end(parts: [Part], part: Int, end: Int) -> Bool {
+spec fn is_end(parts: [Part], part: Int, end: Int) -> Bool {
   0 <= part < end <= parts.size
     and (every row in part + 1..end { parts[row].level > parts[part].level })
     and (end == parts.size or parts[end].level <= parts[part].level)
@@ -58,7 +82,38 @@ pub spec fn is_parent(parts: [Part], part: Int, parent: Size?) -> Bool {
     }
 }
 
-pub fn find_parents(parts: [Part]) -> List<Size?> {
+// The rows of the first and last labels that come before any parenthesis, when a part is cited in
+// full. In "Section 2.1(a)", they're Article 2 and Section 2.1. If the citation begins with a
+// parenthesis, both are the row of that label.
+pub data Number { first: Size, last: Size }
+
+// What follows from the rows' levels. Each list has an entry for each row.
+pub data RowIndex {
+  parents: List<Size?>,
+  // The position just past the last of a part's descendants.
+  ends: List<Size>,
+  numbers: List<Number>,
+}
+
+pub spec fn RowIndex.is_of(self, parts: [Part]) -> Bool {
+  @ends.size == parts.size
+    and (every part, end in @ends { is_end(parts, part, end) })
+    and @parents.size == parts.size
+    and (every part, parent in @parents { is_parent(parts, part, parent) })
+    and @numbers.size == parts.size
+    and every part, number in @numbers { number.first <= number.last <= part }
+}
+
+pub fn RowIndex.new(levels: [Level], parts: [Part]) -> RowIndex {
+  proved require have_levels(parts, levels)
+  claim result.is_of(parts)
+
+  parents = find_parents(parts)
+  numbers = find_numbers(levels, parts, parents)
+  RowIndex { parents, ends: find_ends(parts), numbers }
+}
+
+fn find_parents(parts: [Part]) -> List<Size?> {
   claim result.size == parts.size
   claim every part, parent in result { is_parent(parts, part, parent) }
 
@@ -83,7 +138,7 @@ pub fn find_parents(parts: [Part]) -> List<Size?> {
 }
 
 // A part is passed over once for each of its ancestors, so this isn't quadratic in the parts.
-pub fn find_ends(parts: [Part]) -> List<Size> {
+fn find_ends(parts: [Part]) -> List<Size> {
   claim result.size == parts.size and every part, end in result { is_end(parts, part, end) }
 
   var ends = List<Size>()
@@ -94,4 +149,27 @@ pub fn find_ends(parts: [Part]) -> List<Size> {
   }
 
   ends
+}
+
+fn find_numbers(levels: [Level], parts: [Part], parents: [Size?]) -> List<Number> {
+  proved require have_levels(parts, levels) and parents.size == parts.size
+  proved require every part, parent in parents { is_parent(parts, part, parent) }
+  claim result.size == parts.size
+  claim every part, number in result { number.first <= number.last <= part }
+
+  var numbers = List<Number>()
+  for at, part in parts {
+    numbering = levels[part.level].numbering
+    if numbering.is_attached() and parents[at] is some(parent) {
+      outer = numbers[parent]
+      is_parent_bare =
+        outer.last == parent and levels[parts[parent].level].numbering != :parenthesized
+      last = if numbering == :dotted and is_parent_bare { at } else { outer.last }
+      numbers.push(Number { first: outer.first, last })
+    } else {
+      numbers.push(Number { first: at, last: at })
+    }
+  }
+
+  numbers
 }
