@@ -7,6 +7,7 @@ pub module
 // that has a guard, so those go by the rows alone. slow/strict_caller.sh is such a caller.
 must not panic
 
+import ./src/checks
 import ./src/exception_links
 import ./src/meaning {
   follow_their_parts, has_whole_ranges, is_asked_for, is_linked, is_needed, is_outermost, is_wanted,
@@ -22,7 +23,7 @@ import ./src/wording
 pub type Level = structure.Level
 pub type Numbering = structure.Numbering
 pub type Outline = outlines.Outline
-pub type OutlineError = outlines.OutlineError
+pub type OutlineError = checks.OutlineError
 pub type Part = structure.Part
 
 pub type Link = phrases.Link

@@ -1,39 +1,12 @@
 // A document's outline: its levels, its parts, and which parts are inside which.
 
-import unicode
-import ./appearance
+import ./checks { OutlineError }
+import ./full_citation { FullCitation, are_cited }
 import ./level_names { LevelName, any_opening }
 import ./or_terms { OrTerms }
 import ./phrase { Phrase }
-import ./phrase_words { comma, exception_start, joints, semicolon }
+import ./phrase_words
 import ./structure { Level, Numbering, Part, RowIndex, is_parent, is_within, says_something }
-
-// A case about a level holds its index, and one about a part holds its id.
-pub type OutlineError =
-  | blank_name(Int)
-  | bad_name(Int)
-  | repeated_name(Int)
-  | unknown_level(Text)
-  | repeated_id(Text)
-  | bad_label(Text)
-  | needs_parent(Text)
-  | cited_alike(Text, Text)
-
-pub OutlineError is Shown {
-  fn text(self) -> Text {
-    match self {
-      :blank_name(level) => "level {level} needs a name and a plural"
-      :bad_name(level) => "the name or plural of level {level} wouldn't read as one name"
-      :repeated_name(level) =>
-        "level {level} shares a name with an earlier one, so it has to be dotted or parenthesized"
-      :unknown_level(id) => "the level of part \"{id}\" isn't one of the outline's levels"
-      :repeated_id(id) => "two parts have the id \"{id}\""
-      :bad_label(id) => "the label of part \"{id}\" is blank, or wouldn't read as one label"
-      :needs_parent(id) => "part \"{id}\" is cited through its parent, and has none"
-      :cited_alike(first, second) => "parts \"{first}\" and \"{second}\" would be cited alike"
-    }
-  }
-}
 
 // Inside the package, a part is known by its position in `parts`.
 pub type Outline {
@@ -65,20 +38,13 @@ pub fn Outline.new(take levels: List<Level>, take parts: List<Part>) -> Outline 
   claim never panics
 
   names = level_names.of(levels)
-  check_levels(levels, names)
-
-  reserved = reserved_words(levels)
-  var positions = Map<Text, Size>()
-  for at, part in parts {
-    if not 0 <= part.level < levels.size { fail :unknown_level(part.id) }
-    if positions.has(part.id) { fail :repeated_id(part.id) }
-    if not is_label(part.label, reserved) { fail :bad_label(part.id) }
-    positions[part.id] = at
-  }
-
+  checks.check_levels(levels, names)
+  reserved = checks.reserved_words(levels)
+  positions = checks.check_parts(levels, parts, reserved)
   index = RowIndex.new(levels, parts)
+  cited = checks.check_citations(levels, names, parts, index, reserved)
+
   var outline = Outline { levels, parts, names, index, positions }
-  cited = outline.check_citations(reserved)
   for citation, _ in cited { outline.or_terms.add(citation.labels) }
   for noun in extended_nouns(outline.names) { outline.or_terms.add(noun) }
   for at in 0..outline.parts.size {
@@ -88,35 +54,6 @@ pub fn Outline.new(take levels: List<Level>, take parts: List<Part>) -> Outline 
   outline.echoed = outline.find_echoed()
   outline.twins = outline.find_twins(cited)
   outline
-}
-
-fn check_levels(levels: [Level], names: [LevelName]) fails OutlineError {
-  proved require names.size == levels.size
-
-  for at, level in levels {
-    if names[at].nouns.has("") { fail :blank_name(at) }
-    if [level.name, level.plural].any(appearance.is_disruptive) { fail :bad_name(at) }
-    if names[at].nouns.any(noun => passes_for_citation(noun, names)) { fail :bad_name(at) }
-
-    // "Clause 3" may hold "clause 3.1", but if both were bare numbers, "clause 1" could be either.
-    if not level.numbering.is_attached() and names[at].namesakes.any(other => other < at) {
-      fail :repeated_name(at)
-    }
-  }
-}
-
-// With a level called "part 1 of schedule", "part 1 of schedule 2" could be read in two ways.
-fn passes_for_citation(noun: Str, names: [LevelName]) -> Bool {
-  any_opening(names, start => goes_on_from(noun, start, names))
-}
-
-// Whether `noun` begins with the words `start`, and then has a joint or an exception. "Schedule of
-// fees" is safe, since an "of" only ever follows a label.
-fn goes_on_from(noun: Str, start: Str, names: [LevelName]) -> Bool {
-  rest = "{noun.strip_prefix(start) else return false} "
-  (rest[0] == ' ' or phrase_words.list_marks.has(rest[0]))
-    and not rest.starts_with(" {phrase_words.of} ")
-    and (joints.any(joint => rest.contains(joint)) or has_exception(rest, names))
 }
 
 // The nouns that go on from another, or from "this". With one called "part 1 or schedule", "part 1
@@ -130,105 +67,8 @@ fn extended_nouns(names: [LevelName]) -> List<Text> {
   })
 }
 
-fn has_exception(words: Str, names: [LevelName]) -> Bool {
-  words.contains(exception_start)
-    and any_opening(names, opening => words.contains("{exception_start}{opening} "))
-}
-
-// The words that a phrase has besides its labels. Of a name such as "statement of work", the first
-// and last are enough, since a label can't spell out the name, or either end of it, without one.
-fn reserved_words(levels: [Level]) -> List<Text> {
-  var reserved = copy phrase_words.reserved
-  for level in levels {
-    for name in [level.name, level.plural] {
-      seen = appearance.visible(name).replace(comma, " ").replace(semicolon, " ")
-      words = unicode.words(seen)
-      for word in words.first_items(1) + words.last_items(1) { reserved.push_unique(word) }
-    }
-  }
-
-  reserved
-}
-
-// A label may have several words, as "6 bis" does. But one such as "3 and 4", "article 2" or "3(a)"
-// would be read as a reference to other parts.
-fn is_label(given: Str, reserved: [Text]) -> Bool {
-  label = appearance.visible(given)
-  words = unicode.words(label)
-  if words.is_empty() or unicode.trim(label) != label { return false }
-  if appearance.is_disruptive(given) or label.find_in(phrase_words.marks) is not none {
-    return false
-  }
-
-  words.size == 1
-    or not words.any(word => reserved.any(other => unicode.equals_no_case(word, other)))
-}
-
-// Whether labels that are printed together spell a reserved word, with or without the prefix that
-// may be dropped before a parenthesis. "Sections 1 and and" is no phrase, but "item (to)" and
-// "Schedule TO" are plain enough.
-fn spell_reserved_word(labels: Str, reserved: [Text]) -> Bool {
-  labels.words().any(word => {
-    reserved.any(other => word == other or (other.starts_with("(") and word.ends_with(other)))
-  })
-}
-
-// All that a reader is told of a part that's cited in full. For "section 3(a) of article II",
-// that's the position of the article, the level of sections, and "3(a)".
-type Citation { container: Size?, noun_level: Int, labels: Text }
-
-spec fn Citation.fits(self, outline: Outline) -> Bool {
-  0 <= @noun_level < outline.levels.size
-    and if @container is some(part) { part < outline.parts.size }
-}
-
-// Whether the citations and their parts are all in the outline.
-spec fn Outline.are_citations(self, cited: Map<Citation, Size>) -> Bool {
-  every citation, part in cited { citation.fits(self) and part < @parts.size }
-}
-
-// Comparing siblings' labels wouldn't be enough, since a label "3.1" is cited like a dotted "1" in
-// "3". Returns the part that each citation is of.
-fn Outline.check_citations(self, reserved: [Text]) -> Map<Citation, Size> fails OutlineError {
-  claim if succeeds { @are_citations(result) }
-
-  var citations = List<Citation>(), cited = Map<Citation, Size>()
-  for at, part in @parts {
-    invariant citations.size == at and every earlier in citations { earlier.fits(self) }
-    invariant @are_citations(cited)
-
-    label = @seen_label(at)
-    citation = if part.level == 0 or @numbering(at) == :continuous {
-      Citation { container: none, noun_level: part.level, labels: label }
-    } else {
-      parent = @parent(at) else fail :needs_parent(part.id)
-      if @numbering(at).is_attached() {
-        Citation {
-          container: citations[parent].container,
-          noun_level: @noun_level(@index.numbers[at].first, at),
-          labels: citations[parent].labels + label,
-        }
-      } else {
-        Citation { container: parent, noun_level: part.level, labels: label }
-      }
-    }
-
-    if spell_reserved_word(citation.labels, reserved) { fail :bad_label(part.id) }
-    for noun_level in @names[citation.noun_level].namesakes {
-      if cited.get(Citation { ..citation, noun_level }) is some(earlier) {
-        fail :cited_alike(@parts[earlier].id, part.id)
-      }
-    }
-
-    cited[citation] = at
-    citations.push(citation)
-  }
-
-  cited
-}
-
-fn Outline.find_twins(self, cited: Map<Citation, Size>) -> Set<Size> {
-  proved require @are_citations(cited)
+fn Outline.find_twins(self, cited: Map<FullCitation, Size>) -> Set<Size> {
+  proved require are_cited(@names, @parts, cited)
 
   var twins = Set<Size>()
   for citation, part in cited {
@@ -243,7 +83,7 @@ fn Outline.find_twins(self, cited: Map<Citation, Size>) -> Set<Size> {
 
       container = @parent(inner)
       for noun_level in @names[citation.noun_level].namesakes {
-        if cited.get(Citation { ..citation, container, noun_level }) is some(other)
+        if cited.get(FullCitation { ..citation, container, noun_level }) is some(other)
             and @parts[@index.numbers[other].first].level
               != @parts[@index.numbers[part].first].level {
           twins.extend([part, other])
