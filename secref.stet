@@ -13,6 +13,7 @@ import ./src/meaning {
   follow_their_parts, has_whole_ranges, is_asked_for, is_linked, is_needed, is_outermost, is_wanted,
   matches_link, names_each_once,
 }
+import ./src/or_terms
 import ./src/outline as outlines
 import ./src/phrase as phrases
 import ./src/selection
@@ -163,7 +164,7 @@ pub fn phrase(
   // With one part or range there's nothing to join, and the phrase is the same as with "and".
   if style.conjunction == :or
       and chosen.spans.size > 1
-      and outlines.find_or_term(outline, written) is some(term) {
+      and or_terms.find_clash(outline, written) is some(term) {
     fail :ambiguous_or(term)
   }
 

@@ -31,7 +31,7 @@ pub fn Citation.noun_level(self, outline: Outline) -> Int {
 pub fn Citation.has_twin(self, outline: Outline) -> Bool {
   proved require @fits(outline)
 
-  outline.has_twin(@labels[0], @labels[@labels.size - 1])
+  outline.rivals.has_twin(outline.last_bare_part(@labels[0], @labels[@labels.size - 1]))
 }
 
 // "Paragraph (2)" by itself is read as "of this subsection", the level just above. So a paragraph
@@ -132,7 +132,7 @@ fn has_deeper_rival(outline: Outline, whole: Size, part: Size) -> Bool {
     citation = cite(outline, whole, container)
   }
 
-  citation.container == whole and outline.is_echoed(citation.labels[0])
+  citation.container == whole and outline.rivals.has_echo(citation.labels[0])
 }
 
 // In "item (a) (other than rule (1))", the rule could be one of the first level. A twin could be
@@ -150,8 +150,8 @@ fn has_namesake_rival(outline: Outline, whole: Size, part: Size) -> Bool {
 
   // A reader might look at the first level, directly in `whole`, or at a part that holds it.
   label = outline.seen_label(head)
-  if name.namesakes.has(0) and outline.has_sibling_labeled(0, label) { return true }
-  if container != whole and outline.has_child_labeled(whole, label) { return true }
+  if name.namesakes.has(0) and outline.rivals.has_label_at_top(label) { return true }
+  if container != whole and outline.rivals.has_label_in(whole, label) { return true }
 
   var next: Size? = whole
   while next is some(outer) {
@@ -206,13 +206,13 @@ fn reads_in_place(outline: Outline, previous: Labels, at: Size, part: Size) -> B
   // After "3(h)(1)(A)", "(i)" would be a clause of (A) if it has one.
   label = outline.seen_label(part)
   before = previous[previous.size - 1]
-  if outline.has_child_labeled(before, label) { return false }
+  if outline.rivals.has_label_in(before, label) { return false }
 
   // After "rules 1.2(a)", "(b)" could be a rule of the first level.
   if outline.top_looks_inner()
       and outline.numbering(previous[0]) != :parenthesized
       and outline.names[0].namesakes.has(outline.noun_level(previous[0], before))
-      and outline.has_sibling_labeled(0, label) {
+      and outline.rivals.has_label_at_top(label) {
     return false
   }
 
@@ -220,7 +220,7 @@ fn reads_in_place(outline: Outline, previous: Labels, at: Size, part: Size) -> B
     if index == at { continue }
 
     // After "3(u)(1)(A)(iv)", "(v)" is no use if there's both a clause (v) and a subsection (v).
-    if outline.has_sibling_labeled(other, label) { return false }
+    if outline.rivals.has_label_in(outline.parent(other), label) { return false }
 
     // Even if there's no clause (v), it's where the reader would look.
     if index > at and look_alike(outline, other, part) { return false }

@@ -1,11 +1,9 @@
 // A document's outline: its levels, its parts, and which parts are inside which.
 
 import ./checks { OutlineError }
-import ./full_citation { FullCitation, are_cited }
-import ./level_names { LevelName, any_opening }
+import ./level_names { LevelName }
 import ./or_terms { OrTerms }
-import ./phrase { Phrase }
-import ./phrase_words
+import ./rivals { Rivals }
 import ./structure { Level, Numbering, Part, RowIndex, is_parent, is_within, says_something }
 
 // Inside the package, a part is known by its position in `parts`.
@@ -15,15 +13,8 @@ pub type Outline {
   internal readonly names: List<LevelName>,
   index: RowIndex,
   positions: Map<Text, Size>,
-  // Each part's parent, and how its printed label looks.
-  labels_in_use: Set<(Size?, Text)> = Set(),
-  // The parts whose level and label come back deeper in their parent, as 2(1)'s do in 2(a)(1).
-  echoed: Set<Size> = Set(),
-  // The parts that have another's noun and number, though their first labels are of different
-  // levels, and whose containers overlap. Only those tell Chapter 1's "Section 1.1" from that of an
-  // Article 1 inside it.
-  twins: Set<Size> = Set(),
-  or_terms: OrTerms = OrTerms(),
+  internal readonly rivals: Rivals,
+  internal readonly or_terms: OrTerms,
 }
   claim @names.size == @levels.size
   claim every part in @parts { 0 <= part.level < @levels.size }
@@ -44,78 +35,9 @@ pub fn Outline.new(take levels: List<Level>, take parts: List<Part>) -> Outline 
   index = RowIndex.new(levels, parts)
   cited = checks.check_citations(levels, names, parts, index, reserved)
 
-  var outline = Outline { levels, parts, names, index, positions }
-  for citation, _ in cited { outline.or_terms.add(citation.labels) }
-  for noun in extended_nouns(outline.names) { outline.or_terms.add(noun) }
-  for at in 0..outline.parts.size {
-    outline.labels_in_use.add((outline.parent(at), outline.seen_label(at)))
-  }
-
-  outline.echoed = outline.find_echoed()
-  outline.twins = outline.find_twins(cited)
-  outline
-}
-
-// The nouns that go on from another, or from "this". With one called "part 1 or schedule", "part 1
-// or schedule 2" could be read in two ways, but "term or condition 2" can't unless there are terms.
-fn extended_nouns(names: [LevelName]) -> List<Text> {
-  names.flat_map(name => [name.nouns[0], name.nouns[1]]).filter(noun => {
-    any_opening(
-      names,
-      start => noun.starts_with("{start} ") and not noun.starts_with("{start} {phrase_words.of} "),
-    )
-  })
-}
-
-fn Outline.find_twins(self, cited: Map<FullCitation, Size>) -> Set<Size> {
-  proved require are_cited(@names, @parts, cited)
-
-  var twins = Set<Size>()
-  for citation, part in cited {
-    if citation.container is none or not citation.labels.has('.') or citation.labels.has('(') {
-      continue
-    }
-
-    // Tries the same words with each container that's further out, and then with none.
-    var container = citation.container
-    while container is some(inner) {
-      decreases if container is some(row) { row + 1 } else { 0 }
-
-      container = @parent(inner)
-      for noun_level in @names[citation.noun_level].namesakes {
-        if cited.get(FullCitation { ..citation, container, noun_level }) is some(other)
-            and @parts[@index.numbers[other].first].level
-              != @parts[@index.numbers[part].first].level {
-          twins.extend([part, other])
-        }
-      }
-    }
-  }
-
-  twins
-}
-
-// Only a part that skips a level can be echoed, and the echo is in a later sibling.
-fn Outline.find_echoed(self) -> Set<Size> {
-  var echoed = Set<Size>(), last_to_skip = Map<(Int, Text), Size>()
-  for at, part in @parts {
-    invariant every _, earlier in last_to_skip { earlier < at }
-
-    parent = @parent(at) else continue
-    skips_level = @parts[parent].level + 1 < part.level
-    if not skips_level and last_to_skip.is_empty() { continue }
-
-    key = (part.level, @seen_label(at))
-    if last_to_skip.get(key) is some(earlier)
-        and @parent(earlier) is some(outer)
-        and @holds(outer, at) {
-      echoed.add(earlier)
-    }
-
-    if skips_level { last_to_skip[key] = at }
-  }
-
-  echoed
+  rivals = Rivals.new(levels, names, parts, index, cited)
+  or_terms = OrTerms.new(names, cited)
+  Outline { levels, parts, names, index, positions, rivals, or_terms }
 }
 
 // Returns the position in `parts` of the part that has this id.
@@ -192,7 +114,7 @@ internal fn Outline.seen_label(self, part: Size) -> Text {
 
 // The last part before any parenthesis in a citation that runs from `head` to `part`, as the 1 is
 // in "2.1(a)". It's `head` if that's in parentheses itself.
-fn Outline.last_bare_part(self, head: Size, part: Size) -> Size {
+internal fn Outline.last_bare_part(self, head: Size, part: Size) -> Size {
   proved require head < @parts.size and part < @parts.size
   claim result < @parts.size
 
@@ -208,15 +130,6 @@ internal fn Outline.noun_level(self, head: Size, part: Size) -> Int {
   level_names.noun_level(@names, @parts[head].level, @parts[@last_bare_part(head, part)].level)
 }
 
-// Whether a citation that runs from `head` to `part` begins with a twin's noun and number.
-internal fn Outline.has_twin(self, head: Size, part: Size) -> Bool {
-  proved require head < @parts.size and part < @parts.size
-
-  @twins.has(@last_bare_part(head, part))
-}
-
-internal fn Outline.has_any_twins(self) -> Bool { not @twins.is_empty() }
-
 // Whether citations with these two levels' nouns can be in one list. A label in parentheses is read
 // as one of the same level as the label before it.
 internal fn Outline.can_share_noun(self, level: Int, other: Int) -> Bool {
@@ -227,24 +140,6 @@ internal fn Outline.can_share_noun(self, level: Int, other: Int) -> Bool {
       and @levels[level].numbering != :parenthesized
       and @levels[other].numbering != :parenthesized)
 }
-
-// Whether a part or one of its siblings has `label` as its `seen_label`.
-internal fn Outline.has_sibling_labeled(self, part: Size, label: Str) -> Bool {
-  proved require part < @parts.size
-
-  @labels_in_use.has((@parent(part), label))
-}
-
-// Whether a part that's directly in `part` has `label` as its `seen_label`.
-internal fn Outline.has_child_labeled(self, part: Size, label: Str) -> Bool {
-  @labels_in_use.has((part, label))
-}
-
-// Whether a deeper part in this one's parent has its level and label.
-internal fn Outline.is_echoed(self, part: Size) -> Bool { @echoed.has(part) }
-
-// Returns a label or a name that one of the phrase's "or"s could be taken to belong to.
-pub fn find_or_term(outline: Outline, phrase: Phrase) -> Text? { outline.or_terms.find_in(phrase) }
 
 // Whether `inner` is `outer` or is somewhere inside it.
 internal fn Outline.holds(self, outer: Size, inner: Size) -> Bool {

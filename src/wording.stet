@@ -281,7 +281,7 @@ fn could_regroup(outline: Outline, place: Size?, groups: [Group], of_this: OfThi
 fn ends_with_twin(outline: Outline, place: Size?, group: Group) -> Bool {
   proved require group.fits(outline)
 
-  outline.has_any_twins() and group.items.any(item => {
+  outline.rivals.has_any_twins() and group.items.any(item => {
     citation = last_citation(outline, place, named_part(item.first))
     citation.container is none and citation.has_twin(outline)
   })
