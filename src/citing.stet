@@ -1,7 +1,6 @@
 // Decides which labels a reader needs in order to find a part.
 
-import unicode
-import ./appearance
+import ./misreading { reads_in_place }
 import ./outline { Outline }
 import ./structure { is_parent, is_within }
 
@@ -98,8 +97,9 @@ pub fn cite(outline: Outline, place: Size?, part: Size) -> Citation {
 }
 
 // The last citation in a reference to `part`, which is its own unless it needs an "of". If this has
-// a container, that's one that holds the place.
-pub fn last_citation(outline: Outline, place: Size?, part: Size) -> Citation {
+// a container, that's one that holds the place. With `inside`, which is a part around `part`, it's
+// the last before the reference would name a container that isn't inside that one.
+pub fn last_citation(outline: Outline, place: Size?, part: Size, inside: Size? = none) -> Citation {
   proved require part < outline.parts.size
   claim result.fits(outline)
 
@@ -107,66 +107,11 @@ pub fn last_citation(outline: Outline, place: Size?, part: Size) -> Citation {
   while citation.container is some(container) and not is_here(outline, place, container) {
     decreases if citation.container is some(row) { row + 1 } else { 0 }
 
+    if inside is some(outer) and container <= outer { break }
     citation = cite(outline, place, container)
   }
 
   citation
-}
-
-// Whether `part` could be taken for another in the exception of `whole`, which has no "of this" to
-// tell them apart.
-pub fn has_rival(outline: Outline, whole: Size, part: Size) -> Bool {
-  proved require whole < outline.parts.size and part < outline.parts.size
-
-  has_deeper_rival(outline, whole, part) or has_namesake_rival(outline, whole, part)
-}
-
-// In "section 2 (other than paragraph (1))", the paragraph could be 2(a)(1) as well as 2(1).
-fn has_deeper_rival(outline: Outline, whole: Size, part: Size) -> Bool {
-  proved require whole < outline.parts.size and part < outline.parts.size
-
-  var citation = cite(outline, whole, part)
-  while citation.container is some(container) and container > whole {
-    decreases if citation.container is some(row) { row + 1 } else { 0 }
-
-    citation = cite(outline, whole, container)
-  }
-
-  citation.container == whole and outline.rivals.has_echo(citation.labels[0])
-}
-
-// In "item (a) (other than rule (1))", the rule could be one of the first level. A twin could be
-// the other one.
-fn has_namesake_rival(outline: Outline, whole: Size, part: Size) -> Bool {
-  proved require whole < outline.parts.size and part < outline.parts.size
-
-  citation = last_citation(outline, whole, part)
-  container = citation.container else return false
-  if citation.has_twin(outline) { return true }
-
-  head = citation.labels[0]
-  name = outline.names[outline.parts[head].level]
-  if outline.numbering(head) != :parenthesized or not name.is_shared() { return false }
-
-  // A reader might look at the first level, directly in `whole`, or at a part that holds it.
-  label = outline.seen_label(head)
-  if name.namesakes.has(0) and outline.rivals.has_label_at_top(label) { return true }
-  if container != whole and outline.rivals.has_label_in(whole, label) { return true }
-
-  var next: Size? = whole
-  while next is some(outer) {
-    decreases if next is some(row) { row + 1 } else { 0 }
-
-    if outer != head
-        and name.namesakes.has(outline.parts[outer].level)
-        and outline.seen_label(outer) == label {
-      return true
-    }
-
-    next = outline.parent(outer)
-  }
-
-  false
 }
 
 // Drops as many labels as the reader can put back from `previous`, which comes just before in the
@@ -192,60 +137,4 @@ pub fn shorten(outline: Outline, previous: Labels, labels: Labels) -> Labels? {
   }
 
   none
-}
-
-// Whether a reader who meets `part`'s label after `previous` is sure to put it in place of the
-// label at `at`, and of no other.
-fn reads_in_place(outline: Outline, previous: Labels, at: Size, part: Size) -> Bool {
-  proved require are_rows(outline, previous) and at < previous.size and part < outline.parts.size
-
-  // A bare number always starts a citation afresh.
-  if outline.numbering(part) != :parenthesized { return at == 0 }
-  if outline.parts[previous[at]].level != outline.parts[part].level { return false }
-
-  // After "3(h)(1)(A)", "(i)" would be a clause of (A) if it has one.
-  label = outline.seen_label(part)
-  before = previous[previous.size - 1]
-  if outline.rivals.has_label_in(before, label) { return false }
-
-  // After "rules 1.2(a)", "(b)" could be a rule of the first level.
-  if outline.top_looks_inner()
-      and outline.numbering(previous[0]) != :parenthesized
-      and outline.names[0].namesakes.has(outline.noun_level(previous[0], before))
-      and outline.rivals.has_label_at_top(label) {
-    return false
-  }
-
-  for index, other in previous {
-    if index == at { continue }
-
-    // After "3(u)(1)(A)(iv)", "(v)" is no use if there's both a clause (v) and a subsection (v).
-    if outline.rivals.has_label_in(outline.parent(other), label) { return false }
-
-    // Even if there's no clause (v), it's where the reader would look.
-    if index > at and look_alike(outline, other, part) { return false }
-  }
-
-  true
-}
-
-fn look_alike(outline: Outline, a: Size, b: Size) -> Bool {
-  proved require a < outline.parts.size and b < outline.parts.size
-
-  outline.numbering(a) == outline.numbering(b)
-    and series(outline.parts[a].label) == series(outline.parts[b].label)
-}
-
-// Roman numerals can't be told from letters, so they're in the same series.
-type Series = digits | capitals | other
-
-fn series(label: Str) -> Series {
-  initial = appearance.visible(label).first_chars(1).char_list()
-  if initial.any(unicode.is_digit) {
-    :digits
-  } else if initial.any(unicode.is_upper) {
-    :capitals
-  } else {
-    :other
-  }
 }

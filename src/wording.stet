@@ -1,8 +1,9 @@
 // Puts the chosen parts and ranges into words.
 
-import ./citing { Labels, are_rows, cite, has_rival, is_here, last_citation, shorten }
+import ./citing { Labels, are_rows, cite, is_here, last_citation, shorten }
 import ./exception_links { with_left_out }
 import ./meaning { link_to, links_for, matches_link }
+import ./misreading { has_rival_in_exception }
 import ./outline { Outline }
 import ./phrase { Link, Phrase, Piece, Role, cited, cited_link }
 import ./phrase_words
@@ -167,7 +168,12 @@ fn write_exception(
   }
 
   // The reader may not be at `from`, so nothing is called "this". With none, citations are in full.
-  from: Size? = if lost.any(span => has_rival(outline, part, span.first)) { none } else { part }
+  from: Size? = if lost.any(span => has_rival_in_exception(outline, part, span.first)) {
+    none
+  } else {
+    part
+  }
+
   groups = make_groups(outline, from, lost)
   has_semicolons =
     needs_semicolons(outline, from, groups, :unsaid) or could_reach_back(outline, from, groups)
@@ -270,15 +276,16 @@ fn could_regroup(outline: Outline, place: Size?, groups: [Group], of_this: OfThi
       if follows_inner { return true }
     }
 
-    follows_inner =
-      follows_inner or outline.top_looks_inner() or ends_with_twin(outline, place, group)
+    follows_inner = follows_inner
+      or outline.top_looks_inner()
+      or names_twin_without_container(outline, place, group)
   }
 
   false
 }
 
 // In "Section 1.1 and Chapter 2 of Title B", the section could be a twin that's in the title.
-fn ends_with_twin(outline: Outline, place: Size?, group: Group) -> Bool {
+fn names_twin_without_container(outline: Outline, place: Size?, group: Group) -> Bool {
   proved require group.fits(outline)
 
   outline.rivals.has_any_twins() and group.items.any(item => {
