@@ -1,6 +1,5 @@
 // Decides which labels a reader needs in order to find a part.
 
-import ./misreading { reads_in_place }
 import ./outline { Outline }
 import ./structure { is_parent, is_within }
 
@@ -112,29 +111,4 @@ pub fn last_citation(outline: Outline, place: Size?, part: Size, inside: Size? =
   }
 
   citation
-}
-
-// Drops as many labels as the reader can put back from `previous`, which comes just before in the
-// same list. Returns none if they would be misread there even with none dropped.
-pub fn shorten(outline: Outline, previous: Labels, labels: Labels) -> Labels? {
-  proved require are_rows(outline, previous) and are_rows(outline, labels)
-
-  // Putting back the start of `previous` gives the whole citation again.
-  claim if result is some(short) {
-    0 <= labels.size - short.size < previous.size
-      and previous[..labels.size - short.size] + short == labels
-  }
-
-  claim if result is some(short) { are_rows(outline, short) }
-
-  var shared = 0
-  while shared + 1 < min(previous.size, labels.size) and previous[shared] == labels[shared] {
-    shared += 1
-  }
-
-  for dropped in reverse 0..=shared {
-    if reads_in_place(outline, previous, dropped, labels[dropped]) { return copy labels[dropped..] }
-  }
-
-  none
 }

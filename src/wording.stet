@@ -1,72 +1,16 @@
 // Puts the chosen parts and ranges into words.
 
-import ./citing { Labels, are_rows, cite, is_here, last_citation, shorten }
+import ./citing { Labels, are_rows, cite, is_here, last_citation }
 import ./exception_links { with_left_out }
+import ./grouping { Group, group_links, item_links, make_groups, named_part }
 import ./meaning { link_to, links_for, matches_link }
 import ./misreading { has_rival_in_exception }
 import ./outline { Outline }
 import ./phrase { Link, Phrase, Piece, Role, cited, cited_link }
 import ./phrase_words
 import ./selection { Selection, Span }
-import ./structure { Part, is_within }
-import ./style { Conjunction, Style }
-
-// The items that share a noun and a container, as in "sections 1 and 3 through 5 of article II".
-type Group {
-  // The level whose name is the noun.
-  level: Int,
-  container: Size?,
-  items: List<Item>,
-  // The last part that was named, with none of its labels dropped.
-  latest: Labels,
-}
-
-// Whether `latest` names the part that the last item ends with.
-spec fn Group.is_sound(self) -> Bool {
-  @items.last() is some(item) and @latest.last() == (item.last else item.first).last()
-}
-
-// Whether its level and its parts are all in the outline.
-spec fn Group.fits(self, outline: Outline) -> Bool {
-  0 <= @level < outline.levels.size
-    and (if @container is some(part) { part < outline.parts.size })
-    and are_rows(outline, @latest)
-    and every item in @items {
-      are_rows(outline, item.first) and if item.last is some(last) { are_rows(outline, last) }
-    }
-}
-
-fn Group.has_range(self) -> Bool { @items.any(item => item.last is not none) }
-
-fn Group.names_several(self) -> Bool { @items.size > 1 or @has_range() }
-
-fn Group.is_plural(self, conjunction: Conjunction) -> Bool {
-  match conjunction {
-    :and => @names_several()
-    :or => @has_range()
-  }
-}
-
-// The labels that are printed for one part, or for the two ends of a range.
-type Item { first: Labels, last: Labels? }
-
-spec fn Item.links(self, parts: [Part]) -> [Link] {
-  if @last is some(last) {
-    [link_to(parts, named_part(@first), :range_start), link_to(parts, named_part(last), :range_end)]
-  } else {
-    [link_to(parts, named_part(@first), :single)]
-  }
-}
-
-spec fn item_links(parts: [Part], items: [Item]) -> [Link] {
-  item = items.last() else return []
-  item_links(parts, items[..items.size - 1]) + item.links(parts)
-}
-
-spec fn group_links(parts: [Part], groups: [Group]) -> [Link] {
-  group = groups.last() else return []
-  group_links(parts, groups[..groups.size - 1]) + item_links(parts, group.items)
-}
+import ./structure { is_within }
+import ./style { Style }
 
 spec fn all_match(outline: Outline, place: Size?, pieces: [Piece]) -> Bool {
   every piece in pieces { matches_link(outline, place else -1, piece) }
@@ -323,42 +267,6 @@ fn could_hold(outline: Outline, outer: Group, level: Int) -> Bool {
   outer.items.any(item => outline.parts[named_part(item.first)].level < deepest)
 }
 
-fn make_groups(outline: Outline, place: Size?, spans: [Span]) -> List<Group> {
-  proved require every span in spans { span.first <= span.last < outline.parts.size }
-  claim every group in result { group.is_sound() and group.fits(outline) }
-  claim group_links(outline.parts, result) == links_for(outline.parts, spans)
-
-  var groups = List<Group>()
-  for at, span in spans {
-    invariant every group in groups { group.is_sound() and group.fits(outline) }
-    invariant group_links(outline.parts, groups) == links_for(outline.parts, spans[..at])
-
-    citation = cite(outline, place, span.first)
-    level = citation.noun_level(outline)
-    end = cite(outline, place, span.last).labels
-
-    // The end of a range is known to be a sibling of its start, so in full it can't be misread.
-    last: Labels? = if span.last == span.first {
-      none
-    } else {
-      shorten(outline, citation.labels, end) else end
-    }
-
-    if edit groups.last() is some(group)
-        and outline.can_share_noun(group.level, level)
-        and group.container == citation.container
-        and shorten(outline, group.latest, citation.labels) is some(first) {
-      group.items.push(Item { first, last })
-      group.latest = end
-    } else {
-      items: List<Item> = [Item { first: citation.labels, last }]
-      groups.push(Group { level, container: citation.container, items, latest: end })
-    }
-  }
-
-  groups
-}
-
 // What comes before the entry at `at`, in a list of `count`.
 fn separator(at: Int, count: Int, has_semicolons: Bool, style: Style) -> Text {
   mark = if has_semicolons { phrase_words.semicolon } else { phrase_words.comma }
@@ -489,10 +397,4 @@ fn write_labels(edit phrase: Phrase, outline: Outline, labels: Labels, role: Rol
 
   text = labels.map(part => outline.printed_label(part)).join("")
   phrase.add_label(text, Link { id: outline.parts[named_part(labels)].id, role })
-}
-
-fn named_part(labels: Labels) -> Size {
-  claim result == labels.last()
-
-  labels[labels.size - 1]
 }
