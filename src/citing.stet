@@ -1,4 +1,7 @@
 // Decides which labels a reader needs in order to find a part.
+//
+// Citations are made from an *origin*, which is the part whose surroundings can go unsaid. That's
+// the reader's place, or in an exception, the part that it follows. With none, they're in full.
 
 import ./outline { Outline }
 import ./structure { is_parent, is_within }
@@ -45,18 +48,18 @@ pub fn Citation.implies_container(self, outline: Outline) -> Bool {
     and not @has_twin(outline)
 }
 
-// Whether "this section", or the like, means `part` to someone who is reading at `place`. It
+// Whether "this section", or the like, means `part` to someone who is reading at `origin`. It
 // doesn't if two levels are called sections.
-pub fn is_here(outline: Outline, place: Size?, part: Size) -> Bool {
+pub fn is_here(outline: Outline, origin: Size?, part: Size) -> Bool {
   proved require part < outline.parts.size
 
-  place is some(inner)
+  origin is some(inner)
     and outline.holds(part, inner)
     and not outline.names[outline.parts[part].level].is_shared()
 }
 
-// Leaves out the labels that the reader's place supplies.
-pub fn cite(outline: Outline, place: Size?, part: Size) -> Citation {
+// Leaves out the labels that the origin supplies.
+pub fn cite(outline: Outline, origin: Size?, part: Size) -> Citation {
   spec rows = outline.parts
   spec first = result.labels[0]
 
@@ -74,10 +77,10 @@ pub fn cite(outline: Outline, place: Size?, part: Size) -> Citation {
   claim if result.container is some(outer) { outer < part }
   claim result.fits(outline)
 
-  // A prefix is left off only if the reader is inside the part that it names.
+  // A prefix is left off only if the origin is inside the part that it names.
   claim if outline.numbering(first) is :dotted | :parenthesized
       and result.container is some(outer) {
-    place is some(inner) and is_within(rows, inner, outer)
+    origin is some(inner) and is_within(rows, inner, outer)
   }
 
   var labels: List<Size> = [part], head = part
@@ -85,7 +88,7 @@ pub fn cite(outline: Outline, place: Size?, part: Size) -> Citation {
     invariant labels.first() == part and labels.last() == head
     invariant every at in 1..labels.size { is_parent(rows, labels[at - 1], labels[at]) }
 
-    if outline.numbering(head) == :parenthesized and is_here(outline, place, parent) { break }
+    if outline.numbering(head) == :parenthesized and is_here(outline, origin, parent) { break }
     labels.push(parent)
     head = parent
   }
@@ -96,18 +99,23 @@ pub fn cite(outline: Outline, place: Size?, part: Size) -> Citation {
 }
 
 // The last citation in a reference to `part`, which is its own unless it needs an "of". If this has
-// a container, that's one that holds the place. With `inside`, which is a part around `part`, it's
+// a container, that's one that holds the origin. With `inside`, which is a part around `part`, it's
 // the last before the reference would name a container that isn't inside that one.
-pub fn last_citation(outline: Outline, place: Size?, part: Size, inside: Size? = none) -> Citation {
+pub fn last_citation(
+  outline: Outline,
+  origin: Size?,
+  part: Size,
+  inside: Size? = none,
+) -> Citation {
   proved require part < outline.parts.size
   claim result.fits(outline)
 
-  var citation = cite(outline, place, part)
-  while citation.container is some(container) and not is_here(outline, place, container) {
+  var citation = cite(outline, origin, part)
+  while citation.container is some(container) and not is_here(outline, origin, container) {
     decreases if citation.container is some(row) { row + 1 } else { 0 }
 
     if inside is some(outer) and container <= outer { break }
-    citation = cite(outline, place, container)
+    citation = cite(outline, origin, container)
   }
 
   citation

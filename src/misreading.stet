@@ -4,7 +4,7 @@
 // - A label in a list keeps more of its prefix, unless it `reads_in_place`.
 // - An exception is cited in full, if one of its parts `has_rival_in_exception`.
 // - A twin's container is never implied by its noun. See `Citation.implies_container`.
-// - Groups get semicolons, if an "of" could be taken to reach another. See `needs_semicolons`.
+// - Groups get semicolons, if an "of" could be taken to reach another. See punctuation.stet.
 
 import unicode
 import ./appearance
