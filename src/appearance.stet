@@ -22,4 +22,8 @@ pub fn visible(text: Str) -> Text {
 }
 
 // The visible words, with one plain space between each two.
-pub fn of(text: Str) -> Text { unicode.words(visible(text)).join(" ") }
+pub fn of(text: Str) -> Text {
+  // Most labels are one plain word, and making an outline asks this of each.
+  if text.bytes.all(byte => byte is '!'..='~') { return text }
+  unicode.words(visible(text)).join(" ")
+}

@@ -52,7 +52,7 @@ pub fn check_levels(levels: [Level], names: [LevelName]) fails OutlineError {
 
 // With a level called "part 1 of schedule", "part 1 of schedule 2" could be read in two ways.
 fn passes_for_citation(noun: Str, names: [LevelName]) -> Bool {
-  any_opening(names, start => goes_on_from(noun, start, names))
+  any_opening(names, start => start.size < noun.size and goes_on_from(noun, start, names))
 }
 
 // Whether `noun` begins with the words `start`, and then has a joint or an exception. "Schedule of

@@ -9,14 +9,19 @@ import ./structure { Level }
 pub data LevelName {
   // How the name and the plural look, in one case of letters.
   nouns: [Text; 2],
-  // The levels that have either of those nouns, with this one among them.
-  namesakes: Set<Int>,
+  // The levels that have either of those nouns, in order, with this one among them.
+  namesakes: List<Int>,
   // The deepest level that goes by the name of this one, or of a level above it.
   deepest_namesake: Int,
 }
 
 // Whether the name isn't enough to tell its level from the others.
 pub fn LevelName.is_shared(self) -> Bool { @namesakes.size > 1 }
+
+// Whether `level` goes by this name too, as its own level does.
+pub fn LevelName.is_name_of(self, level: Int) -> Bool {
+  @namesakes.get(@namesakes.partition_point(other => other < level)) == level
+}
 
 pub fn of(levels: [Level]) -> List<LevelName> {
   claim result.size == levels.size
@@ -27,10 +32,10 @@ pub fn of(levels: [Level]) -> List<LevelName> {
   // closures here took a long search.
   var names = List<LevelName>(), deepest_namesake = 0
   for nouns in all_nouns {
-    var namesakes = Set<Int>()
+    var namesakes = List<Int>()
     for level, others in all_nouns {
       if others.has(nouns[0]) or others.has(nouns[1]) {
-        namesakes.add(level)
+        namesakes.push(level)
         deepest_namesake = max(deepest_namesake, level)
       }
     }
@@ -49,7 +54,7 @@ pub fn noun_level(names: [LevelName], first: Int, last: Int) -> Int {
   proved require 0 <= first < names.size
   claim result == first or result == last
 
-  if last == first or names[first].namesakes.has(last) { first } else { last }
+  if last == first or names[first].is_name_of(last) { first } else { last }
 }
 
 // Whether `holds` is true of any of the words that a phrase or an exception can begin with.

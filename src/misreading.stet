@@ -49,7 +49,7 @@ pub fn reads_in_place(outline: Outline, previous: Labels, at: Size, part: Size) 
 fn has_rival_at_top(outline: Outline, level: Int, label: Str) -> Bool {
   proved require 0 <= level < outline.levels.size
 
-  outline.names[level].namesakes.has(0) and outline.rivals.has_label_at_top(label)
+  outline.names[level].is_name_of(0) and outline.rivals.has_label_at_top(label)
 }
 
 // Whether two parts' labels could be from one run of labels, as "(iv)" and "(v)" could.
@@ -115,7 +115,7 @@ fn has_namesake_rival(outline: Outline, whole: Size, citation: Citation) -> Bool
     decreases if next is some(row) { row + 1 } else { 0 }
 
     if outer != head
-        and name.namesakes.has(outline.parts[outer].level)
+        and name.is_name_of(outline.parts[outer].level)
         and outline.seen_label(outer) == label {
       return true
     }
