@@ -132,7 +132,6 @@ pub fn check_citations(
 
   var citations = List<FullCitation>(), cited = Map<FullCitation, Size>()
   for at, part in parts {
-    invariant citations.size == at and every earlier in citations { earlier.fits(names, parts) }
     invariant are_cited(names, parts, cited)
 
     if part.level > 0

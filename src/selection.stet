@@ -161,6 +161,7 @@ pub fn select(
   // The parts from `start` on have lost nothing, and are waiting to be made into ranges.
   var selection = Selection {}, start = 0
   for at, part in asked {
+    // No part that's waiting has lost anything.
     invariant start <= at and every i in start..at { is_intact(parts, left_out, asked[i]) }
     invariant every row in 0..parts.size {
       if is_meant(parts, targets, left_out, row) and is_under(parts, asked[..start], row) {
@@ -304,6 +305,7 @@ fn collapse(outline: Outline, targets: [Size]) -> List<Size> {
   var parts = List<Size>()
   stretches = find_stretches(outline, targets)
   for index, stretch in stretches {
+    // The parts so far are in order, with none inside another.
     invariant are_disjoint(rows, parts)
     invariant if parts.last() is some(last) {
       index > 0 and last < rows.size and outline.end(last) <= stretches[index - 1].end

@@ -36,8 +36,9 @@ proof fn has_content(outline: Outline, part: Size) {
     is_within(outline.parts, row, part) and says_something(outline.parts, row)
   }
 
-  // A part's last row has no children, so it's content.
   leaf = outline.end(part) - 1
+
+  // A part's last row has no children, so it's content.
   prove is_within(outline.parts, leaf, part) and says_something(outline.parts, leaf)
 }
 

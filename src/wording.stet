@@ -248,10 +248,8 @@ fn write_this(edit phrase: Phrase, outline: Outline, part: Size, role: Role) {
     }
   }
 
-  phrase.add_label("{phrase_words.this} {outline.level(part).name}", Link {
-    id: outline.parts[part].id,
-    role,
-  })
+  text = "{phrase_words.this} {outline.level(part).name}"
+  phrase.add_label(text, Link { id: outline.parts[part].id, role })
 }
 
 fn write_labels(edit phrase: Phrase, outline: Outline, labels: Labels, role: Role) {
